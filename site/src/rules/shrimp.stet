@@ -1,0 +1,163 @@
+// One shrimp: its size, its errand and its molts. Only this file can move a shrimp or change its
+// size, so the claims here hold for the whole game.
+import ./doors { Door, Stage, fits, next_stage }
+import ./seafloor { Site, best_door, swim_tides }
+
+pub const tending_tides = 3
+pub const clearing_tides = 4
+const gathering_tides = 1
+
+pub type Activity =
+  | idle
+  | resting
+  | tending
+  | clearing(Door)
+  | leaving(Door, Site)
+  | gathering(Site)
+  | returning(Door, Site)
+
+// The door that the shrimp goes through, or works in.
+pub fn Activity.door(self) -> Door? {
+  match self {
+    :clearing(door) | :leaving(door, _) | :returning(door, _) => door
+    else => none
+  }
+}
+
+// Where the shrimp's trip goes, or none if it's at home.
+pub fn Activity.site(self) -> Site? {
+  match self {
+    :leaving(_, site) | :gathering(site) | :returning(_, site) => site
+    else => none
+  }
+}
+
+pub fn Activity.tides(self) -> Int {
+  match self {
+    :idle | :resting => 1
+    :tending => tending_tides
+    :clearing(_) => clearing_tides
+    :gathering(_) => gathering_tides
+    :leaving(door, site) | :returning(door, site) => swim_tides(door, site)
+  }
+}
+
+// `is_molt_due` means that it has eaten for a molt, and will shed at its next safe stop. `food` is
+// its share of a patch, which is set aside as it leaves. `tides_spent` is on the current activity.
+pub type Shrimp {
+  pub readonly stage: Stage = :hatchling,
+  pub readonly is_molt_due: Bool = false,
+  pub readonly activity: Activity = :idle,
+  pub readonly tides_spent: Int = 0,
+  pub readonly food: Int = 0,
+}
+  // It passes only through openings that are wider than its body.
+  claim if @activity.door() is some(door) { door.width > @stage.width }
+  // It's never locked out.
+  claim if @activity.site() is not none {
+    any door: Door { door.width > @stage.width }
+  }
+  claim if @is_molt_due { @stage != :adult }
+  claim @food >= 0 and (@food == 0 or @activity.site() is not none)
+
+pub fn Shrimp.new() -> Shrimp { Shrimp {} }
+
+pub fn Shrimp.is_idle(self) -> Bool { @activity == :idle }
+
+pub fn Shrimp.eat_for_molt(edit self) {
+  proved require @stage != :adult
+
+  @is_molt_due = true
+}
+
+pub fn Shrimp.rest(edit self) {
+  proved require @is_idle()
+
+  @activity = :resting
+}
+
+pub fn Shrimp.tend(edit self) {
+  proved require @is_idle()
+
+  @activity = :tending
+}
+
+pub fn Shrimp.clear(edit self, door: Door) {
+  proved require @is_idle() and fits(@stage, door)
+
+  @activity = :clearing(door)
+}
+
+pub fn Shrimp.set_out(edit self, site: Site, food: Int) {
+  proved require @is_idle() and @stage != :adult and food >= 0
+
+  @activity = :leaving(door_to(@stage, site), site)
+  @food = food
+}
+
+fn door_to(stage: Stage, site: Site) -> Door {
+  proved require stage != :adult
+
+  best_door(stage, site) else panic("only an adult has no door")
+}
+
+// Lets one tide pass, and returns the food that the shrimp brought home in it.
+pub fn Shrimp.pass_tide(edit self) -> Int {
+  spec is_stopping = old @tides_spent + 1 >= (old @activity).tides() and not old @is_idle()
+  spec would_lock_out = old @activity is :leaving(_, _)
+    and every door: Door { door.width <= next_stage(old @stage).width }
+
+  // A molt that's due happens at the next stop, unless it would lock the shrimp outside. Then it's
+  // kept for the next stop at home.
+  claim if old @is_molt_due
+      and is_stopping
+      and not would_lock_out
+      and old @activity is not :gathering(_) {
+    @stage == next_stage(old @stage) and not @is_molt_due
+  } else {
+    @stage == old @stage and @is_molt_due == old @is_molt_due
+  }
+
+  claim @stage.width >= (old @stage).width
+  claim result >= 0 and result + @food == old @food
+
+  if @is_idle() { return 0 }
+  @tides_spent += 1
+  if @tides_spent < @activity.tides() { return 0 }
+  @tides_spent = 0
+
+  match @activity {
+    :leaving(_, site) => {
+      @activity = :gathering(site)
+      if best_door(next_stage(@stage), site) is not none { @molt_if_due() }
+      0
+    }
+    :gathering(site) => {
+      @activity = :returning(door_to(@stage, site), site)
+      0
+    }
+    else => {
+      delivered = replace(edit @food, 0)
+      @activity = :idle
+      @molt_if_due()
+      delivered
+    }
+  }
+}
+
+fn Shrimp.molt_if_due(edit self) {
+  proved require @is_idle() or (@activity is :gathering(_) and next_stage(@stage) != :adult)
+
+  if @is_molt_due { @stage = next_stage(@stage) }
+  @is_molt_due = false
+}
+
+// The size that it will be once it has reached a site, and molted there if it safely can.
+pub fn Shrimp.stage_outside(self) -> Stage {
+  if @is_molt_due and next_stage(@stage) != :adult { next_stage(@stage) } else { @stage }
+}
+
+// Whether it has put off a molt until it's home.
+pub fn Shrimp.is_postponing(self) -> Bool {
+  @is_molt_due and @activity is :gathering(_) | :returning(_, _)
+}
