@@ -1,0 +1,55 @@
+// What differs from one game to the next. A sea's number decides all of it, so that friends can
+// play the same one.
+import random
+import ./doors { Door }
+import ./seafloor { Patch }
+
+pub const life_years = 12
+pub const tides_per_year = 24
+
+pub type SeaNumber = Int where 1 <= it <= 9999, "Choose a sea from 1 to 9999."
+pub type Current = Int where 1 <= it <= 4
+
+pub table Weather | label: Str {
+  calm            | "Calm"
+  bloom           | "Plankton bloom"
+  lean            | "Lean year"
+  storm           | "Silt storm"
+  quake           | "Seaquake"
+}
+
+pub data Sea {
+  number: SeaNumber,
+  currents: [Current; 8],
+  food: [u8; 5],
+  weather: [Weather; life_years],
+}
+
+// The current that flows through this door once it's cleared.
+pub fn Sea.current(self, door: Door) -> Current { @currents[Int(door)] }
+
+pub fn Sea.new(number: SeaNumber) -> Sea {
+  var rng = random.new(number)
+
+  // The narrow doors get the strong currents, which is what makes it costly to grow early.
+  var currents: [Current; 8] = [4, 3, 2, 2, 3, 2, 1, 1]
+  rng.shuffle(edit currents[..4])
+  rng.shuffle(edit currents[4..])
+
+  var food: [u8; 5] = [0; 5]
+  for patch in Patch.all {
+    food[Int(patch)] = u8(patch.usual_food * rng.between(75, 125) / 100)
+  }
+
+  Sea { number, currents, food, weather: deal_weather(edit rng) }
+}
+
+// The first years are calm, and the rest are dealt from a deck that has a few cards to spare.
+fn deal_weather(edit rng: random.Rng) -> [Weather; life_years] {
+  var deck: [Weather; life_years] = [
+    :calm, :calm, :calm, :calm, :bloom, :bloom, :lean, :lean, :storm, :storm, :quake, :quake,
+  ]
+  rng.shuffle(edit deck)
+  deck[..3].fill(:calm)
+  deck
+}
