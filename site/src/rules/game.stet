@@ -1,0 +1,169 @@
+// The pair's youth: the orders that the player can give, and the passing of the tides.
+import ./doors { Door, fits }
+import ./sea { Sea, SeaNumber, life_years, tides_per_year }
+import ./seafloor { Patch, Site }
+import ./shrimp { Shrimp }
+import ./years { Home, Year, full_health, live_out }
+
+pub const clearing_cost = 2
+
+pub table Who | label: Str {
+  pip         | "Pip"
+  juno        | "Juno"
+}
+
+pub fn Who.partner(self) -> Who {
+  if self == :pip { :juno } else { :pip }
+}
+
+pub type Order = visit(Site) | clear(Door) | tend | molt | rest
+pub type Refusal = game_over | busy | already_done | too_big | too_weak | too_poor
+
+// `home` includes work that's still under way, since work always gets finished, and so that both
+// shrimp can't be sent to do the same job.
+pub type Game {
+  pub readonly sea: Sea,
+  pub readonly pair: [Shrimp; 2] = [Shrimp(), Shrimp()],
+  pub readonly home: Home = Home {},
+  pub readonly larder: Int = 0,
+  pub readonly tide: Int = 0,
+  patches: [u8; 5],
+}
+  claim @larder >= 0
+
+pub fn Game.new(number: SeaNumber) -> Game {
+  sea = Sea(number)
+  Game { sea, patches: sea.food }
+}
+
+pub fn Game.shrimp(self, who: Who) -> Shrimp { @pair[Int(who)] }
+pub fn Game.food_at(self, patch: Patch) -> Int { @patches[Int(patch)] }
+pub fn Game.year(self) -> Int { @tide / tides_per_year + 1 }
+pub fn Game.is_settled(self) -> Bool { @pair[0].stage == :adult and @pair[1].stage == :adult }
+
+// Youth ends when both are too big to leave, or when no year is left for a brood.
+pub fn Game.is_over(self) -> Bool { @is_settled() or @year() >= life_years }
+
+// The years that they'd live if they settled now.
+pub fn Game.future(self) -> List<Year> { live_out(@sea, @home, @larder, @year()) }
+
+pub fn Game.cost(self, who: Who, order: Order) -> Int {
+  match order {
+    :clear(_) => clearing_cost
+    :tend => 3 * @home.health - 5
+    :molt => @shrimp(who).stage.molt_cost
+    :visit(_) | :rest => 0
+  }
+}
+
+// The food that this shrimp would bring back from a patch.
+pub fn Game.haul(self, who: Who, patch: Patch) -> Int {
+  min(@food_at(patch), @shrimp(who).stage_outside().load)
+}
+
+// Why this order can't be given now, or none if it can.
+pub fn Game.refusal(self, who: Who, order: Order) -> Refusal? {
+  shrimp = @shrimp(who)
+  if @is_over() { return :game_over }
+  if not shrimp.is_idle() { return :busy }
+
+  match order {
+    :visit(:patch(patch)) if @food_at(patch) == 0 => :already_done
+    :visit(:find(find)) if @home.furnishings.has(find) => :already_done
+    :visit(_) if shrimp.stage == :adult => :too_big
+    :visit(:find(find)) if find.weight > shrimp.stage_outside().load => :too_weak
+    :clear(door) if @home.cleared.has(door) => :already_done
+    :clear(door) if not fits(shrimp.stage, door) => :too_big
+    :tend if @home.health == full_health => :already_done
+    :molt if shrimp.is_molt_due or shrimp.stage == :adult => :already_done
+    else => if @cost(who, order) > @larder { :too_poor } else { none }
+  }
+}
+
+// Returns false, and changes nothing, if the order is refused.
+pub fn Game.give(edit self, who: Who, order: Order) -> Bool {
+  claim result == ((old self).refusal(who, order) is none)
+  claim if result {
+    @larder == old @larder - (old self).cost(who, order)
+  } else {
+    identical(self, old self)
+  }
+
+  claim every anyone: Who { @shrimp(anyone).stage == (old self).shrimp(anyone).stage }
+
+  // Only an order to molt brings on a molt.
+  claim every anyone: Who {
+    @shrimp(anyone).is_molt_due
+      == ((old self).shrimp(anyone).is_molt_due or (result and anyone == who and order == :molt))
+  }
+
+  if @refusal(who, order) is not none { return false }
+  @larder -= @cost(who, order)
+
+  match order {
+    :visit(:patch(patch)) => {
+      haul = @haul(who, patch)
+      @patches[Int(patch)] -= u8(haul)
+      @pair[Int(who)].set_out(:patch(patch), haul)
+    }
+    :visit(:find(find)) => {
+      @home.furnishings.push(find)
+      @pair[Int(who)].set_out(:find(find), 0)
+    }
+    :clear(door) => {
+      @home.cleared.push(door)
+      @pair[Int(who)].clear(door)
+    }
+    :tend => {
+      @home.health += 1
+      @pair[Int(who)].tend()
+    }
+    :molt => @pair[Int(who)].eat_for_molt()
+    :rest => @pair[Int(who)].rest()
+  }
+
+  true
+}
+
+// An adult who can't tend the sponge has nothing to choose, so it doesn't hold up the tides.
+pub fn Game.needs_orders(self, who: Who) -> Bool {
+  @refusal(who, if @shrimp(who).stage == :adult { :tend } else { :rest }) is none
+}
+
+// Time passes only while nobody is waiting for an order.
+pub fn Game.is_running(self) -> Bool {
+  not @is_over() and not @needs_orders(:pip) and not @needs_orders(:juno)
+}
+
+pub fn Game.pass_tide(edit self) {
+  claim every who: Who {
+    @shrimp(who).stage.width >= (old self).shrimp(who).stage.width
+  }
+
+  // The only exits that a shrimp loses are those that were listed for the molt that it ate for.
+  claim every who: Who {
+    every door: Door {
+      spec before = (old self).shrimp(who)
+      (fits(before.stage, door) and not fits(@shrimp(who).stage, door))
+        == (before.is_molt_due
+          and not @shrimp(who).is_molt_due
+          and doors.exits_lost(before.stage).has(door))
+    }
+  }
+
+  if not @is_running() { return }
+  (pip, juno) = (@pair[0], @pair[1])
+  @tide += 1
+  @larder += @pair[0].pass_tide()
+  @larder += @pair[1].pass_tide()
+  @keep_resting(:pip, pip)
+  @keep_resting(:juno, juno)
+}
+
+// A rest goes on until the partner is free, unless it has just ended in a molt.
+fn Game.keep_resting(edit self, who: Who, before: Shrimp) {
+  was_resting = before.activity == :resting and not before.is_molt_due
+  if was_resting and @shrimp(who).is_idle() and not @shrimp(who.partner()).is_idle() {
+    @pair[Int(who)].rest()
+  }
+}

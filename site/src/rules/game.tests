@@ -1,0 +1,92 @@
+const snow = Order.visit(:patch(:snow_drift))
+
+fn with_larder(larder: Size) -> Game { Game { ..Game(1), larder } }
+
+fn Game.run(edit self) {
+  while @is_running() { @pass_tide() }
+}
+
+test "time waits until both shrimp have an order" {
+  var game = Game(1)
+  expect game.give(:pip, snow)
+  game.pass_tide()
+  expect game.tide == 0
+  expect game.give(:juno, :rest)
+  game.run()
+  expect (game.tide, game.larder) == (5, 3)
+  expect game.needs_orders(:pip) and game.needs_orders(:juno)
+}
+
+test "two shrimp at one patch share what's there" {
+  var game = Game { ..Game(1), patches: [4, 0, 0, 0, 0] }
+  expect game.give(:pip, snow) and game.give(:juno, snow)
+  game.run()
+  expect game.larder == 4
+  expect game.refusal(:pip, snow) == :already_done
+}
+
+test "two shrimp can't take the same job, or spend the same food" {
+  var game = with_larder(4)
+  expect game.give(:pip, :clear(:pinhole))
+  expect game.refusal(:pip, snow) == :busy
+  expect game.refusal(:juno, :clear(:pinhole)) == :already_done
+  expect game.refusal(:juno, :tend) == :too_poor
+}
+
+test "a molt on the way out makes a shrimp strong enough for a heavier find" {
+  var game = with_larder(3)
+  expect game.refusal(:pip, :visit(:find(:broom))) == :too_weak
+  expect game.give(:pip, :molt)
+  expect game.refusal(:pip, :molt) == :already_done
+  expect game.give(:pip, :visit(:find(:broom)))
+}
+
+test "a door that's been outgrown can't be cleared" {
+  var game = with_larder(9)
+  expect game.give(:pip, :molt) and game.give(:pip, :rest) and game.give(:juno, snow)
+  game.run()
+  expect game.tide == 1
+  expect game.refusal(:pip, :clear(:buttonhole)) == :too_big
+  expect game.refusal(:pip, :clear(:keyhole)) is none
+}
+
+test "the pair settles once both have molted four times" {
+  var game = with_larder(56)
+  for _ in 0..4 {
+    expect not game.is_over()
+    for who in Who.all { expect game.give(who, :molt) and game.give(who, :rest) }
+    game.run()
+  }
+
+  expect game.is_settled() and game.larder == 0
+  expect game.future().size == 11
+}
+
+test "a pair that never grows up has no broods" {
+  var game = Game(1)
+  while game.give(:pip, :rest) and game.give(:juno, :rest) { game.run() }
+  expect game.tide == 11 * 24 and not game.is_settled()
+  expect game.future().is_empty()
+}
+
+fn Game.all_food(self) -> Int {
+  @larder + @pair.sum(shrimp => shrimp.food) + Patch.all.sum(patch => @food_at(patch))
+}
+
+test "no food appears or vanishes, and the game never gets stuck" (
+  number: SeaNumber,
+  orders: List<(Who, Order)>,
+) {
+  var game = Game(number), unspent = game.all_food()
+
+  // The orders are repeated, so that even a short list makes a long game.
+  for _ in 0..20 {
+    for (who, order) in orders {
+      cost = game.cost(who, order)
+      if game.give(who, order) { unspent -= cost }
+      game.run()
+      expect game.all_food() == unspent
+      expect game.is_over() or Who.all.any(anyone => game.refusal(anyone, :rest) is none)
+    }
+  }
+}
