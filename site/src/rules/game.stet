@@ -6,6 +6,7 @@ import ./shrimp { Shrimp }
 import ./years { Home, Year, full_health, live_out }
 
 pub const clearing_cost = 2
+pub const max_furnishings = 3
 
 pub table Who | label: Str {
   pip         | "Pip"
@@ -17,7 +18,7 @@ pub fn Who.partner(self) -> Who {
 }
 
 pub type Order = visit(Site) | clear(Door) | tend | molt | rest
-pub type Refusal = game_over | busy | already_done | too_big | too_weak | too_poor
+pub type Refusal = game_over | busy | already_done | too_big | no_room | too_weak | too_poor
 
 // `home` includes work that's still under way, since work always gets finished, and so that both
 // shrimp can't be sent to do the same job.
@@ -30,6 +31,7 @@ pub type Game {
   patches: [u8; 5],
 }
   claim @larder >= 0
+  claim @home.furnishings.size <= max_furnishings
 
 pub fn Game.new(number: SeaNumber) -> Game {
   sea = Sea(number)
@@ -71,6 +73,7 @@ pub fn Game.refusal(self, who: Who, order: Order) -> Refusal? {
     :visit(:patch(patch)) if @food_at(patch) == 0 => :already_done
     :visit(:find(find)) if @home.furnishings.has(find) => :already_done
     :visit(_) if shrimp.stage == :adult => :too_big
+    :visit(:find(_)) if @home.furnishings.size >= max_furnishings => :no_room
     :visit(:find(find)) if find.weight > shrimp.stage_outside().load => :too_weak
     :clear(door) if @home.cleared.has(door) => :already_done
     :clear(door) if not fits(shrimp.stage, door) => :too_big

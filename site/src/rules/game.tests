@@ -41,6 +41,12 @@ test "a molt on the way out makes a shrimp strong enough for a heavier find" {
   expect game.give(:pip, :visit(:find(:broom)))
 }
 
+test "there's no room for a fourth furnishing" {
+  var game = Game { ..Game(1), home: Home { furnishings: [:broom, :anchor] } }
+  expect game.give(:pip, :visit(:find(:garden)))
+  expect game.refusal(:juno, :visit(:find(:lantern))) == :no_room
+}
+
 test "a door that's been outgrown can't be cleared" {
   var game = with_larder(9)
   expect game.give(:pip, :molt) and game.give(:pip, :rest) and game.give(:juno, snow)
