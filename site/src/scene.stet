@@ -1,9 +1,9 @@
-// The canvas, and the order in which things are painted on it.
+// The canvas, and the loop that keeps it moving.
 import browser
-import ./art/backdrop
-import ./art/easel { Easel, easel_for }
-import ./art/sponge
-import ./rules/doors { Door }
+import ./art/easel { easel_for }
+import ./cast { Actor }
+import ./picture { Frame }
+import ./rules/game { Game, Who }
 
 pub view Scene() {
   <canvas
@@ -15,19 +15,25 @@ pub view Scene() {
 
 fn animate(canvas: HTMLCanvasElement) {
   easel = easel_for(canvas) else return
+  game = Game(1)
+  var actors = [Actor(game, :pip), Actor(game, :juno)]
+  var last_frame = await Window.next_frame()
   loop {
     now = await Window.next_frame()
-    easel.fit()
-    paint(easel, now / 1000.0)
-  }
-}
 
-fn paint(easel: Easel, seconds: F64) {
-  pen = easel.pen
-  easel.paste(easel.behind)
-  sponge.draw_light(pen, 3.0, seconds)
-  easel.paste(easel.lattice)
-  sponge.draw_ridges(pen, 3.0)
-  for door in Door.all { sponge.draw_door(pen, door, 1.0, false) }
-  backdrop.draw_snow(pen, seconds)
+    // A hidden tab gets no frames, so a long gap counts as a short one.
+    elapsed = min(now - last_frame, 500.0) / 1000.0
+    last_frame = now
+    for who in Who.all { actors[Int(who)].follow(who, game.shrimp(who), 0.0, elapsed) }
+    easel.fit()
+    Frame {
+      game,
+      home: game.home,
+      larder: 0,
+      actors,
+      chosen: :pip,
+      tide_share: 0.0,
+      seconds: now / 1000.0,
+    }.paint(easel)
+  }
 }

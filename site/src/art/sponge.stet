@@ -11,7 +11,7 @@ const foot = 650.0
 const rows = 22
 const columns = 10
 
-fn half_width(y: F64) -> F64 { 104.0 - 64.0 * ((y - 260.0) / 390.0).powi(2) }
+pub fn half_width(y: F64) -> F64 { 104.0 - 64.0 * ((y - 260.0) / 390.0).powi(2) }
 
 // A point on the wall. `turn` is 0 at the left edge and 1 at the right, and goes on to 2 round the
 // back. The near side dips, since the sponge is seen from a little above.

@@ -1,0 +1,99 @@
+// Where the shrimp are from one frame to the next. The rules move in whole tides, and this fills in
+// the swimming between them.
+import math { pi, tau }
+import ./art/brush { ease }
+import ./art/creature { Pose }
+import ./art/sponge
+import ./rules/doors { Door }
+import ./rules/game { Game, Who }
+import ./rules/point { Point, point }
+import ./rules/seafloor { Site }
+import ./rules/shrimp { Activity, Shrimp }
+
+pub const husk_seconds = 4.0
+
+// A shell that has been shed, `age` seconds ago.
+pub data Husk { pose: Pose, age: F64 = 0.0 }
+
+pub data Actor { pose: Pose, shell_width: Int, husk: Husk? = none }
+
+pub fn Actor.new(game: Game, who: Who) -> Actor {
+  width = game.shrimp(who).stage.width
+  facing = if who == :pip { 1.0 } else { -1.0 }
+  Actor {
+    pose: Pose { at: perch(who, F64(width)), width_mm: F64(width), facing },
+    shell_width: width,
+  }
+}
+
+// How far a shrimp is through what it's doing, from 0 to 1.
+pub fn progress(shrimp: Shrimp, tide_share: F64) -> F64 {
+  (F64(shrimp.tides_spent) + tide_share) / F64(shrimp.activity.tides())
+}
+
+pub fn Actor.follow(edit self, who: Who, shrimp: Shrimp, tide_share: F64, elapsed: F64) {
+  if shrimp.stage.width > @shell_width { @husk = Husk { pose: @pose } }
+  @shell_width = shrimp.stage.width
+  if edit @husk is some(husk) { husk.age += elapsed }
+  @pose.width_mm = approach(@pose.width_mm, F64(@shell_width), elapsed * 5.0)
+
+  share = progress(shrimp, tide_share)
+  home = perch(who, @pose.width_mm)
+  at = position(shrimp.activity, home, share)
+  heading = position(shrimp.activity, home, share + 0.01) - at
+  @pose.beat += elapsed * if at.distance_to(@pose.at) > 0.5 { 22.0 } else { 4.0 }
+  @pose.at = at
+  @turn_toward(heading, elapsed)
+}
+
+fn Actor.turn_toward(edit self, heading: Point, elapsed: F64) {
+  way = if heading.x.abs() > 0.05 { heading.x } else { @pose.facing }
+  @pose.facing = approach(@pose.facing, 1.0.copysign(way), elapsed * 16.0)
+  tilt = heading.y.atan2(heading.x.abs() + 0.3).clamp(-1.0, 1.0)
+  @pose.tilt = approach(@pose.tilt, tilt + (@pose.beat * 0.3).sin() * 0.06, elapsed * 20.0)
+}
+
+pub fn approach(value: F64, target: F64, rate: F64) -> F64 {
+  target + (value - target) * (-rate).exp()
+}
+
+// The pair moves up into the wide part of the sponge as it grows.
+fn perch(who: Who, width_mm: F64) -> Point {
+  grown = (width_mm - 4.0) / 8.0
+  match who {
+    :pip => point(480.0, 480.0).toward(point(496.0, 392.0), grown)
+    :juno => point(526.0, 436.0).toward(point(508.0, 292.0), grown)
+  }
+}
+
+fn position(activity: Activity, home: Point, share: F64) -> Point {
+  match activity {
+    :idle | :resting => home
+    :tending => home + point((share * tau).sin() * 30.0, (share * pi).sin() * -60.0)
+    :clearing(door) => {
+      sill = door.at - point(sponge.outward(door) * 14.0, 0.0)
+      home.toward(sill, ease(min(share, 1.0 - share) * 4.0))
+    }
+    :leaving(door, site) => along_route(home, door, site, share)
+    :gathering(site) => above(site)
+    :returning(door, site) => along_route(home, door, site, 1.0 - share)
+  }
+}
+
+fn above(site: Site) -> Point { site.at() - point(0.0, 34.0) }
+
+// Two curves that meet in the door, and are level there, so that a shrimp goes straight through it.
+pub fn along_route(home: Point, door: Door, site: Site, share: F64) -> Point {
+  (inside, outside) = (home.distance_to(door.at), door.at.distance_to(above(site)))
+  swum = ease(share) * (inside + outside)
+  out = point(sponge.outward(door), 0.0)
+  if swum < inside {
+    return curve(home, door.at - out * 70.0, door.at, swum / inside)
+  }
+
+  curve(door.at, door.at + out * 110.0, above(site), (swum - inside) / outside)
+}
+
+fn curve(from: Point, pull: Point, to: Point, share: F64) -> Point {
+  from.toward(pull, share).toward(pull.toward(to, share), share)
+}

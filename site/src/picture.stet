@@ -1,0 +1,116 @@
+// Paints one frame of a game, from back to front.
+import browser
+import ./art/backdrop
+import ./art/brush { Pen, ease }
+import ./art/creature { Pose }
+import ./art/easel { Easel }
+import ./art/sponge
+import ./art/things
+import ./cast { Actor, husk_seconds, progress }
+import ./rules/doors { Door, fits }
+import ./rules/game { Game, Who }
+import ./rules/point { Point, point }
+import ./rules/seafloor { Furnishing, Patch, Site }
+import ./rules/shrimp { Activity, Shrimp }
+import ./rules/years { Home }
+
+const larder_at = point(502.0, 606.0)
+const niches: [Point; 3] = [point(502.0, 536.0), point(464.0, 192.0), point(540.0, 186.0)]
+
+// `tide_share` is how much of the next tide has passed. Doors that `chosen` has outgrown are
+// marked.
+pub data Frame {
+  game: Game,
+  home: Home,
+  larder: Int,
+  actors: [Actor; 2],
+  chosen: Who,
+  tide_share: F64,
+  seconds: F64,
+}
+
+pub fn Frame.paint(self, easel: Easel) {
+  pen = easel.pen
+  health = F64(@home.health) - @unfinished(:tending)
+  easel.paste(easel.behind)
+  sponge.draw_light(pen, health, @seconds)
+  @paint_food(pen)
+  for furnishing in Furnishing.all {
+    things.draw_furnishing(pen, furnishing, @place_of(furnishing), @seconds)
+  }
+
+  for who in Who.all { @paint_shrimp(pen, who) }
+  easel.paste(easel.lattice)
+  sponge.draw_ridges(pen, health)
+  for door in Door.all { @paint_door(pen, door) }
+  backdrop.draw_snow(pen, @seconds)
+}
+
+// The rules count a job as soon as it's begun, so this is how much of it shouldn't show yet.
+fn Frame.unfinished(self, job: Activity) -> F64 {
+  @game.pair.sum(shrimp => if shrimp.activity == job {
+    1.0 - ease(progress(shrimp, @tide_share))
+  } else {
+    0.0
+  })
+}
+
+fn is_yet_to_collect(shrimp: Shrimp, site: Site) -> Bool {
+  shrimp.activity.site() == site and shrimp.activity is not :returning(_, _)
+}
+
+fn Frame.paint_food(self, pen: Pen) {
+  for patch in Patch.all {
+    set_aside = @game.pair.sum(shrimp => if is_yet_to_collect(shrimp, :patch(patch)) {
+      shrimp.food
+    } else {
+      0
+    })
+
+    things.draw_patch(pen, patch, @game.food_at(patch) + set_aside, @seconds)
+  }
+
+  things.draw_heap(pen, larder_at, @larder)
+}
+
+fn Frame.place_of(self, furnishing: Furnishing) -> Point {
+  niche = @home.furnishings.find(furnishing) else return furnishing.at
+  for i, shrimp in @game.pair {
+    if is_yet_to_collect(shrimp, :find(furnishing)) { return furnishing.at }
+    if shrimp.activity.site() == :find(furnishing) {
+      // It's let go at the very end of the trip, and drifts to its niche.
+      let_go = ease((progress(shrimp, @tide_share) - 0.8) * 5.0)
+      return @actors[i].pose.grip().toward(niches[niche], let_go)
+    }
+  }
+
+  niches[niche]
+}
+
+fn Frame.paint_shrimp(self, pen: Pen, who: Who) {
+  (actor, shrimp) = (@actors[Int(who)], @game.shrimp(who))
+  if actor.husk is some(husk) and husk.age < husk_seconds {
+    pen.global_alpha = 0.6 * (1.0 - husk.age / husk_seconds)
+    brush.glow(pen, husk.pose.at, 50.0 + husk.age * 40.0, "255 255 255", 0.5)
+    risen = husk.pose.at - point(0.0, husk.age.sqrt() * 30.0)
+    creature.draw(pen, Pose { ..husk.pose, at: risen }, creature.husk_colors)
+    pen.global_alpha = 1
+  }
+
+  if who == @chosen and @game.needs_orders(who) {
+    radius = 30.0 + actor.pose.width_mm * 7.0
+    brush.glow(pen, actor.pose.at, radius, "255 240 220", 0.42 + (@seconds * 3.0).sin() * 0.1)
+  }
+
+  creature.draw(pen, actor.pose, creature.colors_of(who))
+  if shrimp.activity is :returning(_, _) { things.draw_heap(pen, actor.pose.grip(), shrimp.food) }
+}
+
+fn Frame.paint_door(self, pen: Pen, door: Door) {
+  silt = if @home.cleared.has(door) { @unfinished(:clearing(door)) } else { 1.0 }
+  if silt < 0.3 {
+    sponge.draw_current(pen, door, @game.sea.current(door), @seconds)
+  }
+
+  sponge.draw_door(pen, door, silt, not fits(@game.shrimp(@chosen).stage, door))
+}
