@@ -1,9 +1,24 @@
 // A game about two shrimp who grow too big to leave their glass sponge.
+import ./orders { Places }
+import ./play
 import ./scene { Scene }
+import ./wording
 
 view Page() {
   <div class="game dark">
     <header><h1>"Too Big for the Door"</h1></header>
-    <main class="stage"><Scene/></main>
+    <main>
+      <div class="stage"><Scene/><Prompt/></div>
+      <div class="overlay"><Places/></div>
+    </main>
+  </div>
+}
+
+view Prompt() {
+  <div class="prompt {play.chosen.name}" role="status">
+    if play.game.needs_orders(play.chosen) {
+      <h2>"What should " <em>{play.chosen.label}</em> " do?"</h2>
+      if play.considered is some(order) { <p>{wording.explain(play.game, play.chosen, order)}</p> }
+    }
   </div>
 }

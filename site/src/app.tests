@@ -1,8 +1,35 @@
-import test_tabs { css, open_tab, wait }
+import test_tabs { css, wait }
+import ./helpers { open_game, text_of }
 
-test "the page opens on the deep sea" with test_tabs {
-  tab = open_tab("/")
-  wait(100ms)
+with test_tabs
+
+test "the page opens on the deep sea" {
+  tab = open_game()
+  wait(1s)
   water = tab.color_at(css("canvas"), 300.0, 20.0)
   expect water.a == 255 and water.b > water.r
+}
+
+test "each shrimp is asked in turn, and again when it's home" {
+  tab = open_game()
+  expect text_of(tab, ".prompt h2") == "What should Pip do?"
+  tab.click("Kelp fall")
+  expect text_of(tab, ".prompt h2") == "What should Juno do?"
+  tab.click("Snow drift")
+  expect text_of(tab, ".prompt h2") == ""
+  wait(3s)
+  expect text_of(tab, ".prompt h2") == "What should Juno do?"
+}
+
+test "pointing at a place says what would happen there, or why it can't" {
+  tab = open_game()
+  expect text_of(tab, "[aria-label='Snow drift'] small") == "+3 food · 5 tides"
+  tab.hover("Snow drift")
+  expect text_of(tab, ".prompt p")
+    == "Bring home 3 of the 9 food here. Out and back by the Pinhole."
+  tab.click("Pinhole")
+  expect text_of(tab, ".prompt") == "What should Pip do? That takes 2 food, and the larder has 0."
+  tab.tap("Anchor stone")
+  expect text_of(tab, ".prompt p")
+    == "The anchor stone holds firm in seaquakes, but it weighs 10, and Pip can carry 3."
 }

@@ -8,7 +8,7 @@ import ./art/sponge
 import ./art/things
 import ./cast { Actor, husk_seconds, progress }
 import ./rules/doors { Door, fits }
-import ./rules/game { Game, Who }
+import ./rules/game { Game, Order, Who }
 import ./rules/point { Point, point }
 import ./rules/seafloor { Furnishing, Patch, Site }
 import ./rules/shrimp { Activity, Shrimp }
@@ -25,6 +25,7 @@ pub data Frame {
   larder: Int,
   actors: [Actor; 2],
   chosen: Who,
+  considered: Order?,
   tide_share: F64,
   seconds: F64,
 }
@@ -34,6 +35,7 @@ pub fn Frame.paint(self, easel: Easel) {
   health = F64(@home.health) - @unfinished(:tending)
   easel.paste(easel.behind)
   sponge.draw_light(pen, health, @seconds)
+  if @considered is some(order) { @paint_preview(pen, order) }
   @paint_food(pen)
   for furnishing in Furnishing.all {
     things.draw_furnishing(pen, furnishing, @place_of(furnishing), @seconds)
@@ -113,4 +115,19 @@ fn Frame.paint_door(self, pen: Pen, door: Door) {
   }
 
   sponge.draw_door(pen, door, silt, not fits(@game.shrimp(@chosen).stage, door))
+}
+
+// Shows where an order would take the chosen shrimp.
+fn Frame.paint_preview(self, pen: Pen, order: Order) {
+  if @game.refusal(@chosen, order) is not none { return }
+  if order is :clear(door) { brush.glow(pen, door.at, 56.0, "125 230 255", 0.6) }
+  :visit(site) = order else return
+  trip = @game.shrimp(@chosen).trip_to(site) else return
+  home = @actors[Int(@chosen)].pose.at
+  for door in [trip.out, trip.back] {
+    for step in 0..40 {
+      at = cast.along_route(home, door, site, (F64(step) + (@seconds * 2.0).floor_mod(1.0)) / 40.0)
+      brush.dot(pen, at, 1.7, creature.colors_of(@chosen).shell)
+    }
+  }
 }

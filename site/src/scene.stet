@@ -3,7 +3,8 @@ import browser
 import ./art/easel { easel_for }
 import ./cast { Actor }
 import ./picture { Frame }
-import ./rules/game { Game, Who }
+import ./play
+import ./rules/game { Who }
 
 pub view Scene() {
   <canvas
@@ -15,25 +16,32 @@ pub view Scene() {
 
 fn animate(canvas: HTMLCanvasElement) {
   easel = easel_for(canvas) else return
-  game = Game(1)
-  var actors = [Actor(game, :pip), Actor(game, :juno)]
+  var actors = [Actor(play.game, :pip), Actor(play.game, :juno)]
   var last_frame = await Window.next_frame()
   loop {
+    easel.fit()
+    frame_at(last_frame / 1000.0, actors).paint(easel)
     now = await Window.next_frame()
 
     // A hidden tab gets no frames, so a long gap counts as a short one.
     elapsed = min(now - last_frame, 500.0) / 1000.0
     last_frame = now
-    for who in Who.all { actors[Int(who)].follow(who, game.shrimp(who), 0.0, elapsed) }
-    easel.fit()
-    Frame {
-      game,
-      home: game.home,
-      larder: 0,
-      actors,
-      chosen: :pip,
-      tide_share: 0.0,
-      seconds: now / 1000.0,
-    }.paint(easel)
+    play.pass_time(elapsed)
+    for who in Who.all {
+      actors[Int(who)].follow(who, play.game.shrimp(who), play.tide_share, elapsed)
+    }
+  }
+}
+
+fn frame_at(seconds: F64, actors: [Actor; 2]) -> Frame {
+  Frame {
+    game: play.game,
+    home: play.game.home,
+    larder: play.game.larder,
+    actors,
+    chosen: play.chosen,
+    considered: play.considered,
+    tide_share: play.tide_share,
+    seconds,
   }
 }

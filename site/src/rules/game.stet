@@ -65,10 +65,14 @@ pub fn Game.haul(self, who: Who, patch: Patch) -> Int {
 
 // Why this order can't be given now, or none if it can.
 pub fn Game.refusal(self, who: Who, order: Order) -> Refusal? {
-  shrimp = @shrimp(who)
   if @is_over() { return :game_over }
-  if not shrimp.is_idle() { return :busy }
+  if not @shrimp(who).is_idle() { return :busy }
+  @obstacle(who, order)
+}
 
+// What would stand in the way of this order even if the shrimp were free.
+pub fn Game.obstacle(self, who: Who, order: Order) -> Refusal? {
+  shrimp = @shrimp(who)
   match order {
     :visit(:patch(patch)) if @food_at(patch) == 0 => :already_done
     :visit(:find(find)) if @home.furnishings.has(find) => :already_done

@@ -34,6 +34,13 @@ pub fn Site.at(self) -> Point {
   }
 }
 
+pub fn Site.label(self) -> Text {
+  match self {
+    :patch(patch) => patch.label
+    :find(furnishing) => furnishing.label
+  }
+}
+
 fn distance(door: Door, site: Site) -> F64 {
   hearth.distance_to(door.at) + door.at.distance_to(site.at())
 }

@@ -161,3 +161,12 @@ pub fn Shrimp.stage_outside(self) -> Stage {
 pub fn Shrimp.is_postponing(self) -> Bool {
   @is_molt_due and @activity is :gathering(_) | :returning(_, _)
 }
+
+pub data Trip { out: Door, back: Door, tides: Int }
+
+// The trip that it would make to a site, or none if it can't get out.
+pub fn Shrimp.trip_to(self, site: Site) -> Trip? {
+  out = try best_door(@stage, site)
+  back = try best_door(@stage_outside(), site)
+  Trip { out, back, tides: swim_tides(out, site) + gathering_tides + swim_tides(back, site) }
+}

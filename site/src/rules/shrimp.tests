@@ -67,3 +67,12 @@ test "stage_outside foretells the size at which a shrimp gathers" (
   shrimp.set_out(site, 0)
   expect follow(edit shrimp).has((:gathering(site), foretold))
 }
+
+test "a trip goes just as trip_to foretold" (stage: Stage, site: Site, has_eaten: Bool) {
+  var shrimp = Shrimp { stage, is_molt_due: has_eaten and stage != :adult }
+  trip = shrimp.trip_to(site) else return
+  shrimp.set_out(site, 0)
+  expect shrimp.activity == :leaving(trip.out, site)
+  seen = follow(edit shrimp).map(step => step.0)
+  expect seen.size == trip.tides and seen.has(:returning(trip.back, site))
+}

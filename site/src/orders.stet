@@ -1,0 +1,72 @@
+// The buttons that give orders.
+import ./art/easel { scene_height, scene_width }
+import ./play
+import ./rules/doors { Door }
+import ./rules/game { Order }
+import ./rules/point { Point }
+import ./rules/seafloor { Furnishing, Patch, Site, is_left }
+import ./wording
+
+// A refused order's button isn't disabled, since pressing it is how to find out why.
+pub view OrderButton(order: Order, label: Str, tag: Str) {
+  <button
+    class="plain order"
+    class.refused={play.game.refusal(play.chosen, order) is not none}
+    aria-label={label}
+    aria-description={tag}
+    on.click={play.give(order)}
+    on.pointermove={play.consider(order)}
+    on.focus={play.consider(order)}
+    on.pointerleave={play.consider(none)}
+    on.blur={play.consider(none)}
+  >
+    <span><b>{label}</b>" "<small>{tag}</small></span>
+  </button>
+}
+
+// These lie over the things in the scene. On a narrow screen they're listed under it instead.
+pub view Places() {
+  <div class="places">
+    <section class="patches">
+      <h2>"Forage"</h2>
+      for patch in Patch.all { <SiteButton site={:patch(patch)}/> }
+    </section>
+    <section class="doors">
+      <h2>"Clear a door"</h2>
+      for door in Door.all {
+        <Pinned at={door.at}>
+          <OrderButton
+            order={:clear(door)}
+            label={door.label}
+            tag={wording.door_tag(play.game, play.chosen, door)}
+          />
+        </Pinned>
+      }
+    </section>
+    <section class="finds">
+      <h2>"Furnish"</h2>
+      for find in Furnishing.all { <SiteButton site={:find(find)}/> }
+    </section>
+  </div>
+}
+
+view SiteButton(site: Site) {
+  <Pinned at={site.at()}>
+    <OrderButton
+      order={:visit(site)}
+      label={site.label()}
+      tag={wording.site_tag(play.game, play.chosen, site)}
+    />
+  </Pinned>
+}
+
+view Pinned(at: Point, children: view()) {
+  <div
+    class="pinned"
+    class.left={is_left(at)}
+    style.left="{at.x / scene_width * 100.0}%"
+    style.top="{at.y / scene_height * 100.0}%"
+  >
+    children()
+  </div>
+}
