@@ -17,7 +17,7 @@
 }
 
 body { margin: 0; background: var(--abyss); color: var(--foam) }
-h1, h2 { font-weight: 500; letter-spacing: 0 }
+h1, h2 { font-family: var(--font-heading); font-weight: 500; letter-spacing: 0 }
 
 /* The frame */
 .game {
@@ -94,3 +94,57 @@ main { display: grid; grid-template: minmax(0, 1fr) / minmax(0, 1fr) 19.5rem }
 .order.refused span { border-color: transparent; background: rgb(6 18 36 / 0.2); color: var(--mist) }
 .order.refused small { color: var(--mist) }
 .order.refused b { font-weight: 400 }
+
+/* The panel */
+aside {
+  display: flex;
+  flex-direction: column;
+  gap: 0.6rem;
+  padding: 0.8rem;
+  overflow-y: auto;
+  border-left: 1px solid var(--edge);
+  font-size: 0.875rem;
+}
+aside p, aside h2, aside dl, aside dd { margin: 0 }
+aside small, dialog small { color: var(--mist) }
+.shrimp {
+  flex: none;
+  display: grid;
+  gap: 0.2rem;
+  width: 100%;
+  padding: 0.5rem 0.75rem;
+  border: 1px solid var(--edge);
+  border-radius: var(--radius);
+  background: var(--slate);
+  text-align: left;
+  opacity: 1;
+}
+.shrimp[aria-pressed="true"] { border-color: var(--shell); box-shadow: 0 0 14px -4px var(--shell) }
+.shrimp > span { display: flex; justify-content: space-between; align-items: baseline }
+.shrimp em { color: var(--shell); font: italic 1.35rem var(--font-heading) }
+.gauge { width: 100% }
+.gauge circle { fill: none; stroke: var(--foam); stroke-width: 0.5 }
+.gauge .body { fill: var(--shell); stroke: none; transition: r 0.5s }
+.gauge .lost { opacity: 0.3 }
+.gauge .closing .door { stroke: var(--lost); stroke-dasharray: 1 1 }
+.gauge path { stroke: var(--foam); stroke-width: 0.5 }
+.chores { --tint: var(--shell); display: grid; grid-template-columns: repeat(3, 1fr); gap: 0.4rem }
+.chores .order { padding: 0 }
+.chores .order span { padding: 0.55rem 0; background: var(--slate); font-size: 0.95rem }
+.stores div { display: flex; justify-content: space-between; align-items: baseline; padding: 0.25rem; border-bottom: 1px solid #16304b }
+.stores dt { color: var(--mist) }
+.stores dd { font-weight: 600; font-variant-numeric: tabular-nums }
+.stores .larder dd { color: var(--food); font-size: 1.3rem }
+.forecast { margin-top: auto; padding: 0.4rem; color: var(--mist); text-align: center }
+.forecast small { display: block; margin-top: 0.5rem; line-height: 1.35 }
+.forecast strong { display: block; color: var(--young); font: 2.4rem/1.15 var(--font-heading) }
+.toasts { --toasts-inset: auto 0.8rem 0.8rem auto; max-width: 18rem }
+
+/* Dialogs */
+dialog, .toast { border: 1px solid var(--edge); background: var(--slate); color: var(--foam) }
+dialog h2 { font-size: 1.6rem }
+dialog::backdrop { background: rgb(3 10 22 / 0.55) }
+dialog footer { display: flex; flex-wrap: wrap; justify-content: end; gap: 0.5rem; margin-top: 1rem }
+.losses { padding: 0; list-style: none }
+.losses li { display: grid; margin: 0.4rem 0; padding: 0.4rem 0.75rem; border-radius: 8px; background: var(--abyss) }
+.losses .last-chance { color: var(--lost) }

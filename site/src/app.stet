@@ -1,4 +1,8 @@
 // A game about two shrimp who grow too big to leave their glass sponge.
+import widgets/toasts
+import widgets/tooltips
+import ./molt { MoltOffer }
+import ./panel { Panel }
 import ./orders { Places }
 import ./play
 import ./scene { Scene }
@@ -10,7 +14,11 @@ view Page() {
     <main>
       <div class="stage"><Scene/><Prompt/></div>
       <div class="overlay"><Places/></div>
+      <Panel/>
     </main>
+    if play.molt_offer is some(who) { <MoltOffer who={who}/> }
+    <toasts.ToastList/>
+    <tooltips.Tooltips/>
   </div>
 }
 

@@ -1,4 +1,4 @@
-import test_tabs { BrowserTab, css, open_blank_tab }
+import test_tabs { BrowserTab, becomes_true, css, open_blank_tab }
 
 // Frames are slow to paint without a GPU, so tests ask for few of them.
 pub fn open_game() -> BrowserTab {
@@ -9,3 +9,12 @@ pub fn open_game() -> BrowserTab {
 }
 
 pub fn text_of(tab: BrowserTab, selector: Str) -> Text { tab.texts(css(selector)).join(" | ") }
+
+// Presses each button in turn, and lets the tides run until someone needs an order again.
+pub fn order(tab: BrowserTab, buttons: [Str]) {
+  for button in buttons {
+    tab.click(button)
+    if button == "Molt" { tab.click(css("dialog .primary")) }
+    expect becomes_true(30s, () => tab.count(css(".prompt h2")) == 1)
+  }
+}

@@ -1,4 +1,5 @@
 // The game that's being played, and what the player is doing with it.
+import widgets/toasts
 import ./rules/game { Game, Order, Who }
 
 const tides_per_second = 3.0
@@ -11,6 +12,9 @@ pub var tide_share = 0.0
 // The order whose button has the pointer or the focus.
 pub var considered: Order? = none
 
+// The shrimp whose molt is waiting for a yes, while the exits that it would lose are listed.
+pub var molt_offer: Who? = none
+
 var preferred = Who.pip
 
 // The shrimp that the next order goes to.
@@ -21,6 +25,7 @@ pub live chosen = if not @game.needs_orders(@preferred)
   @preferred
 }
 
+pub fn choose(who: Who) { @preferred = who }
 pub fn consider(order: Order?) { @considered = order }
 
 pub fn give(order: Order) {
@@ -28,16 +33,39 @@ pub fn give(order: Order) {
 
   // A refused order stays on show, so that a finger, which can't hover, also learns why.
   @considered = order
-  if not @game.give(who, order) { return }
+  if @game.refusal(who, order) is not none { return }
   @considered = none
   @preferred = who
+  if order == :molt { @molt_offer = who } else { carry_out(who, order) }
 }
+
+pub fn answer_molt_offer(is_accepted: Bool) {
+  who = @molt_offer.take() else return
+  if is_accepted { carry_out(who, :molt) }
+}
+
+fn carry_out(who: Who, order: Order) { _ = @game.give(who, order) }
 
 pub fn pass_time(seconds: F64) {
   if not @game.is_running() { return }
   @tide_share += seconds * tides_per_second
   while @tide_share >= 1.0 {
-    @game.pass_tide()
+    pass_tide()
     @tide_share = if @game.is_running() { @tide_share - 1.0 } else { 0.0 }
+  }
+}
+
+fn pass_tide() {
+  before = copy @game
+  @game.pass_tide()
+
+  // When both come free at once, Pip is always asked first.
+  if @game.needs_orders(:pip) { @preferred = :pip }
+
+  for who in Who.all {
+    (was, now) = (before.shrimp(who), @game.shrimp(who))
+    if now.is_postponing() and not was.is_postponing() {
+      toasts.show("A molt out here would lock {who.label} out, so it can wait until home.")
+    }
   }
 }

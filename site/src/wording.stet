@@ -78,3 +78,18 @@ fn excuse(game: Game, who: Who, order: Order, refusal: Refusal) -> Text {
     else => "The sponge is in perfect health."
   }
 }
+
+pub fn doing(shrimp: Shrimp) -> Text {
+  match shrimp.activity {
+    :idle if shrimp.stage == :adult => "Home for good"
+    :idle => "Ready"
+    :resting => "Resting"
+    :tending => "Tending the sponge"
+    :clearing(door) => "Clearing the {door.label}"
+    :leaving(_, site) => "Off to the {site.label().lower_ascii()}"
+    :gathering(site) => "At the {site.label().lower_ascii()}"
+    :returning(door, _) => "Home by the {door.label}"
+  }
+}
+
+pub fn name_doors(doors: [Door]) -> Text { doors.map(door => "the {door.label}").join(" and ") }

@@ -152,9 +152,14 @@ fn Shrimp.molt_if_due(edit self) {
   @is_molt_due = false
 }
 
+// Its size after the molt that it has eaten for, if any.
+pub fn Shrimp.coming_stage(self) -> Stage {
+  if @is_molt_due { next_stage(@stage) } else { @stage }
+}
+
 // The size that it will be once it has reached a site, and molted there if it safely can.
 pub fn Shrimp.stage_outside(self) -> Stage {
-  if @is_molt_due and next_stage(@stage) != :adult { next_stage(@stage) } else { @stage }
+  if @coming_stage() == :adult { @stage } else { @coming_stage() }
 }
 
 // Whether it has put off a molt until it's home.

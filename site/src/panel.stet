@@ -1,0 +1,73 @@
+// Beside the scene while they're young: the two shrimp, their chores and what they've arranged.
+import ./gauge { Gauge }
+import ./orders { OrderButton }
+import ./play
+import ./rules/doors { exits }
+import ./rules/game { Order, Who, max_furnishings }
+import ./rules/years { appetite, full_health, total_young }
+import ./wording
+
+pub view Panel() {
+  <aside>
+    for who in Who.all { <Card who={who}/> }
+    <div class="chores {play.chosen.name}">
+      <OrderButton order={:molt} label="Molt" tag={price(:molt)}/>
+      <OrderButton order={:tend} label="Tend" tag={price(:tend)}/>
+      <OrderButton order={:rest} label="Rest" tag="free"/>
+    </div>
+    <Stores/>
+    <Forecast/>
+  </aside>
+}
+
+fn price(order: Order) -> Text {
+  if play.game.obstacle(play.chosen, order) == :already_done { return "done" }
+  "{play.game.cost(play.chosen, order)} food"
+}
+
+view Card(who: Who) {
+  live shrimp = play.game.shrimp(who)
+  live is_free = play.game.needs_orders(who)
+
+  <button
+    class="plain shrimp {who.name}"
+    aria-pressed={@is_free and play.chosen == who}
+    disabled={not @is_free}
+    on.click={play.choose(who)}
+  >
+    <span><em>{who.label}</em>" {wording.doing(@shrimp)}"</span>
+    <Gauge stage={@shrimp.stage} is_molting={@shrimp.is_molt_due}/>
+    <small>
+      "{@shrimp.stage.width} mm · carries {@shrimp.stage.load} · "
+      {exits(@shrimp.stage).size.with_noun("exit", "exits")}
+      if @shrimp.is_postponing() { " · molt put off" } else if @shrimp.is_molt_due { " · molt due" }
+    </small>
+  </button>
+}
+
+view Stores() {
+  live home = play.game.home
+
+  <dl class="stores">
+    <div class="larder"><dt>"Larder"</dt><dd>"{play.game.larder} food"</dd></div>
+    <div><dt>"Current"</dt><dd>"{@home.flow(play.game.sea)}"</dd></div>
+    <div><dt>"Sponge health"</dt><dd>"{@home.health} of {full_health}"</dd></div>
+    <div><dt>"Furnishings"</dt><dd>"{@home.furnishings.size} of {max_furnishings}"</dd></div>
+  </dl>
+}
+
+view Forecast() {
+  live future = play.game.future()
+  live harvest = play.game.home.flow(play.game.sea) * play.game.home.health
+
+  <div class="forecast">
+    <p>
+      "If both were shut in this year: "
+      <strong>"{total_young(@future).with_commas()} young"</strong>
+      " over {@future.size.with_noun("year", "years")}"
+    </p>
+    <small>
+      "Current × health brings {@harvest} food a year. They eat {appetite}, and the rest becomes young."
+    </small>
+  </div>
+}
