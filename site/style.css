@@ -140,6 +140,43 @@ aside small, dialog small { color: var(--mist) }
 .forecast strong { display: block; color: var(--young); font: 2.4rem/1.15 var(--font-heading) }
 .toasts { --toasts-inset: auto 0.8rem 0.8rem auto; max-width: 18rem }
 
+/* The years */
+.timeline { flex: 1; display: flex; align-items: center; gap: 0.75rem; min-width: 0 }
+.timeline p { display: grid; flex: none; width: 6rem; margin: 0; line-height: 1.2; text-align: right }
+.timeline small { color: var(--mist) }
+.timeline ol { flex: 1; display: flex; gap: 3px; min-width: 0; margin: 0; padding: 0 }
+.timeline li {
+  flex: 1;
+  display: grid;
+  place-content: center;
+  min-width: 0;
+  height: 1.8rem;
+  margin: 0;
+  border-radius: 5px;
+  background: linear-gradient(#2a6a8c, #2a6a8c) no-repeat #10263f;
+  color: var(--lost);
+  cursor: help;
+  transition: background-color 0.6s, background-size 0.35s linear;
+}
+.timeline .weather-calm, .timeline .sheltered { color: var(--mist) }
+.timeline .weather-bloom { color: var(--food) }
+.timeline .bred { background-color: #5c4038 }
+.chronicle .forecast { margin: 0 }
+.chronicle .forecast strong { font-size: 3.6rem }
+.chronicle ol { margin: 0; padding: 0 }
+.chronicle li {
+  display: flex;
+  justify-content: space-between;
+  align-items: center;
+  margin: 0;
+  padding: 0.4rem 0 0.55rem;
+  background: linear-gradient(90deg, #ff98a1, #ffc266) no-repeat left bottom;
+  line-height: 1.25;
+}
+.chronicle li small { display: block }
+.chronicle li b { color: var(--young); font: 1.3rem var(--font-heading) }
+.chronicle footer { display: grid; gap: 0.4rem; margin-top: auto; text-align: center }
+
 /* Dialogs */
 dialog, .toast { border: 1px solid var(--edge); background: var(--slate); color: var(--foam) }
 dialog h2 { font-size: 1.6rem }

@@ -3,6 +3,8 @@ import widgets/toasts
 import widgets/tooltips
 import ./molt { MoltOffer }
 import ./panel { Panel }
+import ./chronicle { Caption, Chronicle }
+import ./timeline { Timeline }
 import ./orders { Places }
 import ./play
 import ./scene { Scene }
@@ -10,11 +12,15 @@ import ./wording
 
 view Page() {
   <div class="game dark">
-    <header><h1>"Too Big for the Door"</h1></header>
+    <header><h1>"Too Big for the Door"</h1><Timeline/></header>
     <main>
       <div class="stage"><Scene/><Prompt/></div>
-      <div class="overlay"><Places/></div>
-      <Panel/>
+      if play.game.is_over() {
+        <Chronicle/>
+      } else {
+        <div class="overlay"><Places/></div>
+        <Panel/>
+      }
     </main>
     if play.molt_offer is some(who) { <MoltOffer who={who}/> }
     <toasts.ToastList/>
@@ -24,7 +30,9 @@ view Page() {
 
 view Prompt() {
   <div class="prompt {play.chosen.name}" role="status">
-    if play.game.needs_orders(play.chosen) {
+    if play.game.is_over() {
+      <Caption/>
+    } else if play.game.needs_orders(play.chosen) {
       <h2>"What should " <em>{play.chosen.label}</em> " do?"</h2>
       if play.considered is some(order) { <p>{wording.explain(play.game, play.chosen, order)}</p> }
     }

@@ -18,3 +18,12 @@ pub fn order(tab: BrowserTab, buttons: [Str]) {
     expect becomes_true(30s, () => tab.count(css(".prompt h2")) == 1)
   }
 }
+
+// A whole youth in sea 1, of 47 tides. They gather 82 food, and spend 56 on molts and 4 on doors.
+pub fn raise_both(tab: BrowserTab) {
+  order(tab, ["Worm bed", "Worm bed", "Pinhole", "Keyhole", "Snow drift", "Snow drift"])
+  order(tab, ["Molt", "Sea lantern", "Molt", "Kelp fall"])
+  order(tab, ["Kelp fall", "Kelp fall"])
+  for _ in 0..2 { order(tab, ["Molt", "Whale bone", "Molt", "Whale bone"]) }
+  order(tab, ["Molt", "Rest", "Molt", "Rest"])
+}

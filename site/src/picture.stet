@@ -4,6 +4,8 @@ import ./art/backdrop
 import ./art/brush { Pen, ease }
 import ./art/creature { Pose }
 import ./art/easel { Easel }
+import ./art/seasons
+import ./passage { Passage }
 import ./art/sponge
 import ./art/things
 import ./cast { Actor, husk_seconds, progress }
@@ -22,7 +24,7 @@ const niches: [Point; 3] = [point(502.0, 536.0), point(464.0, 192.0), point(540.
 pub data Frame {
   game: Game,
   home: Home,
-  larder: Int,
+  passage: Passage,
   actors: [Actor; 2],
   chosen: Who,
   considered: Order?,
@@ -46,6 +48,8 @@ pub fn Frame.paint(self, easel: Easel) {
   sponge.draw_ridges(pen, health)
   for door in Door.all { @paint_door(pen, door) }
   backdrop.draw_snow(pen, @seconds)
+  seasons.draw_weather(pen, @passage, @seconds)
+  seasons.draw_young(pen, @passage, @seconds)
 }
 
 // The rules count a job as soon as it's begun, so this is how much of it shouldn't show yet.
@@ -72,7 +76,7 @@ fn Frame.paint_food(self, pen: Pen) {
     things.draw_patch(pen, patch, @game.food_at(patch) + set_aside, @seconds)
   }
 
-  things.draw_heap(pen, larder_at, @larder)
+  if @passage.begun_count() == 0 { things.draw_heap(pen, larder_at, @game.larder) }
 }
 
 fn Frame.place_of(self, furnishing: Furnishing) -> Point {

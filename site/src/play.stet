@@ -1,8 +1,14 @@
 // The game that's being played, and what the player is doing with it.
 import widgets/toasts
+import ./passage { Passage }
+import ./rules/years { Year }
 import ./rules/game { Game, Order, Who }
 
 const tides_per_second = 3.0
+const seconds_per_year = 2.4
+
+// There's a pause of this many years between the last molt and the first brood.
+const hush = 1.2
 
 pub var game = Game(1)
 
@@ -16,6 +22,10 @@ pub var considered: Order? = none
 pub var molt_offer: Who? = none
 
 var preferred = Who.pip
+var years_clock = -hush
+
+pub live settled_years: List<Year> = if @game.is_settled() { @game.future() } else { [] }
+pub live passage = Passage { years: @settled_years, clock: @years_clock }
 
 // The shrimp that the next order goes to.
 pub live chosen = if not @game.needs_orders(@preferred)
@@ -46,7 +56,11 @@ pub fn answer_molt_offer(is_accepted: Bool) {
 
 fn carry_out(who: Who, order: Order) { _ = @game.give(who, order) }
 
+// The extra years give the last brood time to spread out.
+pub fn skip_years() { @years_clock = F64(@settled_years.size + 2) }
+
 pub fn pass_time(seconds: F64) {
+  if @game.is_over() { @years_clock += seconds / seconds_per_year }
   if not @game.is_running() { return }
   @tide_share += seconds * tides_per_second
   while @tide_share >= 1.0 {

@@ -36,8 +36,8 @@ fn animate(canvas: HTMLCanvasElement) {
 fn frame_at(seconds: F64, actors: [Actor; 2]) -> Frame {
   Frame {
     game: play.game,
-    home: play.game.home,
-    larder: play.game.larder,
+    home: play.passage.latest()?.home else play.game.home,
+    passage: play.passage,
     actors,
     chosen: play.chosen,
     considered: play.considered,

@@ -28,6 +28,10 @@ pub table shelter_from(weather: Weather) -> Furnishing? {
   :calm or :bloom => none
 }
 
+pub fn Home.is_sheltered_from(self, weather: Weather) -> Bool {
+  shelter_from(weather) is some(shelter) and @furnishings.has(shelter)
+}
+
 // `number` counts from 1. `home` is as that year's weather left it, and `silted` is the door that a
 // storm blocked.
 pub data Year {
@@ -47,7 +51,7 @@ pub fn live_out(sea: Sea, arranged: Home, larder: Int, settled_year: Int) -> Lis
   var years = List<Year>(), home = arranged, leftovers = larder
   for number in settled_year + 1..=life_years {
     weather = sea.weather[number - 1]
-    is_sheltered = shelter_from(weather) is some(shelter) and home.furnishings.has(shelter)
+    is_sheltered = home.is_sheltered_from(weather)
     felt = if is_sheltered { Weather.calm } else { weather }
     silted = home.suffer(felt, sea)
     young = home.brood(home.harvest(felt, sea) + replace(edit leftovers, 0))

@@ -1,0 +1,43 @@
+import test_tabs { becomes_true, css, role, wait }
+import ./helpers { open_game, order, raise_both, text_of }
+
+with test_tabs
+
+test "once both are shut in, the years run and every brood is counted" {
+  set_time_limit(3m)
+  tab = open_game()
+  raise_both(tab)
+  expect text_of(tab, ".prompt h2") == "Too big for the door"
+  expect tab.count(css(".order")) == 0
+  expect becomes_true(40s, () => text_of(tab, ".prompt h2") == "A small family")
+
+  // They settle on the last tide of year 2, with a current of 9, a health of 3 and 22 food left
+  // over.
+  expect tab.texts(css(".chronicle li")) == [
+    "Year 3 Calm water 39",
+    "Year 4 A bloom brought half as much again 30",
+    "Year 5 A storm silted up the Pinhole 5",
+    "Year 6 Calm water 5",
+    "Year 7 Calm water 5",
+    "Year 8 Lean year, but they had the sea lantern 5",
+    "Year 9 A bloom brought half as much again 12",
+    "Year 10 Lean year, but they had the sea lantern 5",
+    "Year 11 A quake left the sponge's health at 1 0",
+    "Year 12 A quake left the sponge's health at 1 0",
+  ]
+  expect text_of(tab, ".forecast strong") == "106"
+  expect tab.count(css(".timeline .bred")) == 9
+}
+
+test "the timeline counts the tides, and tells of the weather to come" {
+  tab = open_game()
+  order(tab, ["Snow drift", "Rest"])
+  expect text_of(tab, ".timeline p") == "Year 1 of 12 tide 6 of 24"
+  for _ in 0..3 { order(tab, ["Kelp fall", "Rest"]) }
+  expect text_of(tab, ".timeline p") == "Year 2 of 12 tide 3 of 24"
+  tab.hover(css(".weather-storm"))
+  wait(1s)
+  expect tab.texts(role(:tooltip)) == [
+    "Year 5: Silt storm. If they've settled, the strongest clear door silts up for good, unless they have the feather broom.",
+  ]
+}

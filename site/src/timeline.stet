@@ -1,0 +1,64 @@
+// The twelve years of their lives, with the weather that each will bring.
+import icons { Icon }
+import ./play
+import ./rules/sea { Weather, life_years, tides_per_year }
+import ./rules/years { quake_damage, shelter_from }
+
+pub view Timeline() {
+  live year = play.passage.latest()?.number else play.game.year()
+
+  <div class="timeline">
+    <p>
+      <b>"Year {@year} of {life_years}"</b>
+      <small>
+        if play.game.is_over() {
+          " sea {play.game.sea.number}"
+        } else {
+          " tide {play.game.tide % tides_per_year + 1} of {tides_per_year}"
+        }
+      </small>
+    </p>
+    <ol>
+      for i, weather in play.game.sea.weather key i {
+        youth = (play.game.tide - i * tides_per_year).clamp(0, tides_per_year)
+        <li
+          class="weather-{weather.name}"
+          class.sheltered={is_sheltered(weather)}
+          class.bred={play.game.year() <= i < @year}
+          style.background-size="{youth * 100 / tides_per_year}% 100%"
+          tabindex="0"
+          aria-label="Year {i + 1}: {weather.label}"
+          data-tip="Year {i + 1}: {outlook(weather)}"
+        >
+          <WeatherIcon weather={weather}/>
+        </li>
+      }
+    </ol>
+  </div>
+}
+
+fn is_sheltered(weather: Weather) -> Bool { play.game.home.is_sheltered_from(weather) }
+
+view WeatherIcon(weather: Weather) {
+  match weather {
+    :calm => "·"
+    :bloom => <Icon name={icons.sparkles}/>
+    :lean => <Icon name={icons.moon}/>
+    :storm => <Icon name={icons.wind}/>
+    :quake => <Icon name={icons.activity}/>
+  }
+}
+
+fn outlook(weather: Weather) -> Text {
+  effect: Text = match weather {
+    :calm => return "Calm."
+    :bloom => "the sponge catches half as much again"
+    :lean => "the sponge catches half as much"
+    :storm => "the strongest clear door silts up for good"
+    :quake => "the sponge loses {quake_damage} health"
+  }
+
+  unless =
+    shelter_from(weather).map(shelter => ", unless they have the {shelter.label.lower_ascii()}")
+  "{weather.label}. If they've settled, {effect}{unless else ""}."
+}
