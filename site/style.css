@@ -35,6 +35,7 @@ h1, h2 { font-family: var(--font-heading); font-weight: 500; letter-spacing: 0 }
   border-bottom: 1px solid var(--edge);
 }
 h1 { margin: 0; font-size: 1.5rem; font-style: italic; white-space: nowrap }
+.tools { display: flex; gap: 0.15rem }
 main { display: grid; grid-template: minmax(0, 1fr) / minmax(0, 1fr) 19.5rem }
 .stage, .overlay { grid-area: 1 / 1; position: relative; container-type: size }
 .stage canvas { display: block; width: 100%; height: 100% }
@@ -176,6 +177,7 @@ aside small, dialog small { color: var(--mist) }
 .chronicle li small { display: block }
 .chronicle li b { color: var(--young); font: 1.3rem var(--font-heading) }
 .chronicle footer { display: grid; gap: 0.4rem; margin-top: auto; text-align: center }
+.chronicle footer p { color: var(--mist); line-height: 2.75rem }
 
 /* Dialogs */
 dialog, .toast { border: 1px solid var(--edge); background: var(--slate); color: var(--foam) }

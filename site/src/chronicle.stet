@@ -22,7 +22,14 @@ pub view Chronicle() {
       }
     </ol>
     <footer>
-      if not @is_done {
+      if @is_done {
+        sea = play.game.sea
+        <button class="primary" on.click={play.start(sea.number)}>"Try this sea again"</button>
+        <button on.click={play.start(sea.next_number())}>"On to sea {sea.next_number()}"</button>
+
+        // This line takes the place of Skip, so a double click there doesn't start a new game.
+        <p>"Your best in sea {sea.number} is {(play.best else 0).with_commas()}."</p>
+      } else {
         <button on.click={play.skip_years()}>"Skip to the end"</button>
       }
     </footer>

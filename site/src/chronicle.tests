@@ -26,7 +26,7 @@ test "once both are shut in, the years run and every brood is counted" {
     "Year 12 A quake left the sponge's health at 1 0",
   ]
   expect text_of(tab, ".forecast strong") == "106"
-  expect tab.count(css(".timeline .bred")) == 9
+  expect tab.count(css(".timeline .bred")) == 10
 }
 
 test "the timeline counts the tides, and tells of the weather to come" {

@@ -1,7 +1,10 @@
 // The game that's being played, and what the player is doing with it.
+import storage
 import widgets/toasts
 import ./passage { Passage }
-import ./rules/years { Year }
+import ./rules/years { Year, total_young }
+import ./rules/diary { Diary, Entry, Scores }
+import ./rules/sea { SeaNumber }
 import ./rules/game { Game, Order, Who }
 
 const tides_per_second = 3.0
@@ -10,7 +13,14 @@ const seconds_per_year = 2.4
 // There's a pause of this many years between the last molt and the first brood.
 const hush = 1.2
 
-pub var game = Game(1)
+live saved_diary = storage.slot("diary", Diary {})
+live scores = storage.slot("best", Scores {})
+
+// Each tab keeps its own diary and saves the whole of it, so that two games never get mixed.
+var diary: Diary = @saved_diary.value
+pub var game: Game = @diary.replay()
+
+pub live best: Int? = @scores.value.by_sea.get(@game.sea.number)
 
 // How much of the next tide has passed, from 0 to 1.
 pub var tide_share = 0.0
@@ -35,6 +45,16 @@ pub live chosen = if not @game.needs_orders(@preferred)
   @preferred
 }
 
+pub fn start(sea: SeaNumber) {
+  @diary = Diary { sea }
+  @saved_diary.set(@diary)
+  @game = Game(sea)
+  @tide_share = 0.0
+  @years_clock = -hush
+  @preferred = :pip
+  @considered = none
+}
+
 pub fn choose(who: Who) { @preferred = who }
 pub fn consider(order: Order?) { @considered = order }
 
@@ -54,7 +74,11 @@ pub fn answer_molt_offer(is_accepted: Bool) {
   if is_accepted { carry_out(who, :molt) }
 }
 
-fn carry_out(who: Who, order: Order) { _ = @game.give(who, order) }
+fn carry_out(who: Who, order: Order) {
+  if not @game.give(who, order) { return }
+  @diary.entries.push(Entry { who, order })
+  @saved_diary.set(@diary)
+}
 
 // The extra years give the last brood time to spread out.
 pub fn skip_years() { @years_clock = F64(@settled_years.size + 2) }
@@ -72,6 +96,7 @@ pub fn pass_time(seconds: F64) {
 fn pass_tide() {
   before = copy @game
   @game.pass_tide()
+  if @game.is_settled() { record_score() }
 
   // When both come free at once, Pip is always asked first.
   if @game.needs_orders(:pip) { @preferred = :pip }
@@ -82,4 +107,9 @@ fn pass_tide() {
       toasts.show("A molt out here would lock {who.label} out, so it can wait until home.")
     }
   }
+}
+
+fn record_score() {
+  (sea, young) = (@game.sea.number, total_young(@game.future()))
+  @scores.change(it => it.by_sea[sea] = max(it.by_sea.get(sea) else 0, young))
 }

@@ -18,7 +18,7 @@ pub fn Who.partner(self) -> Who {
 }
 
 pub type Order = visit(Site) | clear(Door) | tend | molt | rest
-pub type Refusal = game_over | busy | already_done | too_big | no_room | too_weak | too_poor
+pub type Refusal = busy | already_done | too_big | no_room | too_weak | too_poor
 
 // `home` includes work that's still under way, since work always gets finished, and so that both
 // shrimp can't be sent to do the same job.
@@ -65,9 +65,7 @@ pub fn Game.haul(self, who: Who, patch: Patch) -> Int {
 
 // Why this order can't be given now, or none if it can.
 pub fn Game.refusal(self, who: Who, order: Order) -> Refusal? {
-  if @is_over() { return :game_over }
-  if not @shrimp(who).is_idle() { return :busy }
-  @obstacle(who, order)
+  if @needs_orders(who) { @obstacle(who, order) } else { :busy }
 }
 
 // What would stand in the way of this order even if the shrimp were free.
@@ -134,7 +132,8 @@ pub fn Game.give(edit self, who: Who, order: Order) -> Bool {
 
 // An adult who can't tend the sponge has nothing to choose, so it doesn't hold up the tides.
 pub fn Game.needs_orders(self, who: Who) -> Bool {
-  @refusal(who, if @shrimp(who).stage == :adult { :tend } else { :rest }) is none
+  has_choice = @shrimp(who).stage != :adult or @obstacle(who, :tend) is none
+  has_choice and @shrimp(who).is_idle() and not @is_over()
 }
 
 // Time passes only while nobody is waiting for an order.

@@ -53,3 +53,5 @@ fn deal_weather(edit rng: random.Rng) -> [Weather; life_years] {
   deck[..3].fill(:calm)
   deck
 }
+
+pub fn Sea.next_number(self) -> SeaNumber { SeaNumber.of(@number + 1) else 1 }

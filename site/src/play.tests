@@ -1,0 +1,76 @@
+import json
+import test_tabs { css, wait }
+import ./helpers { open_game, order, raise_both, text_of }
+
+with test_tabs
+
+test "a reload in the middle of a trip loses nothing" {
+  tab = open_game()
+  order(tab, ["Snow drift", "Snow drift", "Molt", "Worm bed"])
+  tab.click("Pinhole")
+  tab.reload()
+  wait(3s)
+  expect text_of(tab, ".stores dd") == "1 food | 6 | 3 of 10 | 0 of 3"
+  expect text_of(tab, ".shrimp.pip small") == "6 mm · carries 6 · 6 exits"
+}
+
+test "a save that can't be read gives a fresh game" {
+  tab = open_game()
+  tab.store(:local, "diary", `{"sea":0}`)
+  tab.reload()
+  expect text_of(tab, ".timeline p") == "Year 1 of 12 tide 1 of 24"
+}
+
+test "two tabs never mix their games, and the latest order decides which is kept" {
+  (first, second) = (open_game(), open_game())
+  order(first, ["Snow drift"])
+  order(second, ["Moss garden"])
+  order(first, ["Worm bed"])
+  second.reload()
+  wait(3s)
+  expect text_of(second, ".stores dd") == "6 food | 2 | 3 of 10 | 0 of 3"
+}
+
+test "a new game needs a real sea, and can be canceled" {
+  tab = open_game()
+  order(tab, ["Snow drift", "Rest"])
+  tab.click("New game")
+  for wrong in ["", "0", "10000", "two"] {
+    tab.type("Sea number", wrong)
+    expect tab.is_disabled("Start")
+  }
+
+  tab.click("Cancel")
+  expect text_of(tab, ".larder dd") == "3 food"
+  tab.click("New game")
+  tab.type("Sea number", "77")
+  tab.click("Start")
+  expect text_of(tab, ".larder dd") == "0 food"
+  tab.reload()
+  tab.click("New game")
+  expect tab.value("Sea number") == "77"
+}
+
+test "a worse game doesn't replace a sea's best, and a better one does" {
+  set_time_limit(3m)
+  (earlier, kept) = each((500, 500), (50, 106))
+  tab = open_game()
+  tab.store(:local, "best", json.fill(`{"by_sea":[[1,?],[2,900]]}`, earlier))
+  raise_both(tab)
+  tab.double_click("Skip to the end")
+  expect text_of(tab, ".forecast strong") == "106"
+  expect tab.is_visible("Your best in sea 1 is {kept}.")
+  tab.click("On to sea 2")
+  expect text_of(tab, ".shrimp.juno small") == "4 mm · carries 3 · 8 exits"
+}
+
+test "a pair that only rests runs out of years" {
+  tab = open_game()
+  entries = List.filled_by(2 * 11 * 24, i => Entry { who: Who.all[i % 2], order: :rest })
+  tab.store(:local, "diary", json.encode(Diary { entries }))
+  tab.reload()
+  wait(2s)
+  expect text_of(tab, ".prompt h2") == "They never settled"
+  tab.click("Try this sea again")
+  expect text_of(tab, ".prompt h2") == "What should Pip do?"
+}
