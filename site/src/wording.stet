@@ -65,6 +65,8 @@ fn excuse(game: Game, who: Who, order: Order, refusal: Refusal) -> Text {
   shrimp = game.shrimp(who)
   match (order, refusal) {
     (_, :too_poor) => "That takes {game.cost(who, order)} food, and the larder has {game.larder}."
+    (_, :needed_to_grow) =>
+      "That would leave too little food in the sea for both to finish growing."
     (_, :no_room) => "The sponge has room for only {max_furnishings} furnishings."
     (:clear(door), :too_big) =>
       "At {shrimp.stage.width} mm, {who.label} no longer fits the {door.label}."

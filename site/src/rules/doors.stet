@@ -60,3 +60,16 @@ claim every stage: Stage {
 claim every stage: Stage {
   (stage == :adult) == every door: Door { not fits(stage, door) }
 }
+
+// The food that all of its remaining molts will take.
+pub table food_to_grow_up(stage: Stage) -> Int {
+  :hatchling  => 28
+  :youngster  => 25
+  :juvenile   => 20
+  :adolescent => 12
+  :adult      => 0
+}
+
+claim every stage: Stage {
+  food_to_grow_up(stage) == stage.molt_cost + food_to_grow_up(next_stage(stage))
+}

@@ -1,6 +1,6 @@
 // The pair's youth: the orders that the player can give, and the passing of the tides.
-import ./doors { Door, fits }
-import ./sea { Sea, SeaNumber, life_years, tides_per_year }
+import ./doors { Door, fits, food_to_grow_up }
+import ./sea { Sea, SeaNumber, life_years, tides_per_year, total_food }
 import ./seafloor { Patch, Site }
 import ./shrimp { Shrimp }
 import ./years { Home, Year, full_health, live_out }
@@ -18,7 +18,7 @@ pub fn Who.partner(self) -> Who {
 }
 
 pub type Order = visit(Site) | clear(Door) | tend | molt | rest
-pub type Refusal = busy | already_done | too_big | no_room | too_weak | too_poor
+pub type Refusal = busy | already_done | too_big | no_room | too_weak | too_poor | needed_to_grow
 
 // `home` includes work that's still under way, since work always gets finished, and so that both
 // shrimp can't be sent to do the same job.
@@ -31,7 +31,14 @@ pub type Game {
   patches: [u8; 5],
 }
   claim @larder >= 0
+  // There's always enough food in the sea for both to finish growing.
+  claim spare_food(@larder, @patches, @pair) >= 0
   claim @home.furnishings.size <= max_furnishings
+
+fn spare_food(larder: Int, patches: [u8; 5], pair: [Shrimp; 2]) -> Int {
+  needed = food_to_grow_up(pair[0].coming_stage()) + food_to_grow_up(pair[1].coming_stage())
+  larder + total_food(patches) + pair[0].food + pair[1].food - needed
+}
 
 pub fn Game.new(number: SeaNumber) -> Game {
   sea = Sea(number)
@@ -81,7 +88,9 @@ pub fn Game.obstacle(self, who: Who, order: Order) -> Refusal? {
     :clear(door) if not fits(shrimp.stage, door) => :too_big
     :tend if @home.health == full_health => :already_done
     :molt if shrimp.is_molt_due or shrimp.stage == :adult => :already_done
-    else => if @cost(who, order) > @larder { :too_poor } else { none }
+    _ if @cost(who, order) > @larder => :too_poor
+    :clear(_) | :tend if @cost(who, order) > spare_food(@larder, @patches, @pair) => :needed_to_grow
+    else => none
   }
 }
 

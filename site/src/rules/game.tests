@@ -47,6 +47,14 @@ test "there's no room for a fourth furnishing" {
   expect game.refusal(:juno, :visit(:find(:lantern))) == :no_room
 }
 
+test "the last food in the sea is kept for their molts" {
+  var game = Game { ..with_larder(19), patches: [0, 0, 0, 0, 40] }
+  expect game.refusal(:pip, :tend) == :needed_to_grow
+  expect game.give(:pip, :clear(:pinhole))
+  expect game.refusal(:juno, :clear(:keyhole)) == :needed_to_grow
+  expect game.give(:juno, :molt)
+}
+
 test "a door that's been outgrown can't be cleared" {
   var game = with_larder(9)
   expect game.give(:pip, :molt) and game.give(:pip, :rest) and game.give(:juno, snow)

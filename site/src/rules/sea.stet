@@ -28,7 +28,13 @@ pub data Sea {
 // The current that flows through this door once it's cleared.
 pub fn Sea.current(self, door: Door) -> Current { @currents[Int(door)] }
 
+pub fn total_food(patches: [u8; 5]) -> Int {
+  Int(patches[0]) + patches[1] + patches[2] + patches[3] + patches[4]
+}
+
 pub fn Sea.new(number: SeaNumber) -> Sea {
+  claim total_food(result.food) >= 120
+
   var rng = random.new(number)
 
   // The narrow doors get the strong currents, which is what makes it costly to grow early.
