@@ -52,6 +52,7 @@ main { display: grid; grid-template: minmax(0, 1fr) / minmax(0, 1fr) 19.5rem }
 .prompt h2 { margin: 0; font-size: clamp(1.15rem, 3.6cqh, 1.9rem) }
 .prompt em { color: var(--shell) }
 .prompt p { max-width: 46rem; margin: 0.15rem auto; font-size: clamp(0.8rem, 2.1cqh, 1.1rem); line-height: 1.35; text-wrap: balance }
+.prompt .meanwhile { margin-top: 0.5rem; font-family: var(--font-heading); font-style: italic; opacity: 0.7 }
 
 /* This is the box that art/easel.stet fits the scene into. */
 .places {
@@ -187,3 +188,6 @@ dialog footer { display: flex; flex-wrap: wrap; justify-content: end; gap: 0.5re
 .losses { padding: 0; list-style: none }
 .losses li { display: grid; margin: 0.4rem 0; padding: 0.4rem 0.75rem; border-radius: 8px; background: var(--abyss) }
 .losses .last-chance { color: var(--lost) }
+dialog.help { width: 38rem }
+.help h2 { outline: none }
+.help b { color: var(--young) }

@@ -1,5 +1,6 @@
 // A game about two shrimp who grow too big to leave their glass sponge.
 import icons { Icon }
+import widgets/shortcuts
 import widgets/toasts
 import widgets/tooltips
 import ./molt { MoltOffer }
@@ -7,6 +8,8 @@ import ./panel { Panel }
 import ./chronicle { Caption, Chronicle }
 import ./timeline { Timeline }
 import ./new_game { NewGame }
+import ./advice { advice }
+import ./help { Help, Shortcut }
 import ./orders { Places }
 import ./play
 import ./scene { Scene }
@@ -14,12 +17,28 @@ import ./wording
 
 view Page() {
   var is_choosing_sea = false
+  var shows_help = false
+  var listener = shortcuts.Listener()
 
-  <div class="game dark">
+  fn run(shortcut: Shortcut) {
+    match shortcut {
+      :give(order) => play.give(order)
+      :switch => play.choose(play.chosen.partner())
+      :help => @shows_help = true
+    }
+  }
+
+  <div
+    class="game dark"
+    on.keydown={if @listener.press(event, help.commands) is some(id) { run(id) }}
+  >
     <header>
       <h1>"Too Big for the Door"</h1>
       <Timeline/>
       <div class="tools">
+        <Tool label="How to play" on.click={@shows_help = true}>
+          <Icon name={icons.circle_question_mark}/>
+        </Tool>
         <Tool label="New game" on.click={@is_choosing_sea = true}>
           <Icon name={icons.rotate_ccw}/>
         </Tool>
@@ -36,6 +55,7 @@ view Page() {
     </main>
     if play.molt_offer is some(who) { <MoltOffer who={who}/> }
     if @is_choosing_sea { <NewGame on.close={@is_choosing_sea = false}/> }
+    if @shows_help { <Help on.close={@shows_help = false}/> }
     <toasts.ToastList/>
     <tooltips.Tooltips/>
   </div>
@@ -51,7 +71,13 @@ view Prompt() {
       <Caption/>
     } else if play.game.needs_orders(play.chosen) {
       <h2>"What should " <em>{play.chosen.label}</em> " do?"</h2>
-      if play.considered is some(order) { <p>{wording.explain(play.game, play.chosen, order)}</p> }
+      if play.considered is some(order) {
+        <p>{wording.explain(play.game, play.chosen, order)}</p>
+      } else {
+        <p>{advice(play.game, play.chosen)}</p>
+      }
+    } else {
+      <p class="meanwhile" aria-hidden="true">"The tides pass…"</p>
     }
   </div>
 }

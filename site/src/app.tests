@@ -26,10 +26,35 @@ test "pointing at a place says what would happen there, or why it can't" {
   expect text_of(tab, "[aria-label='Snow drift'] small") == "+3 food · 5 tides"
   tab.hover("Snow drift")
   expect text_of(tab, ".prompt p")
-    == "Bring home 3 of the 9 food here. Out and back by the Pinhole."
+    == "Bring home 3 of the 9 food here. It takes 5 tides, by the Pinhole."
   tab.click("Pinhole")
   expect text_of(tab, ".prompt") == "What should Pip do? That takes 2 food, and the larder has 0."
   tab.tap("Anchor stone")
   expect text_of(tab, ".prompt p")
     == "The anchor stone holds firm in seaquakes, but it weighs 10, and Pip can carry 3."
+}
+
+test "the keys do what the help says, but not while it's open" {
+  tab = open_game()
+  tab.press("?")
+  tab.press("r")
+  tab.click("Back to the sea")
+  tab.press("s")
+  tab.press("r")
+  expect text_of(tab, ".shrimp > span") == "Pip Ready | Juno Resting"
+  tab.click("Snow drift")
+  wait(3s)
+  tab.press("t")
+  expect text_of(tab, ".prompt p") == "That takes 4 food, and the larder has 3."
+  tab.press("m")
+  tab.press("m")
+  expect text_of(tab, ".losses b") == "Pinhole, 5 mm | Buttonhole, 6 mm"
+  expect text_of(tab, ".larder dd") == "3 food"
+}
+
+test "a press while the tides are passing is ignored" {
+  tab = open_game()
+  for place in ["Snow drift", "Worm bed", "Moss garden"] { tab.click(place) }
+  wait(3s)
+  expect text_of(tab, ".stores dd") == "6 food | 2 | 3 of 10 | 0 of 3"
 }

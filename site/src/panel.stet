@@ -21,6 +21,7 @@ pub view Panel() {
 }
 
 fn price(order: Order) -> Text {
+  if order == :molt and play.game.shrimp(play.chosen).is_molt_due { return "due" }
   if play.game.obstacle(play.chosen, order) == :already_done { return "done" }
   "{play.game.cost(play.chosen, order)} food"
 }

@@ -15,12 +15,20 @@ pub fn benefit(furnishing: Furnishing) -> Text {
   }
 }
 
+table benefit_in_brief(furnishing: Furnishing) -> Str {
+  :garden  => "grows food"
+  :broom   => "for silt storms"
+  :lantern => "for lean years"
+  :anchor  => "for seaquakes"
+  :cradle  => "larger broods"
+}
+
 // The few words under a site's name.
 pub fn site_tag(game: Game, who: Who, site: Site) -> Text {
   tides = game.shrimp(who).trip_to(site)?.tides else 0
   match (site, game.obstacle(who, :visit(site))) {
     (:patch(patch), none) => "+{game.haul(who, patch)} food · {tides} tides"
-    (:find(_), none) => "fetch · {tides} tides"
+    (:find(find), none) => benefit_in_brief(find)
     (:patch(_), some(:already_done)) => "picked clean"
     (:find(_), some(:already_done)) => "taken"
     (_, some(:too_weak)) => "too heavy"
@@ -57,8 +65,11 @@ pub fn explain(game: Game, who: Who, order: Order) -> Text {
 
 fn route(shrimp: Shrimp, site: Site) -> Text {
   trip = shrimp.trip_to(site) else return ""
-  if trip.out == trip.back { return "Out and back by the {trip.out.label}." }
-  "Out by the {trip.out.label}, then a molt, and back by the {trip.back.label}."
+  if trip.out == trip.back {
+    return "It takes {trip.tides} tides, by the {trip.out.label}."
+  }
+
+  "It takes {trip.tides} tides: out by the {trip.out.label}, a molt, and back by the {trip.back.label}."
 }
 
 fn excuse(game: Game, who: Who, order: Order, refusal: Refusal) -> Text {
@@ -90,7 +101,7 @@ pub fn doing(shrimp: Shrimp) -> Text {
     :clearing(door) => "Clearing the {door.label}"
     :leaving(_, site) => "Off to the {site.label().lower_ascii()}"
     :gathering(site) => "At the {site.label().lower_ascii()}"
-    :returning(door, _) => "Home by the {door.label}"
+    :returning(door, _) => "Heading for the {door.label}"
   }
 }
 

@@ -1,0 +1,56 @@
+// A nudge for whatever matters most just now. It's also how a new player learns the game.
+import ./rules/doors { exits_lost, fits }
+import ./rules/game { Game, Who }
+import ./rules/sea { tides_per_year }
+import ./wording
+
+// Good games settle in about their fifth year.
+const late_year = 5
+
+pub fn advice(game: Game, who: Who) -> Text {
+  shrimp = game.shrimp(who)
+  if game.tide == 0 {
+    return "Ready the sponge for a family before they outgrow its doors. First, pick a patch of green food."
+  }
+
+  if shrimp.stage == :adult {
+    return "{who.label} is shut in, but can still tend the sponge."
+  }
+
+  if shrimp.is_molt_due {
+    return "Pick an errand. {who.label} will molt on it, and lose {wording.name_doors(exits_lost(shrimp.stage))}."
+  }
+
+  if game.year() >= late_year {
+    left = tides_per_year - 1 - game.tide % tides_per_year
+    if left == 0 {
+      return "This year is ending. Broods begin only once both have made their last molt."
+    }
+
+    return "Shut both in within {left.with_noun("tide", "tides")}, or they'll miss the brood of year {game.year() + 1}."
+  }
+
+  spending_advice(game, who)
+}
+
+fn spending_advice(game: Game, who: Who) -> Text {
+  partner = game.shrimp(who.partner())
+  left_to_this_one = exits_lost(game.shrimp(who).stage).filter(
+    door => game.obstacle(who, :clear(door)) is none and not fits(partner.coming_stage(), door)
+  )
+
+  if not left_to_this_one.is_empty() {
+    "Only {who.label} is small enough to clear {wording.name_doors(left_to_this_one)}."
+  } else if game.pair.all(shrimp => shrimp.coming_stage() == :hatchling)
+      and game.obstacle(who, :molt) is none {
+    "Molt to carry twice as much, or clear a silted door so that its current feeds the sponge."
+  } else if game.home.cleared.size < 3 {
+    "Once they're shut in, cleared doors bring the food. The narrow ones often have the best currents."
+  } else if game.obstacle(who, :tend) is none {
+    "Tending raises the sponge's health, which multiplies every current."
+  } else if game.home.furnishings.is_empty() {
+    "The bar above shows the weather to come. The right furnishing will shelter them from it."
+  } else {
+    "A bigger shrimp carries more, but has to go round by the high doors."
+  }
+}

@@ -1,0 +1,23 @@
+import ./rules/game { Order }
+
+fn after(orders: [(Who, Order)]) -> Game {
+  var game = Game(1)
+  for (who, order) in orders {
+    expect game.give(who, order)
+    while game.is_running() { game.pass_tide() }
+  }
+
+  game
+}
+
+test "the last shrimp to fit a silted door is told so" {
+  worms = Order.visit(:patch(:worm_bed))
+  game = after([(:pip, worms), (:juno, worms), (:pip, :molt), (:pip, worms)])
+  expect advice(game, :juno) == "Only Juno is small enough to clear the Pinhole and the Buttonhole."
+}
+
+test "a pair that dawdles is told how long it has" {
+  // A hundred tides pass, and the last on which they can settle in year 5 is the 119th.
+  game = after(List.filled_by(200, i => (Who.all[i % 2], Order.rest)))
+  expect advice(game, :pip) == "Shut both in within 19 tides, or they'll miss the brood of year 6."
+}
