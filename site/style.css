@@ -109,8 +109,8 @@ aside {
 }
 aside p, aside h2, aside dl, aside dd { margin: 0 }
 aside small, dialog small { color: var(--mist) }
+.pair { display: grid; gap: 0.6rem }
 .shrimp {
-  flex: none;
   display: grid;
   gap: 0.2rem;
   width: 100%;
@@ -191,3 +191,39 @@ dialog footer { display: flex; flex-wrap: wrap; justify-content: end; gap: 0.5re
 dialog.help { width: 38rem }
 .help h2 { outline: none }
 .help b { color: var(--young) }
+
+/* On a small screen the scene stays in view, and the places become a list that scrolls. */
+@media (width < 60rem), (height < 34rem) {
+  .game { display: block; height: auto; min-height: 100dvh }
+  .game > header { flex-wrap: wrap; justify-content: space-between; gap: 0.2rem; padding: 0.4rem 0.8rem }
+  h1 { font-size: 1.3rem }
+  .timeline { order: 1; flex-basis: 100%; gap: 0.3rem; font-size: 0.8rem }
+  .timeline p { width: 5.2rem; text-align: left }
+  main { display: flex; flex-direction: column }
+  .stage { position: sticky; top: 0; z-index: 1; height: min(72vw + 3.2rem, 50dvh) }
+  .prompt { top: 0.3rem }
+  aside { display: contents }
+  aside > * { padding-inline: 0.8rem }
+  aside > .pair { grid-template-columns: 1fr 1fr; gap: 0.4rem; margin: 0.6rem 0 0.4rem }
+  .shrimp { align-content: start; padding: 0.3rem 0.5rem; font-size: 0.75rem; line-height: 1.25 }
+  .shrimp > span { display: grid }
+  .shrimp small { min-height: 2.5em; line-height: 1.25 }
+  aside > .stores { display: flex; justify-content: space-between; margin-top: 0.3rem; font-size: 0.8rem }
+  .stores div { display: block; border: 0 }
+  .stores .larder dd { font-size: inherit }
+  aside > div.forecast { order: 2; padding-bottom: 1.5rem }
+  .chronicle { display: flex; border: 0 }
+  .overlay { order: 1; container-type: normal }
+  .places { position: static; width: auto; height: auto; padding: 0 0.8rem 1rem; font-size: 0.82rem }
+  .places section { display: grid; grid-template-columns: repeat(auto-fill, minmax(7.2rem, 1fr)); gap: 0.35rem }
+  .places h2 { display: block; grid-column: 1 / -1; margin: 0.6rem 0 0; font-size: 1.05rem }
+  .places section .pinned { position: static; translate: none }
+  .places section .pinned .order { width: 100%; padding: 0 }
+  .places .order span { padding: 0.55rem 0; background: var(--slate) }
+}
+
+@media (height < 34rem) and (orientation: landscape) {
+  main { padding-left: 55% }
+  .game > header { margin-left: 55% }
+  .stage { position: fixed; left: 0; width: 55%; height: 100dvh }
+}

@@ -58,3 +58,26 @@ test "a press while the tides are passing is ignored" {
   wait(3s)
   expect text_of(tab, ".stores dd") == "6 food | 2 | 3 of 10 | 0 of 3"
 }
+
+test "no button covers another or leaves the window, on any screen" {
+  (width, height) = each((1920, 1080), (1366, 620), (1000, 740), (844, 390), (360, 740))
+  tab = open_game()
+  tab.resize(width, height)
+  expect not tab.overflows_horizontally(css("html"))
+  boxes = tab.bounding_boxes(css(".order"))
+  expect boxes.size == 21
+  for i, box in boxes { expect not boxes[..i].any(other => other.overlaps(box)) }
+}
+
+test "on a phone, a tap on a thing in the scene is an order, and one on open water isn't" {
+  tab = open_game()
+  tab.resize(400, 800)
+  top = tab.bounding_box(css("canvas")).height - 720.0 * 0.4
+  for (x, y) in [(260.0, 330.0), (880.0, 425.0)] {
+    tab.finger_down(css("canvas"), x * 0.4, top + y * 0.4)
+    tab.finger_up()
+    wait(1s)
+  }
+
+  expect text_of(tab, ".shrimp > span") == "Pip Off to the sunken log | Juno Ready"
+}

@@ -7,6 +7,9 @@ import ./rules/point { Point }
 import ./rules/seafloor { Furnishing, Patch, Site, is_left }
 import ./wording
 
+// A press counts if it's within this many of the scene's units.
+const reach = 55.0
+
 // A refused order's button isn't disabled, since pressing it is how to find out why.
 pub view OrderButton(order: Order, label: Str, tag: Str) {
   <button
@@ -69,4 +72,14 @@ view Pinned(at: Point, children: view()) {
   >
     children()
   </div>
+}
+
+// Gives the order for whatever is at this point, for a small screen where no buttons lie over it.
+pub fn press_scene(at: Point) {
+  targets = Door.all.map(door => (door.at, Order.clear(door)))
+    + Patch.all.map(patch => (patch.at, Order.visit(:patch(patch))))
+    + Furnishing.all.map(find => (find.at, Order.visit(:find(find))))
+
+  (place, order) = targets.min_by(target => target.0.distance_to(at)) else return
+  if place.distance_to(at) < reach { play.give(order) }
 }

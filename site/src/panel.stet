@@ -9,7 +9,9 @@ import ./wording
 
 pub view Panel() {
   <aside>
-    for who in Who.all { <Card who={who}/> }
+    <div class="pair">
+      for who in Who.all { <Card who={who}/> }
+    </div>
     <div class="chores {play.chosen.name}">
       <OrderButton order={:molt} label="Molt" tag={price(:molt)}/>
       <OrderButton order={:tend} label="Tend" tag={price(:tend)}/>

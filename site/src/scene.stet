@@ -1,6 +1,8 @@
 // The canvas, and the loop that keeps it moving.
 import browser
-import ./art/easel { easel_for }
+import ./art/easel { easel_for, to_scene }
+import ./orders { press_scene }
+import ./rules/point { point }
 import ./cast { Actor }
 import ./picture { Frame }
 import ./play
@@ -10,6 +12,7 @@ pub view Scene() {
   <canvas
     role="img"
     aria-label="A glass sponge on the seafloor"
+    on.click={press_scene(to_scene(point(event.x, event.y), event.width, event.height))}
     on.mount={await animate(element)}
   ></canvas>
 }

@@ -1,5 +1,6 @@
 // Fits the scene to a canvas, and keeps ready the parts that never change.
 import browser
+import ../rules/point { Point, point }
 import ./backdrop
 import ./brush { Pen }
 import ./sponge
@@ -34,11 +35,22 @@ pub fn Easel.fit(self) {
 
 // The scene is as large as fits, and stands on the middle of the bottom edge. The style sheet puts
 // the buttons that lie over it in the same box.
+fn corner_and_scale(width: F64, height: F64) -> (Point, F64) {
+  scale = min(width / scene_width, height / scene_height)
+  (point((width - scene_width * scale) / 2.0, height - scene_height * scale), scale)
+}
+
+// Where a pixel of a canvas of this size lies in the scene.
+pub fn to_scene(pixel: Point, width: F64, height: F64) -> Point {
+  (corner, scale) = corner_and_scale(width, height)
+  (pixel - corner) / scale
+}
+
 fn resize(pen: Pen, width: F64, height: F64) {
   pen.canvas.width = width
   pen.canvas.height = height
-  scale = min(width / scene_width, height / scene_height)
-  pen.translate((width - scene_width * scale) / 2.0, height - scene_height * scale)
+  (corner, scale) = corner_and_scale(width, height)
+  pen.translate(corner.x, corner.y)
   pen.scale(scale, scale)
   pen.line_cap = :round
   pen.line_join = :round
