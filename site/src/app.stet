@@ -5,6 +5,7 @@ import widgets/toasts
 import widgets/tooltips
 import ./molt { MoltOffer }
 import ./panel { Panel }
+import ./chimes
 import ./chronicle { Caption, Chronicle }
 import ./timeline { Timeline }
 import ./new_game { NewGame }
@@ -38,6 +39,9 @@ view Page() {
       <div class="tools">
         <Tool label="How to play" on.click={@shows_help = true}>
           <Icon name={icons.circle_question_mark}/>
+        </Tool>
+        <Tool label="Sound" aria-pressed={chimes.is_on} on.click={chimes.toggle()}>
+          <Icon name={if chimes.is_on { icons.volume_2 } else { icons.volume_x }}/>
         </Tool>
         <Tool label="New game" on.click={@is_choosing_sea = true}>
           <Icon name={icons.rotate_ccw}/>

@@ -81,3 +81,12 @@ test "on a phone, a tap on a thing in the scene is an order, and one on open wat
 
   expect text_of(tab, ".shrimp > span") == "Pip Off to the sunken log | Juno Ready"
 }
+
+test "sound is off until it's asked for, and then stays on" {
+  tab = open_game()
+  expect tab.attribute("Sound", "aria-pressed") == "false"
+  tab.click("Sound")
+  tab.reload()
+  tab.click("Snow drift")
+  expect tab.attribute("Sound", "aria-pressed") == "true"
+}

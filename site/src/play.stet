@@ -1,6 +1,7 @@
 // The game that's being played, and what the player is doing with it.
 import storage
 import widgets/toasts
+import ./chimes
 import ./passage { Passage }
 import ./rules/years { Year, total_young }
 import ./rules/diary { Diary, Entry, Scores }
@@ -78,18 +79,29 @@ fn carry_out(who: Who, order: Order) {
   if not @game.give(who, order) { return }
   @diary.entries.push(Entry { who, order })
   @saved_diary.set(@diary)
+  chimes.wake()
+  chimes.ring([if who == :pip { 3 } else { 0 }])
 }
 
 // The extra years give the last brood time to spread out.
 pub fn skip_years() { @years_clock = F64(@settled_years.size + 2) }
 
 pub fn pass_time(seconds: F64) {
-  if @game.is_over() { @years_clock += seconds / seconds_per_year }
+  if @game.is_over() { pass_years(seconds / seconds_per_year) }
   if not @game.is_running() { return }
   @tide_share += seconds * tides_per_second
   while @tide_share >= 1.0 {
     pass_tide()
     @tide_share = if @game.is_running() { @tide_share - 1.0 } else { 0.0 }
+  }
+}
+
+fn pass_years(years: F64) {
+  begun = @passage.begun_count()
+  @years_clock += years
+  if @passage.begun_count() > begun and @passage.latest() is some(year) {
+    // A larger brood gets a longer run of notes.
+    chimes.ring(List.filled_by(year.young.ceil_div(35), step => step + 2))
   }
 }
 
@@ -103,6 +115,8 @@ fn pass_tide() {
 
   for who in Who.all {
     (was, now) = (before.shrimp(who), @game.shrimp(who))
+    if now.food < was.food { chimes.ring([7, 8]) }
+    if now.stage != was.stage { chimes.ring([5, 3, 2, 0]) }
     if now.is_postponing() and not was.is_postponing() {
       toasts.show("A molt out here would lock {who.label} out, so it can wait until home.")
     }
