@@ -18,6 +18,8 @@
 
 body { margin: 0; background: var(--abyss); color: var(--foam) }
 h1, h2 { font-family: var(--font-heading); font-weight: 500; letter-spacing: 0 }
+footer button:not(.primary) { background: #1c3a5a }
+footer button:not(.primary):hover { background: #264c74 }
 
 /* The frame */
 .game {
@@ -183,6 +185,7 @@ aside small, dialog small { color: var(--mist) }
 /* Dialogs */
 dialog, .toast { border: 1px solid var(--edge); background: var(--slate); color: var(--foam) }
 dialog h2 { font-size: 1.6rem }
+dialog p { color: inherit }
 dialog::backdrop { background: rgb(3 10 22 / 0.55) }
 dialog footer { display: flex; flex-wrap: wrap; justify-content: end; gap: 0.5rem; margin-top: 1rem }
 .losses { padding: 0; list-style: none }

@@ -49,7 +49,7 @@ view Page() {
       </div>
     </header>
     <main>
-      <div class="stage"><Scene/><Prompt/></div>
+      <div class="stage"><Scene key={play.games_started}/><Prompt/></div>
       if play.game.is_over() {
         <Chronicle/>
       } else {

@@ -49,7 +49,7 @@ pub fn Actor.follow(edit self, who: Who, shrimp: Shrimp, tide_share: F64, elapse
 fn Actor.turn_toward(edit self, heading: Point, elapsed: F64) {
   way = if heading.x.abs() > 0.05 { heading.x } else { @pose.facing }
   @pose.facing = approach(@pose.facing, 1.0.copysign(way), elapsed * 16.0)
-  tilt = heading.y.atan2(heading.x.abs() + 0.3).clamp(-1.0, 1.0)
+  tilt = heading.y.atan2(heading.x.abs() + 0.3).clamp(-0.8, 0.8)
   @pose.tilt = approach(@pose.tilt, tilt + (@pose.beat * 0.3).sin() * 0.06, elapsed * 20.0)
 }
 
@@ -61,8 +61,8 @@ pub fn approach(value: F64, target: F64, rate: F64) -> F64 {
 fn perch(who: Who, width_mm: F64) -> Point {
   grown = (width_mm - 4.0) / 8.0
   match who {
-    :pip => point(480.0, 480.0).toward(point(496.0, 392.0), grown)
-    :juno => point(526.0, 436.0).toward(point(508.0, 292.0), grown)
+    :pip => point(480.0, 480.0).toward(point(504.0, 388.0), grown)
+    :juno => point(526.0, 436.0).toward(point(498.0, 274.0), grown)
   }
 }
 

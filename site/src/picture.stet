@@ -36,9 +36,10 @@ pub fn Frame.paint(self, easel: Easel) {
   pen = easel.pen
   health = F64(@home.health) - @unfinished(:tending)
   easel.paste(easel.behind)
+  @paint_food(pen)
+  seasons.draw_dusk(pen, @passage)
   sponge.draw_light(pen, health, @seconds)
   if @considered is some(order) { @paint_preview(pen, order) }
-  @paint_food(pen)
   for furnishing in Furnishing.all {
     things.draw_furnishing(pen, furnishing, @place_of(furnishing), @seconds)
   }
@@ -118,7 +119,8 @@ fn Frame.paint_door(self, pen: Pen, door: Door) {
     sponge.draw_current(pen, door, @game.sea.current(door), @seconds)
   }
 
-  sponge.draw_door(pen, door, silt, not fits(@game.shrimp(@chosen).stage, door))
+  is_marked = not @game.is_over() and not fits(@game.shrimp(@chosen).stage, door)
+  sponge.draw_door(pen, door, silt, is_marked)
 }
 
 // Shows where an order would take the chosen shrimp.

@@ -32,6 +32,9 @@ pub var considered: Order? = none
 // The shrimp whose molt is waiting for a yes, while the exits that it would lose are listed.
 pub var molt_offer: Who? = none
 
+// This counts up with each new game, so that the scene starts over with a new pair.
+pub var games_started = 0
+
 var preferred = Who.pip
 var years_clock = -hush
 
@@ -50,6 +53,7 @@ pub fn start(sea: SeaNumber) {
   @diary = Diary { sea }
   @saved_diary.set(@diary)
   @game = Game(sea)
+  @games_started += 1
   @tide_share = 0.0
   @years_clock = -hush
   @preferred = :pip

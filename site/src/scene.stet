@@ -23,7 +23,10 @@ fn animate(canvas: HTMLCanvasElement) {
   var last_frame = await Window.next_frame()
   loop {
     easel.fit()
-    frame_at(last_frame / 1000.0, actors).paint(easel)
+
+    // With reduced motion, the water and what drifts in it hold still.
+    is_still = Window.matches_media("(prefers-reduced-motion: reduce)")
+    frame_at(if is_still { 0.0 } else { last_frame / 1000.0 }, actors).paint(easel)
     now = await Window.next_frame()
 
     // A hidden tab gets no frames, so a long gap counts as a short one.

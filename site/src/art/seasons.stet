@@ -3,12 +3,13 @@ import browser
 import math { pi, tau }
 import ../passage { Passage }
 import ../rules/point { Point, point }
-import ./brush { Pen, dot, fill, glow, scatter }
+import ./brush { Pen, dot, ease, fill, glow, scatter }
 import ./sponge
 
 const everywhere = "M -1500 -1500 H 2500 V 2000 H -1500 Z"
 const nursery = point(502.0, 330.0)
-const young_colors: [Str; 3] = ["#ffb3b8", "#ffd68f", "#fff3e0"]
+const young_colors: [Str; 3] = ["255 170 178", "255 208 130", "255 243 224"]
+const rising_years = 0.3
 
 pub fn draw_weather(pen: Pen, passage: Passage, seconds: F64) {
   year = passage.latest() else return
@@ -56,6 +57,13 @@ fn draw_quake(pen: Pen, seconds: F64, strength: F64) {
   }
 }
 
+// The water dims as the years begin, so that the young shine.
+pub fn draw_dusk(pen: Pen, passage: Passage) {
+  if passage.clock > -1.0 {
+    fill(pen, everywhere, "rgb(3 6 26 / {ease(passage.clock + 1.0) * 0.42})")
+  }
+}
+
 // There's one speck for each of the young. Those of one color share a path, since there may be
 // thousands.
 pub fn draw_young(pen: Pen, passage: Passage, seconds: F64) {
@@ -63,31 +71,35 @@ pub fn draw_young(pen: Pen, passage: Passage, seconds: F64) {
     pen.begin_path()
     for year in 0..passage.begun_count() {
       for sibling in tint..passage.hatched(year) by young_colors.size {
-        id = year * 1000 + sibling
-        at = place_of_young(id, passage.age_of(year, sibling), seconds)
-        flick = seconds * 2.0 + scatter(id, 3) * tau
+        at = place_of_young(year * 1000 + sibling, passage.age_of(year, sibling), seconds)
         pen.move_to(at.x, at.y)
-        pen.line_to(at.x + flick.sin() * 2.0, at.y + 2.6)
+        pen.line_to(at.x + 0.3, at.y + 0.4)
       }
     }
 
-    pen.stroke_style = color
-    pen.line_width = 2.2
-    pen.stroke()
+    for (width, opacity) in [(7.0, 0.1), (2.3, 1.0)] {
+      pen.stroke_style = "rgb({color} / {opacity})"
+      pen.line_width = width
+      pen.stroke()
+    }
   }
 }
 
-// Each rises through the sieve, and then fans out to a place of its own in the open water.
+// Each rises through the sieve, and then drifts to a place of its own in an eddy.
 fn place_of_young(id: Int, age: F64, seconds: F64) -> Point {
   side = scatter(id, 1) * 2.0 - 1.0
   sieve = point(nursery.x + side * 60.0, sponge.top - 34.0)
-  if age < 0.3 { return nursery.toward(sieve, age / 0.3) }
+  if age < rising_years { return nursery.toward(sieve, age / rising_years) }
 
-  reach = 120.0 + side.abs().pow(1.3) * 400.0
-  haven = point(nursery.x + reach.copysign(side), 70.0 + scatter(id, 2).pow(1.4) * 500.0)
-  crest = point(nursery.x + (reach * 0.9).copysign(side), 20.0)
-  share = 1.0 - ((0.3 - age) * (0.25 + scatter(id, 4))).exp()
-  wander = seconds * 0.5 + scatter(id, 3) * tau
+  haven = in_eddy(id, 1.0.copysign(side), seconds)
+  crest = point((sieve.x + haven.x) / 2.0, 10.0)
+  share = 1.0 - ((rising_years - age) * (0.9 + scatter(id, 4))).exp()
   sieve.toward(crest, share).toward(crest.toward(haven, share), share)
-    + point(wander.sin(), (wander * 1.3).cos()) * (9.0 * share)
+}
+
+// An eddy turns on each side of the sponge, and has three arms.
+fn in_eddy(id: Int, side: F64, seconds: F64) -> Point {
+  out = scatter(id, 2).pow(0.7)
+  angle = F64(id / 3 % 3) * tau / 3.0 + scatter(id, 3).powi(3) * 1.5 - out * 3.2 + seconds * 0.12
+  nursery + point(side * (305.0 + angle.cos() * out * 185.0), angle.sin() * out * 225.0 + 10.0)
 }

@@ -167,8 +167,8 @@ pub fn draw_current(pen: Pen, door: Door, strength: Int, seconds: F64) {
   for streak in 0..strength * 7 {
     age = (seconds * 0.22 + scatter(streak, door.width)).floor_mod(1.0)
     lane = scatter(streak, door.width + 20) * 2.0 - 1.0
-    path = line_through(2, i => along_current(door, lane, age + F64(i) * 0.018))
-    stroke(pen, path, "rgb(125 230 255 / {(age * pi).sin().powi(2) * 0.6})", 1.4)
+    path = line_through(4, i => along_current(door, lane, age + F64(i) * 0.022))
+    stroke(pen, path, "rgb(125 230 255 / {(age * pi).sin().powi(2) * 0.45})", 1.4)
   }
 }
 

@@ -1,0 +1,53 @@
+import test_tabs { BrowserTab, TestColor, css, wait }
+import ./helpers { open_game, order }
+import ./rules/doors { Door }
+import ./rules/point { Point }
+import ./rules/seafloor { Furnishing }
+
+with test_tabs
+
+fn color(tab: BrowserTab, at: Point) -> TestColor {
+  wait(1s)
+  box = tab.bounding_box(css("canvas"))
+  scale = box.width / 1000.0
+  tab.color_at(css("canvas"), at.x * scale, box.height - (720.0 - at.y) * scale)
+}
+
+fn is_silted(tab: BrowserTab, door: Door) -> Bool {
+  sill = color(tab, door.at + point(0.0, F64(door.width) * 1.3))
+  sill.r > sill.b
+}
+
+fn has_red_rim(tab: BrowserTab, door: Door) -> Bool {
+  rim = color(tab, door.at - point(0.0, F64(door.width) * 1.8 + 1.5))
+  rim.r > rim.g + 50
+}
+
+fn is_green(seen: TestColor) -> Bool { seen.g > seen.b and seen.g > seen.r }
+
+test "silt goes from the door that's cleared, and from no other" {
+  tab = open_game()
+  order(tab, ["Snow drift", "Rest", "Porthole", "Rest"])
+  expect Door.all.filter(door => not is_silted(tab, door)) == [:porthole]
+}
+
+test "the doors that the chosen shrimp has outgrown are ringed in red" {
+  tab = open_game()
+  order(tab, ["Snow drift", "Rest", "Molt", "Rest", "Rest"])
+  expect Door.all.filter(door => has_red_rim(tab, door)) == [:pinhole, :buttonhole]
+  tab.press("s")
+  expect not has_red_rim(tab, :pinhole)
+}
+
+test "a furnishing moves from the seafloor into the sponge" {
+  tab = open_game()
+  (outside, inside) = (Furnishing.garden.at + point(0.0, 6.0), point(506.0, 542.0))
+  expect is_green(color(tab, outside)) and not is_green(color(tab, inside))
+  order(tab, ["Moss garden", "Rest"])
+  expect is_green(color(tab, inside)) and not is_green(color(tab, outside))
+}
+
+test "random presses break nothing" {
+  set_time_limit(2m)
+  open_game().run_random_steps(60)
+}
