@@ -13,7 +13,7 @@ pub fn Diary.replay(self) -> Game {
   var game = Game(@sea)
   for entry in @entries {
     while game.is_running() { game.pass_tide() }
-    if not game.give(entry.who, entry.order) { break }
+    _ = game.give(entry.who, entry.order)
   }
 
   game

@@ -17,7 +17,9 @@ test "a saved game comes back as it was, whenever its orders were given" (
   expect json.decode<Diary>(json.encode(diary)).replay() == saved
 }
 
-test "a save stops at the first order that breaks a rule" {
+test "an order that breaks a rule is skipped, and those after it are kept" {
   entries: List<Entry> = [Entry { who: :pip, order: :molt }, Entry { who: :juno, order: :rest }]
-  expect Diary { entries }.replay() == Game(1)
+  var expected = Game(1)
+  expect expected.give(:juno, :rest)
+  expect Diary { entries }.replay() == expected
 }
