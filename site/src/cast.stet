@@ -28,7 +28,7 @@ pub fn Actor.new(game: Game, who: Who) -> Actor {
 
 // How far a shrimp is through what it's doing, from 0 to 1.
 pub fn progress(shrimp: Shrimp, tide_share: F64) -> F64 {
-  (F64(shrimp.tides_spent) + tide_share) / F64(shrimp.activity.tides())
+  min((F64(shrimp.tides_spent) + tide_share) / F64(shrimp.activity.tides()), 1.0)
 }
 
 pub fn Actor.follow(edit self, who: Who, shrimp: Shrimp, tide_share: F64, elapsed: F64) {
@@ -40,7 +40,7 @@ pub fn Actor.follow(edit self, who: Who, shrimp: Shrimp, tide_share: F64, elapse
   share = progress(shrimp, tide_share)
   home = perch(who, @pose.width_mm)
   at = position(shrimp.activity, home, share)
-  heading = position(shrimp.activity, home, share + 0.01) - at
+  heading = position(shrimp.activity, home, min(share + 0.01, 1.0)) - at
   @pose.beat += elapsed * if at.distance_to(@pose.at) > 0.5 { 22.0 } else { 4.0 }
   @pose.at = at
   @turn_toward(heading, elapsed)

@@ -40,8 +40,8 @@ pub view Caption() {
   live year = play.passage.latest()
   live is_done = play.passage.is_done()
 
-  if not play.game.is_settled() {
-    <h2>"They never settled"</h2>
+  if play.settled_years.is_empty() {
+    <h2>"They left it too late"</h2>
     <p>"Broods come only once both shrimp have molted four times, and there are no years left."</p>
   } else if @is_done {
     young = play.passage.total_hatched()

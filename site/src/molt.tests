@@ -13,6 +13,9 @@ test "a molt lists the exits that it will close, and then closes just those" {
   ]
   tab.click("Eat 3 food and molt")
   expect text_of(tab, ".shrimp.juno small") == "4 mm · carries 3 · 8 exits · molt due"
+  tab.hover("Worm bed")
+  expect text_of(tab, ".prompt p")
+    == "Bring home 6 of the 16 food here. It takes 5 tides: out by the Buttonhole, a molt, and back by the Mousehole."
   order(tab, ["Rest"])
   expect text_of(tab, ".shrimp.juno small") == "6 mm · carries 6 · 6 exits"
   expect (tab.count(css(".juno .lost")), tab.count(css(".pip .lost"))) == (2, 0)

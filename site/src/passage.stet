@@ -7,7 +7,7 @@ const hatching_share = 0.7
 // `clock` is how many years have gone by since the first of them began.
 pub data Passage { years: List<Year>, clock: F64 }
 
-pub fn Passage.is_done(self) -> Bool { @clock >= F64(@years.size) }
+pub fn Passage.is_done(self) -> Bool { @years.is_empty() or @clock >= F64(@years.size) }
 
 pub fn Passage.begun_count(self) -> Int { (@clock + 1.0).floor().to_int_clamped(0, @years.size) }
 

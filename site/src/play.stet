@@ -23,7 +23,7 @@ pub var game: Game = @diary.replay()
 
 pub live best: Int? = @scores.value.by_sea.get(@game.sea.number)
 
-// How much of the next tide has passed, from 0 to 1.
+// How far the picture is ahead of the rules, in tides.
 pub var tide_share = 0.0
 
 // The order whose button has the pointer or the focus.
@@ -91,7 +91,12 @@ fn carry_out(who: Who, order: Order) {
 pub fn skip_years() { @years_clock = F64(@settled_years.size + 2) }
 
 pub fn pass_time(seconds: F64) {
-  if @game.is_over() { pass_years(seconds / seconds_per_year) }
+  if @game.is_settled() {
+    // The tides have stopped, but a shrimp that was tending should still be seen to finish.
+    @tide_share += seconds * tides_per_second
+    pass_years(seconds / seconds_per_year)
+  }
+
   if not @game.is_running() { return }
   @tide_share += seconds * tides_per_second
   while @tide_share >= 1.0 {

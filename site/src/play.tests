@@ -70,7 +70,7 @@ test "a pair that only rests runs out of years" {
   tab.store(:local, "diary", json.encode(Diary { entries }))
   tab.reload()
   wait(2s)
-  expect text_of(tab, ".prompt h2") == "They never settled"
+  expect text_of(tab, ".prompt h2") == "They left it too late"
   tab.click("Try this sea again")
   expect text_of(tab, ".prompt h2") == "What should Pip do?"
 }

@@ -65,6 +65,10 @@ pub fn explain(game: Game, who: Who, order: Order) -> Text {
 
 fn route(shrimp: Shrimp, site: Site) -> Text {
   trip = shrimp.trip_to(site) else return ""
+  if shrimp.coming_stage() == :adult {
+    return "It takes {trip.tides} tides, and the last molt waits until home."
+  }
+
   if trip.out == trip.back {
     return "It takes {trip.tides} tides, by the {trip.out.label}."
   }
@@ -86,7 +90,8 @@ fn excuse(game: Game, who: Who, order: Order, refusal: Refusal) -> Text {
     (:visit(:find(find)), _) => "The {find.label.lower_ascii()} is theirs, and {benefit(find)}."
     (:visit(:patch(_)), _) => "There's no food left there."
     (:clear(door), _) => "The {door.label} has been seen to."
-    (:molt, _) if shrimp.is_molt_due => "{who.label} has already eaten for a molt."
+    (:molt, _) if shrimp.is_molt_due =>
+      "{who.label} has eaten for a molt. Now pick the errand to molt on."
     (:molt, _) => "{who.label} is fully grown."
     else => "The sponge is in perfect health."
   }
