@@ -11,6 +11,7 @@ test "a molt lists the exits that it will close, and then closes just those" {
     "Pinhole, 5 mm Cleared, so its current will keep flowing.",
     "Buttonhole, 6 mm Still silted, but Pip can clear it.",
   ]
+  expect tab.is_visible("Juno will grow from 4 mm to 6 mm, and carry 6 instead of 3.")
   tab.click("Eat 3 food and molt")
   expect text_of(tab, ".shrimp.juno small") == "4 mm · carries 3 · 8 exits · molt due"
   tab.hover("Worm bed")

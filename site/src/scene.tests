@@ -1,5 +1,6 @@
 import test_tabs { BrowserTab, TestColor, css, wait }
-import ./helpers { open_game, order }
+import ./art/seasons
+import ./helpers { open_game, order, raise_both, text_of }
 import ./rules/doors { Door }
 import ./rules/point { Point }
 import ./rules/seafloor { Furnishing }
@@ -45,6 +46,21 @@ test "a furnishing moves from the seafloor into the sponge" {
   expect is_green(color(tab, outside)) and not is_green(color(tab, inside))
   order(tab, ["Moss garden", "Rest"])
   expect is_green(color(tab, inside)) and not is_green(color(tab, outside))
+}
+
+test "the young are drawn where they've drifted, and the next pair's years start from none" {
+  set_time_limit(3m)
+  tab = open_game()
+  tab.set_reduced_motion(true)
+  havens = [0, 1, 1002].map(id => seasons.place_of_young(id, 99.0, 0.0))
+  raise_both(tab)
+  tab.click("Skip to the end")
+  for haven in havens { expect color(tab, haven).r > 120 }
+
+  tab.click("Try this sea again")
+  for haven in havens { expect color(tab, haven).r < 120 }
+  raise_both(tab)
+  expect text_of(tab, ".forecast strong") == "0"
 }
 
 test "random presses break nothing" {

@@ -86,7 +86,7 @@ pub fn draw_young(pen: Pen, passage: Passage, seconds: F64) {
 }
 
 // Each rises through the sieve, and then drifts to a place of its own in an eddy.
-fn place_of_young(id: Int, age: F64, seconds: F64) -> Point {
+pub fn place_of_young(id: Int, age: F64, seconds: F64) -> Point {
   side = scatter(id, 1) * 2.0 - 1.0
   sieve = point(nursery.x + side * 60.0, sponge.top - 34.0)
   if age < rising_years { return nursery.toward(sieve, age / rising_years) }
