@@ -3,17 +3,17 @@ import icons { Icon }
 import widgets/shortcuts
 import widgets/toasts
 import widgets/tooltips
-import ./molt { MoltOffer }
-import ./panel { Panel }
+import ./advice { advice }
 import ./chimes
 import ./chronicle { Caption, Chronicle }
-import ./timeline { Timeline }
-import ./new_game { NewGame }
-import ./advice { advice }
 import ./help { Help, Shortcut }
+import ./molt { MoltOffer }
+import ./new_game { NewGame }
 import ./orders { Places }
+import ./panel { Panel }
 import ./play
 import ./scene { Scene }
+import ./timeline { Timeline }
 import ./wording
 
 view Page() {

@@ -5,10 +5,10 @@ import ./art/brush { Pen, ease }
 import ./art/creature { Pose }
 import ./art/easel { Easel }
 import ./art/seasons
-import ./passage { Passage }
 import ./art/sponge
 import ./art/things
 import ./cast { Actor, husk_seconds, progress }
+import ./passage { Passage }
 import ./rules/doors { Door, fits }
 import ./rules/game { Game, Order, Who }
 import ./rules/point { Point, point }

@@ -3,10 +3,10 @@ import storage
 import widgets/toasts
 import ./chimes
 import ./passage { Passage }
-import ./rules/years { Year, total_young }
 import ./rules/diary { Diary, Entry, Scores }
-import ./rules/sea { SeaNumber }
 import ./rules/game { Game, Order, Who }
+import ./rules/sea { SeaNumber }
+import ./rules/years { Year, total_young }
 
 const tides_per_second = 3.0
 const seconds_per_year = 2.4

@@ -1,12 +1,12 @@
 // The canvas, and the loop that keeps it moving.
 import browser
 import ./art/easel { easel_for, to_scene }
-import ./orders { press_scene }
-import ./rules/point { point }
 import ./cast { Actor }
+import ./orders { press_scene }
 import ./picture { Frame }
 import ./play
 import ./rules/game { Who }
+import ./rules/point { point }
 
 pub view Scene() {
   <canvas
