@@ -40,7 +40,7 @@ h1 { margin: 0; font-size: 1.5rem; font-style: italic; white-space: nowrap }
 .tools { display: flex; gap: 0.15rem }
 main { display: grid; grid-template: minmax(0, 1fr) / minmax(0, 1fr) 19.5rem }
 .stage, .overlay { grid-area: 1 / 1; position: relative; container-type: size }
-.stage canvas { display: block; width: 100%; height: 100% }
+.scene, .scene canvas { display: block; width: 100%; height: 100% }
 .pip { --shell: #ff98a1 }
 .juno { --shell: #ffc266 }
 

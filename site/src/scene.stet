@@ -8,13 +8,19 @@ import ./play
 import ./rules/game { Who }
 import ./rules/point { point }
 
+// A press here is only a shortcut, since each thing in the scene also has a button.
 pub view Scene() {
-  <canvas
-    role="img"
-    aria-label="A glass sponge on the seafloor"
+  <div
+    class="scene"
+    role="presentation"
     on.click={press_scene(to_scene(point(event.x, event.y), event.width, event.height))}
-    on.mount={await animate(element)}
-  ></canvas>
+  >
+    <canvas
+      role="img"
+      aria-label="Two shrimp and their glass sponge"
+      on.mount={await animate(element)}
+    ></canvas>
+  </div>
 }
 
 fn animate(canvas: HTMLCanvasElement) {

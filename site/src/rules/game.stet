@@ -155,6 +155,10 @@ pub fn Game.pass_tide(edit self) {
     @shrimp(who).stage.width >= (old self).shrimp(who).stage.width
   }
 
+  claim every who: Who {
+    if @shrimp(who).is_molt_due { (old self).shrimp(who).is_molt_due }
+  }
+
   // The only exits that a shrimp loses are those that were listed for the molt that it ate for.
   claim every who: Who {
     every door: Door {
