@@ -104,3 +104,77 @@ test "no food appears or vanishes, and the game never gets stuck" (
     }
   }
 }
+
+const whale = Order.visit(:patch(:whale_bone))
+
+fn Game.young(self) -> Int { years.total_young(@future()) }
+
+// Gives an order, and lets the tides run until someone needs another.
+fn Game.order(edit self, who: Who, order: Order) {
+  expect @give(who, order)
+  @run()
+}
+
+fn after_eleven_trips_each() -> Game {
+  var game = Game(1)
+  for _ in 0..11 {
+    for who in Who.all { game.order(who, whale) }
+  }
+
+  game
+}
+
+// Plays to the end with nothing but molts and rests.
+fn Game.grow_up(edit self) {
+  while not @is_over() {
+    for who in Who.all {
+      _ = @give(who, :molt)
+      _ = @give(who, :rest)
+    }
+
+    @run()
+  }
+}
+
+test "the forecast leaves out the food that their molts will take" {
+  var game = after_eleven_trips_each()
+  expect (game.tide, game.larder) == (3 * 24 + 5, 66)
+  for _ in 0..4 {
+    for who in Who.all {
+      for order in [Order.molt, :rest] {
+        expect (game.young(), game.future().size) == (6, 8)
+        game.order(who, order)
+      }
+    }
+  }
+
+  expect game.is_settled() and game.young() == 6
+}
+
+test "the forecast counts a haul that's on its way, but the larder doesn't" {
+  var game = after_eleven_trips_each()
+  game.order(:pip, whale)
+  expect (game.larder, game.young(), game.future().size) == (66, 9, 8)
+  game.order(:juno, :rest)
+  game.grow_up()
+  expect game.is_settled() and game.young() == 9
+}
+
+test "the forecast comes true for shrimp of different sizes, with a cradle" {
+  log = Order.visit(:patch(:sunken_log))
+  errands = [
+    snow, :molt, whale, :molt, whale, :molt, whale,
+    :visit(:find(:cradle)), log, log, :visit(:patch(:kelp_fall)),
+  ]
+
+  var game = Game(1)
+  for errand in errands {
+    game.order(:pip, errand)
+    if errand != :molt { game.order(:juno, :rest) }
+  }
+
+  expect (game.tide, game.larder) == (3 * 24 + 5, 67)
+  expect (game.young(), game.future().size) == (28, 8)
+  game.grow_up()
+  expect game.is_settled() and game.young() == 28
+}
