@@ -111,6 +111,9 @@ pub fn Game.give(edit self, who: Who, order: Order) -> Bool {
       == ((old self).shrimp(anyone).is_molt_due or (result and anyone == who and order == :molt))
   }
 
+  // The forecast has already allowed for molts and rests.
+  claim if order is :molt | :rest { @future() == (old self).future() }
+
   if @refusal(who, order) is not none { return false }
   @larder -= @cost(who, order)
 
@@ -169,6 +172,9 @@ pub fn Game.pass_tide(edit self) {
           and doors.exits_lost(before.stage).has(door))
     }
   }
+
+  // The forecast holds all year, as errands end and shells come off.
+  claim if @year() == (old self).year() { @future() == (old self).future() }
 
   if not @is_running() { return }
   (pip, juno) = (@pair[0], @pair[1])

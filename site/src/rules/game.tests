@@ -178,3 +178,24 @@ test "the forecast comes true for shrimp of different sizes, with a cradle" {
   game.grow_up()
   expect game.is_settled() and game.young() == 28
 }
+
+// Each order is followed by just one tide, so that the forecast is also read in mid-errand.
+test "a pair that only molts and rests, and is shut in that year, has the broods forecast" (
+  number: SeaNumber,
+  larder: u8,
+  orders: List<(Who, Order)>,
+) {
+  var game = Game { ..Game(number), larder }
+  for _ in 0..10 {
+    for (who, order) in orders {
+      _ = game.give(who, order)
+      var ending = copy game
+      ending.grow_up()
+      if ending.is_settled() and ending.year() == game.year() {
+        expect game.future() == live_out(ending.sea, ending.home, ending.larder, ending.year())
+      }
+
+      game.pass_tide()
+    }
+  }
+}
