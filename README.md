@@ -26,6 +26,12 @@ They live twelve years. Each year after the one in which both are shut in brings
 food, give or take the weather and the furnishings. They eat 10, and the rest becomes young. Each
 numbered sea has its own currents, food and weather. The most that we've raised in sea 1 is 1,809.
 
+The **forecast** gives the young that they'd have if they finished the errands that they're on, made
+all their remaining molts, did nothing else, and were shut in this year. Its first brood's leftovers
+are the larder, plus the haul of any trip under way, less the price of every molt that isn't yet paid
+for. If that's below zero, it counts no leftovers.
+It doesn't judge whether enough tides are left in the year.
+
 ## The rules that it keeps
 
 These are **proved** of the game's rules, for every sea and every run of orders:
@@ -41,13 +47,15 @@ These are **proved** of the game's rules, for every sea and every run of orders:
 - The sea and the larder always hold enough food for both to finish growing. There may not be enough
   time.
 - The sponge has at most three furnishings.
+- Paying for a molt, resting and the tides of one year never change the forecast. So a pair that only
+  molts and rests, and is shut in that same year, has exactly the young that it gave.
 
 These are **only tested**:
 
 - The page shows that list before each molt, and waits for a yes.
 - A shrimp's drawn path crosses the wall at the door that the rules chose. Its legs, tail and load
   can overlap the lattice as it goes.
-- The prices, the length of a trip, the broods and the forecast, and that no food appears or vanishes.
+- The prices, the length of a trip, the size of each brood, and that no food appears or vanishes.
 - The page's figures and lists, and the silt, doors, furnishings and young on the canvas.
 - Saving, the keys and the layout on small screens.
 

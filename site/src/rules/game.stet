@@ -30,14 +30,20 @@ pub type Game {
   pub readonly tide: Int = 0,
   patches: [u8; 5],
 }
-  claim @larder >= 0
+  claim @larder >= 0 and @tide >= 0
   // There's always enough food in the sea for both to finish growing.
   claim spare_food(@larder, @patches, @pair) >= 0
   claim @home.furnishings.size <= max_furnishings
 
 fn spare_food(larder: Int, patches: [u8; 5], pair: [Shrimp; 2]) -> Int {
+  food_once_grown(larder, pair) + total_food(patches)
+}
+
+// What the larder would hold once every haul was home and every molt paid for. It's below zero if
+// they have yet to gather enough.
+fn food_once_grown(larder: Int, pair: [Shrimp; 2]) -> Int {
   needed = food_to_grow_up(pair[0].coming_stage()) + food_to_grow_up(pair[1].coming_stage())
-  larder + total_food(patches) + pair[0].food + pair[1].food - needed
+  larder + pair[0].food + pair[1].food - needed
 }
 
 pub fn Game.new(number: SeaNumber) -> Game {
@@ -53,8 +59,14 @@ pub fn Game.is_settled(self) -> Bool { @pair[0].stage == :adult and @pair[1].sta
 // Youth ends when both are too big to leave, or when no year is left for a brood.
 pub fn Game.is_over(self) -> Bool { @is_settled() or @year() >= life_years }
 
-// The years that they'd live if they settled now.
-pub fn Game.future(self) -> List<Year> { live_out(@sea, @home, @larder, @year()) }
+// The years that they'd live if they finished their errands and their molts, did nothing else, and
+// were shut in this year.
+pub fn Game.future(self) -> List<Year> {
+  // Once they've settled, these are their real broods, and the first gets the whole larder.
+  claim if @is_settled() { result == live_out(@sea, @home, @larder, @year()) }
+
+  live_out(@sea, @home, max(food_once_grown(@larder, @pair), 0), @year())
+}
 
 pub fn Game.cost(self, who: Who, order: Order) -> Int {
   match order {
