@@ -29,8 +29,8 @@ numbered sea has its own currents, food and weather. The most that we've raised 
 The **forecast** gives the young that they'd have if they finished the errands that they're on, made
 all their remaining molts, did nothing else, and were shut in this year. Its first brood's leftovers
 are the larder, plus the haul of any trip under way, less the price of every molt that isn't yet paid
-for. If that's below zero, it counts no leftovers.
-It doesn't judge whether enough tides are left in the year.
+for. If that's below zero, it counts no leftovers, and says how much more food they need to finish
+growing. It doesn't judge whether enough tides are left in the year.
 
 ## The rules that it keeps
 
@@ -47,8 +47,9 @@ These are **proved** of the game's rules, for every sea and every run of orders:
 - The sea and the larder always hold enough food for both to finish growing. There may not be enough
   time.
 - The sponge has at most three furnishings.
-- Paying for a molt, resting and the tides of one year never change the forecast. So a pair that only
-  molts and rests, and is shut in that same year, has exactly the young that it gave.
+- Paying for a molt, resting and the tides of one year change neither the forecast nor the food that
+  it says they need. So a pair that only molts and rests, and is shut in that same year, has exactly
+  the young that it gave.
 
 These are **only tested**:
 
@@ -56,6 +57,7 @@ These are **only tested**:
 - A shrimp's drawn path crosses the wall at the door that the rules chose. Its legs, tail and load
   can overlap the lattice as it goes.
 - The prices, the length of a trip, the size of each brood, and that no food appears or vanishes.
+- How much food the forecast says they need, and that it then counts no leftovers.
 - The page's figures and lists, and the silt, doors, furnishings and young on the canvas.
 - Saving, the keys and the layout on small screens.
 

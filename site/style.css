@@ -141,6 +141,7 @@ aside small, dialog small { color: var(--mist) }
 .stores .larder dd { color: var(--food); font-size: 1.3rem }
 .forecast { margin-top: auto; padding: 0.4rem; color: var(--mist); text-align: center }
 .forecast small { display: block; margin-top: 0.5rem; line-height: 1.35 }
+.forecast .shortfall { color: var(--food) }
 .forecast strong { display: block; color: var(--young); font: 2.4rem/1.15 var(--font-heading) }
 .toasts { --toasts-inset: auto 0.8rem 0.8rem auto; max-width: 18rem }
 

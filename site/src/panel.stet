@@ -61,6 +61,7 @@ view Stores() {
 
 view Forecast() {
   live future = play.game.future()
+  live shortfall = play.game.shortfall()
   live harvest = play.game.home.flow(play.game.sea) * play.game.home.health
 
   <div class="forecast">
@@ -69,6 +70,9 @@ view Forecast() {
       <strong>"{total_young(@future).with_commas()} young"</strong>
       " over {@future.size.with_noun("year", "years")}"
     </p>
+    if @shortfall > 0 {
+      <small class="shortfall">"They need {@shortfall} more food to finish growing."</small>
+    }
     <small>
       "Current × health brings {@harvest} food a year. They eat {appetite}, and the rest becomes young."
     </small>

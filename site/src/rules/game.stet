@@ -68,6 +68,9 @@ pub fn Game.future(self) -> List<Year> {
   live_out(@sea, @home, max(food_once_grown(@larder, @pair), 0), @year())
 }
 
+// The food that they still have to gather before both can finish growing.
+pub fn Game.shortfall(self) -> Int { max(-food_once_grown(@larder, @pair), 0) }
+
 pub fn Game.cost(self, who: Who, order: Order) -> Int {
   match order {
     :clear(_) => clearing_cost
@@ -124,7 +127,9 @@ pub fn Game.give(edit self, who: Who, order: Order) -> Bool {
   }
 
   // The forecast has already allowed for molts and rests.
-  claim if order is :molt | :rest { @future() == (old self).future() }
+  claim if order is :molt | :rest {
+    @future() == (old self).future() and @shortfall() == (old self).shortfall()
+  }
 
   if @refusal(who, order) is not none { return false }
   @larder -= @cost(who, order)
@@ -187,6 +192,7 @@ pub fn Game.pass_tide(edit self) {
 
   // The forecast holds all year, as errands end and shells come off.
   claim if @year() == (old self).year() { @future() == (old self).future() }
+  claim @shortfall() == (old self).shortfall()
 
   if not @is_running() { return }
   (pip, juno) = (@pair[0], @pair[1])

@@ -142,7 +142,7 @@ test "the forecast leaves out the food that their molts will take" {
   for _ in 0..4 {
     for who in Who.all {
       for order in [Order.molt, :rest] {
-        expect (game.young(), game.future().size) == (6, 8)
+        expect (game.young(), game.future().size, game.shortfall()) == (6, 8, 0)
         game.order(who, order)
       }
     }
@@ -177,6 +177,14 @@ test "the forecast comes true for shrimp of different sizes, with a cradle" {
   expect (game.young(), game.future().size) == (28, 8)
   game.grow_up()
   expect game.is_settled() and game.young() == 28
+}
+
+test "the shortfall is just the food that keeps them from growing up" {
+  (larder, shortfall) = each((0, 56), (55, 1), (56, 0), (57, 0))
+  var game = with_larder(larder)
+  expect (game.shortfall(), game.young()) == (shortfall, 0)
+  game.grow_up()
+  expect game.is_settled() == (shortfall == 0)
 }
 
 // Each order is followed by just one tide, so that the forecast is also read in mid-errand.
