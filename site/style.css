@@ -144,6 +144,8 @@ aside small, dialog small { color: var(--mist) }
 .forecast .shortfall { color: var(--food) }
 .forecast strong { display: block; color: var(--young); font: 2.4rem/1.15 var(--font-heading) }
 .toasts { --toasts-inset: auto 0.8rem 0.8rem auto; max-width: 18rem }
+/* The last molt's toast is still up as the years begin, so it moves off their Skip button. */
+.game:has(.chronicle) .toasts { --toasts-inset: auto 0.8rem 4.2rem auto }
 
 /* The years */
 .timeline { flex: 1; display: flex; align-items: center; gap: 0.75rem; min-width: 0 }

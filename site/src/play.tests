@@ -1,6 +1,7 @@
 import json
-import test_tabs { css, wait }
+import test_tabs { becomes_true, css, wait }
 import ./helpers { open_game, order, raise_both, text_of }
+import ./rules/diary { old_save_in_sea_2, old_save_in_sea_9999 }
 
 with test_tabs
 
@@ -73,4 +74,16 @@ test "a pair that only rests runs out of years" {
   expect text_of(tab, ".prompt h2") == "They left it too late"
   tab.click("Try this sea again")
   expect text_of(tab, ".prompt h2") == "What should Pip do?"
+}
+
+// The rules' own tests run as native code, and this deals the seas in the page's JavaScript.
+test "an old save ends on the page with the young and the best score that it always had" {
+  (save, sea, young) = each((old_save_in_sea_2, 2, "1,300"), (old_save_in_sea_9999, 9999, "1,147"))
+  tab = open_game()
+  tab.store(:local, "diary", save)
+  tab.reload()
+  expect becomes_true(10s, () => tab.is_visible("Skip to the end"))
+  tab.click("Skip to the end")
+  expect text_of(tab, ".forecast strong") == young
+  expect tab.is_visible("Your best in sea {sea} is {young}.")
 }
