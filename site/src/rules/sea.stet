@@ -35,6 +35,7 @@ pub fn total_food(patches: [u8; 5]) -> Int {
 pub fn Sea.new(number: SeaNumber) -> Sea {
   claim total_food(result.food) >= 120
 
+  // Only `below` and `shuffle` are used, since Stet keeps their results the same in each release.
   var rng = random.new(number)
 
   // The narrow doors get the strong currents, which is what makes it costly to grow early.
@@ -42,9 +43,10 @@ pub fn Sea.new(number: SeaNumber) -> Sea {
   rng.shuffle(edit currents[..4])
   rng.shuffle(edit currents[4..])
 
+  // Each patch has from 75% to 125% of its usual food.
   var food: [u8; 5] = [0; 5]
   for patch in Patch.all {
-    food[Int(patch)] = u8(patch.usual_food * rng.between(75, 125) / 100)
+    food[Int(patch)] = u8(patch.usual_food * (75 + rng.below(51)) / 100)
   }
 
   Sea { number, currents, food, weather: deal_weather(edit rng) }
