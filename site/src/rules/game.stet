@@ -1,7 +1,7 @@
 // The pair's youth: the orders that the player can give, and the passing of the tides.
 import ./doors { Door, fits, food_to_grow_up }
 import ./sea { Sea, SeaNumber, life_years, tides_per_year, total_food }
-import ./seafloor { Patch, Site }
+import ./seafloor { Furnishing, Patch, Site }
 import ./shrimp { Shrimp }
 import ./years { Home, Year, full_health, live_out }
 
@@ -34,6 +34,31 @@ pub type Game {
   // There's always enough food in the sea for both to finish growing.
   claim spare_food(@larder, @patches, @pair) >= 0
   claim @home.furnishings.size <= max_furnishings
+  // No food appears or vanishes. All that the sea was dealt is in a patch, on its way home or in
+  // the larder, or has bought something that they have.
+  claim total_food(@sea.food)
+    == total_food(@patches) + @pair[0].food + @pair[1].food + @larder + food_spent(@home, @pair)
+  // No door's current is counted twice, and no furnishing takes up two places.
+  claim every door: Door { @home.cleared.count(other => other == door) <= 1 }
+  claim every find: Furnishing { @home.furnishings.count(other => other == find) <= 1 }
+
+// What their doors, health and molts must have cost. The prices are written out again here, so
+// that a slip in `cost` can't change both.
+spec fn food_spent(home: Home, pair: [Shrimp; 2]) -> Int {
+  // The health starts at 3, and tending costs 4, then 7, then 10, and so on.
+  on_tending = (home.health - 3) * (3 * home.health - 4) / 2
+  2 * home.cleared.size + on_tending + food_eaten(pair[0]) + food_eaten(pair[1])
+}
+
+spec fn food_eaten(shrimp: Shrimp) -> Int {
+  match shrimp.coming_stage() {
+    :hatchling => 0
+    :youngster => 3
+    :juvenile => 3 + 5
+    :adolescent => 3 + 5 + 8
+    :adult => 3 + 5 + 8 + 12
+  }
+}
 
 fn spare_food(larder: Int, patches: [u8; 5], pair: [Shrimp; 2]) -> Int {
   food_once_grown(larder, pair) + total_food(patches)
@@ -126,6 +151,17 @@ pub fn Game.give(edit self, who: Who, order: Order) -> Bool {
       == ((old self).shrimp(anyone).is_molt_due or (result and anyone == who and order == :molt))
   }
 
+  // Food leaves a patch only for a shrimp that's sent there, which takes all that it can carry.
+  claim every patch: Patch {
+    spec before = (old self).food_at(patch)
+    if result and order == :visit(:patch(patch)) {
+      @shrimp(who).food == min(before, @shrimp(who).stage_outside().load)
+        and @food_at(patch) == before - @shrimp(who).food
+    } else {
+      @food_at(patch) == before
+    }
+  }
+
   // The forecast has already allowed for molts and rests.
   claim if order is :molt | :rest {
     @future() == (old self).future() and @shortfall() == (old self).shortfall()
@@ -189,6 +225,9 @@ pub fn Game.pass_tide(edit self) {
           and doors.exits_lost(before.stage).has(door))
     }
   }
+
+  // Time alone buys nothing, and takes nothing from the sea.
+  claim @home == old @home and @patches == old @patches and @sea == old @sea
 
   // The forecast holds all year, as errands end and shells come off.
   claim if @year() == (old self).year() { @future() == (old self).future() }

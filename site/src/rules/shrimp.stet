@@ -120,6 +120,7 @@ pub fn Shrimp.pass_tide(edit self) -> Int {
 
   claim @stage.width >= (old @stage).width
   claim result >= 0 and result + @food == old @food
+  claim result == if @activity.site() is none { old @food } else { 0 }
 
   if @is_idle() { return 0 }
   @tides_spent += 1
