@@ -89,12 +89,26 @@ pub fn Game.is_over(self) -> Bool { @is_settled() or @year() >= life_years }
 pub fn Game.future(self) -> List<Year> {
   // Once they've settled, these are their real broods, and the first gets the whole larder.
   claim if @is_settled() { result == live_out(@sea, @home, @larder, @year()) }
+  claim every leftovers: Int {
+    if leftovers == max(@food_toward_growing() - 2 * 28, 0) {
+      result == live_out(@sea, @home, leftovers, @year())
+    }
+  }
 
   live_out(@sea, @home, max(food_once_grown(@larder, @pair), 0), @year())
 }
 
 // The food that they still have to gather before both can finish growing.
-pub fn Game.shortfall(self) -> Int { max(-food_once_grown(@larder, @pair), 0) }
+pub fn Game.shortfall(self) -> Int {
+  claim result == max(2 * 28 - @food_toward_growing(), 0)
+
+  max(-food_once_grown(@larder, @pair), 0)
+}
+
+// What they've eaten for molts, have in the larder or are fetching. Growing up takes 28 each.
+spec fn Game.food_toward_growing(self) -> Int {
+  food_eaten(@pair[0]) + food_eaten(@pair[1]) + @larder + @pair[0].food + @pair[1].food
+}
 
 pub fn Game.cost(self, who: Who, order: Order) -> Int {
   match order {
