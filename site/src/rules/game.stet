@@ -176,6 +176,15 @@ pub fn Game.give(edit self, who: Who, order: Order) -> Bool {
     }
   }
 
+  // A trip takes the tides that were foretold, and no order holds up a shrimp that's busy.
+  claim if result and order is :visit(site) {
+    (old self).shrimp(who).trip_to(site) is some(trip) and @shrimp(who).tides_to_go() == trip.tides
+  }
+
+  claim every anyone: Who {
+    if not (old self).shrimp(anyone).is_idle() { @shrimp(anyone) == (old self).shrimp(anyone) }
+  }
+
   // The forecast has already allowed for molts and rests.
   claim if order is :molt | :rest {
     @future() == (old self).future() and @shortfall() == (old self).shortfall()
@@ -237,6 +246,14 @@ pub fn Game.pass_tide(edit self) {
         == (before.is_molt_due
           and not @shrimp(who).is_molt_due
           and doors.exits_lost(before.stage).has(door))
+    }
+  }
+
+  // Each tide brings a shrimp that's outside, or at work, one nearer to being home and free.
+  claim every who: Who {
+    spec before = (old self).shrimp(who)
+    if (old self).is_running() and before.activity is not :idle | :resting {
+      @shrimp(who).tides_to_go() == before.tides_to_go() - 1
     }
   }
 

@@ -207,3 +207,11 @@ test "a pair that only molts and rests, and is shut in that year, has the broods
     }
   }
 }
+
+test "a shrimp that's outside gets home, unless the years run out first" {
+  (tides_left, is_home) = each((5, true), (4, false))
+  var game = Game { ..Game(1), tide: 11 * 24 - tides_left }
+  game.order(:pip, snow)
+  game.order(:juno, :rest)
+  expect game.is_over() and game.shrimp(:pip).is_idle() == is_home
+}

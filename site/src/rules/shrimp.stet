@@ -59,10 +59,27 @@ pub type Shrimp {
   }
   claim if @is_molt_due { @stage != :adult }
   claim @food >= 0 and (@food == 0 or @activity.site() is not none)
+  claim 0 <= @tides_spent < @activity.tides()
 
 pub fn Shrimp.new() -> Shrimp { Shrimp {} }
 
 pub fn Shrimp.is_idle(self) -> Bool { @activity == :idle }
+
+// The tides that have to pass before it's home and free.
+pub spec fn Shrimp.tides_to_go(self) -> Int {
+  claim result >= 0 and (result == 0) == (@activity == :idle)
+
+  match @activity {
+    :idle => 0
+    :leaving(_, site) => @activity.tides() - @tides_spent + 1 + tides_back(@stage_outside(), site)
+    :gathering(site) => 1 + tides_back(@stage, site)
+    else => @activity.tides() - @tides_spent
+  }
+}
+
+spec fn tides_back(stage: Stage, site: Site) -> Int {
+  if best_door(stage, site) is some(door) { swim_tides(door, site) } else { 0 }
+}
 
 pub fn Shrimp.eat_for_molt(edit self) {
   proved require @stage != :adult
@@ -90,6 +107,9 @@ pub fn Shrimp.clear(edit self, door: Door) {
 
 pub fn Shrimp.set_out(edit self, site: Site, food: Int) {
   proved require @is_idle() and @stage != :adult and food >= 0
+
+  // The trip is as long as was foretold.
+  claim (old self).trip_to(site) is some(trip) and @tides_to_go() == trip.tides
 
   @activity = :leaving(door_to(@stage, site), site)
   @food = food
@@ -121,6 +141,9 @@ pub fn Shrimp.pass_tide(edit self) -> Int {
   claim @stage.width >= (old @stage).width
   claim result >= 0 and result + @food == old @food
   claim result == if @activity.site() is none { old @food } else { 0 }
+
+  // Every tide brings it one nearer to being home and free.
+  claim @tides_to_go() == max((old self).tides_to_go() - 1, 0)
 
   if @is_idle() { return 0 }
   @tides_spent += 1
