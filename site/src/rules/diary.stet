@@ -10,6 +10,9 @@ pub Diary is Json
 
 // The game as it was just after its latest order.
 pub fn Diary.replay(self) -> Game {
+  claim never panics
+  claim terminates
+
   var game = Game(@sea)
   for entry in @entries {
     while game.is_running() { game.pass_tide() }

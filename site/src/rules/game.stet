@@ -30,7 +30,7 @@ pub type Game {
   pub readonly tide: Int = 0,
   patches: [u8; 5],
 }
-  claim @larder >= 0 and @tide >= 0
+  claim @larder >= 0 and 0 <= @tide <= 11 * 24
   // There's always enough food in the sea for both to finish growing.
   claim spare_food(@larder, @patches, @pair) >= 0
   claim @home.furnishings.size <= max_furnishings
@@ -190,6 +190,10 @@ pub fn Game.give(edit self, who: Who, order: Order) -> Bool {
     @future() == (old self).future() and @shortfall() == (old self).shortfall()
   }
 
+  claim if result { @moves_left() < (old self).moves_left() }
+  claim never panics
+  claim terminates
+
   if @refusal(who, order) is not none { return false }
   @larder -= @cost(who, order)
 
@@ -264,6 +268,22 @@ pub fn Game.pass_tide(edit self) {
   claim if @year() == (old self).year() { @future() == (old self).future() }
   claim @shortfall() == (old self).shortfall()
 
+  claim if (old self).is_running() {
+    @tide == old @tide + 1 and @moves_left() < (old self).moves_left()
+  } else {
+    identical(self, old self)
+  }
+
+  // A rest goes on only while the partner has an errand, so two rests can't idle the years away.
+  claim every who: Who {
+    if (old self).is_running() and @shrimp(who).activity == :resting {
+      @shrimp(who.partner()).activity is not :idle | :resting
+    }
+  }
+
+  claim never panics
+  claim terminates
+
   if not @is_running() { return }
   (pip, juno) = (@pair[0], @pair[1])
   @tide += 1
@@ -271,6 +291,47 @@ pub fn Game.pass_tide(edit self) {
   @larder += @pair[1].pass_tide()
   @keep_resting(:pip, pip)
   @keep_resting(:juno, juno)
+}
+
+// Every tide, and every order that's accepted, lowers this. So no game goes on forever.
+spec fn Game.moves_left(self) -> Int {
+  claim result >= 0
+
+  5 * (11 * 24 - @tide) + orders_left(@pair[0]) + orders_left(@pair[1])
+}
+
+// Between two tides, a shrimp can take at most an order to molt and an errand.
+spec fn orders_left(shrimp: Shrimp) -> Int {
+  if not shrimp.is_idle() { 0 } else if shrimp.is_molt_due { 1 } else { 2 }
+}
+
+pub proof fn never_stalls(game: Game) {
+  // It's over only when neither fits any door, or eleven years have passed.
+  claim game.is_over()
+    == (game.tide == 11 * 24 or every who: Who {
+      every door: Door { door.width <= game.shrimp(who).stage.width }
+    })
+
+  // Until then, either the tides are running or there's an order that it will accept.
+  claim game.is_over() or game.is_running() or any who: Who { game.refusal(who, :rest) is none }
+
+  // Time never runs on while a shrimp that could still go out has nothing to do.
+  claim every who: Who {
+    if game.shrimp(who).is_idle() and game.shrimp(who).stage != :adult { not game.is_running() }
+  }
+}
+
+// Resting isn't all that's left to a shrimp that has yet to pay for a molt. It can pay now, or go
+// for food, or else its partner is bringing the last of it.
+pub proof fn can_always_grow(game: Game, who: Who) {
+  require game.needs_orders(who)
+  require game.shrimp(who).stage != :adult and not game.shrimp(who).is_molt_due
+
+  claim game.refusal(who, :molt) is none
+    or any patch: Patch {
+      game.refusal(who, :visit(:patch(patch))) is none and game.haul(who, patch) > 0
+    }
+    or game.shrimp(who.partner()).food > 0
 }
 
 // A rest goes on until the partner is free, unless it has just ended in a molt.
