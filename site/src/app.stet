@@ -12,11 +12,26 @@ import ./new_game { NewGame }
 import ./orders { Places }
 import ./panel { Panel }
 import ./play
+import ./rules/diary { Diary }
+import ./rules/game { Game }
 import ./scene { Scene }
 import ./timeline { Timeline }
 import ./wording
 
+// A molt is ordered only from a view that has worked out which exits that same shrimp will lose.
+claim before play.carry_out(who, order) {
+  if order == :molt { molt.exits_to_list(_, who) returned _ }
+}
+
+// No handler goes round carry_out, and only the button that says yes can accept a molt. The other
+// way to carry_out is play.give, which claims that it never orders one.
+claim never uses Game.give except [play.carry_out, Diary.replay]
+claim never uses play.carry_out except [play.give, molt.YesButton]
+
 view Page() {
+  // A save's molts are played again without asking, but only as the page loads.
+  claim never uses Diary.replay except [play.game]
+
   var is_choosing_sea = false
   var shows_help = false
   var listener = shortcuts.Listener()

@@ -3,17 +3,15 @@ import widgets/dialog
 import ./gauge { Gauge }
 import ./play
 import ./rules/doors { Door, exits_lost, fits, next_stage }
-import ./rules/game { Who }
+import ./rules/game { Game, Who }
 
 pub view MoltOffer(who: Who) {
   live stage = play.game.shrimp(who).stage
   live grown = next_stage(@stage)
 
-  <dialog.Dialog
-    class={who.name}
-    aria-labelledby="molt-title"
-    on.close={play.answer_molt_offer(false)}
-  >
+  losses = exits_to_list(play.game, who)
+
+  <dialog.Dialog class={who.name} aria-labelledby="molt-title" on.close={play.decline_molt()}>
     <h2 id="molt-title">
       if @grown == :adult { "{who.label}'s last molt" } else { "Let {who.label} molt?" }
     </h2>
@@ -28,7 +26,7 @@ pub view MoltOffer(who: Who) {
     <Gauge stage={@stage} is_molting={true}/>
     <p>"These exits will close to {who.label} for good:"</p>
     <ul class="losses">
-      for door in exits_lost(@stage) { <Loss door={door} partner={who.partner()}/> }
+      for door in losses { <Loss door={door} partner={who.partner()}/> }
     </ul>
     <small>
       if @grown == :adult {
@@ -39,12 +37,24 @@ pub view MoltOffer(who: Who) {
       }
     </small>
     <footer>
-      <button type="button" on.click={play.answer_molt_offer(false)}>"Not yet"</button>
-      <button type="button" class="primary" on.click={play.answer_molt_offer(true)}>
-        "Eat {@stage.molt_cost} food and molt"
-      </button>
+      <button type="button" on.click={play.decline_molt()}>"Not yet"</button>
+      <YesButton who={who}>"Eat {@stage.molt_cost} food and molt"</YesButton>
     </footer>
   </dialog.Dialog>
+}
+
+// This and YesButton stand alone so that the claims in app.stet can name them.
+fn exits_to_list(game: Game, who: Who) -> List<Door> {
+  spec stage = game.shrimp(who).stage
+  claim every door: Door {
+    result.has(door) == (stage.width < door.width <= next_stage(stage).width)
+  }
+
+  exits_lost(game.shrimp(who).stage)
+}
+
+view YesButton(who: Who, children: view()) {
+  <button type="button" class="primary" on.click={play.accept_molt(who)}>children()</button>
 }
 
 view Loss(door: Door, partner: Who) {

@@ -1,4 +1,4 @@
-import test_tabs { becomes_true, css }
+import test_tabs { becomes_true, css, wait }
 import ./helpers { open_game, order, text_of }
 
 with test_tabs
@@ -69,4 +69,70 @@ test "a shrimp on its last trip says that it's putting off its molt, and gets ho
 
   // The hauls were 3, 6, 10, 16 and 16, and the molts took 3, 5, 8 and 12.
   expect text_of(tab, ".larder dd") == "23 food"
+}
+
+// What each of the four molts lists, and the shrimp's card before the first and after each.
+const listed = [
+  "Pinhole, 5 mm | Buttonhole, 6 mm",
+  "Keyhole, 7 mm | Mousehole, 8 mm",
+  "Cat Flap, 9 mm | Porthole, 10 mm",
+  "Back Door, 11 mm | Front Door, 12 mm",
+]
+
+const cards = [
+  "4 mm · carries 3 · 8 exits",
+  "6 mm · carries 6 · 6 exits",
+  "8 mm · carries 10 · 4 exits",
+  "10 mm · carries 16 · 2 exits",
+  "12 mm · carries 24 · 0 exits",
+]
+
+// Pip grows up before Juno starts, so a list that was for the wrong shrimp would show.
+test "all eight molts list their own exits, and wait for a yes" {
+  set_time_limit(3m)
+  tab = open_game()
+  order(tab, ["Snow drift", "Rest"])
+  for (name, errand) in [("pip", "Whale bone"), ("juno", "Sunken log")] {
+    for i, price in [3, 5, 8, 12] {
+      tab.click(css(".shrimp.{name}"))
+      if i % 2 == 0 { tab.click("Molt") } else { tab.press("m") }
+      expect text_of(tab, "dialog.{name} .losses b") == listed[i]
+      expect (tab.count(css("dialog .lost")), tab.count(css("dialog .closing"))) == (2 * i, 2)
+      expect text_of(tab, ".shrimp.{name} small") == cards[i]
+
+      tab.click("Eat {price} food and molt")
+      expect text_of(tab, ".shrimp.{name} small") == "{cards[i]} · molt due"
+      order(tab, [if i < 3 { errand } else { "Rest" }, "Rest"])
+
+      // The last molt of all ends their youth, and takes the cards away.
+      if name == "pip" or i < 3 { expect text_of(tab, ".shrimp.{name} small") == cards[i + 1] }
+    }
+  }
+
+  expect text_of(tab, ".prompt h2") == "Too big for the door"
+}
+
+test "neither time, a shortcut, Enter, a press outside nor a reload counts as a yes" {
+  tab = open_game()
+  order(tab, ["Whale bone", "Snow drift"])
+  waiting = text_of(tab, ".timeline p, .shrimp, .larder dd")
+
+  tab.press("m")
+  wait(3s)
+  for key in ["m", "r", "s", "t"] { tab.press(key) }
+  expect text_of(tab, "dialog h2") == "Let Juno molt?"
+  tab.press("enter")
+  expect tab.count(css("dialog")) == 0
+
+  tab.click("Molt")
+  tab.point_at(css("dialog"), -20.0, -20.0)
+  tab.pointer_down()
+  tab.pointer_up()
+  expect tab.count(css("dialog")) == 0
+  expect text_of(tab, ".timeline p, .shrimp, .larder dd") == waiting
+
+  tab.click("Molt")
+  tab.reload()
+  wait(3s)
+  expect text_of(tab, ".timeline p, .shrimp, .larder dd") == waiting
 }

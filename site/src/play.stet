@@ -49,6 +49,14 @@ pub live chosen = if not @game.needs_orders(@preferred)
   @preferred
 }
 
+// While a molt waits for its yes, time waits too, and the yes would be accepted.
+tested claim if @molt_offer is some(who) {
+  not @game.is_running() and @game.refusal(who, :molt) is none
+}
+
+// Whenever time is waiting, the buttons are for a shrimp that can take an order.
+tested claim @game.is_over() or @game.is_running() or @game.needs_orders(@chosen)
+
 pub fn start(sea: SeaNumber) {
   @diary = Diary { sea }
   @saved_diary.set(@diary)
@@ -64,6 +72,9 @@ pub fn choose(who: Who) { @preferred = who }
 pub fn consider(order: Order?) { @considered = order }
 
 pub fn give(order: Order) {
+  // A molt is only offered here, and has to wait for a yes.
+  claim before carry_out(_, given) { given != :molt }
+
   who = @chosen
 
   // A refused order stays on show, so that a finger, which can't hover, also learns why.
@@ -74,12 +85,15 @@ pub fn give(order: Order) {
   if order == :molt { @molt_offer = who } else { carry_out(who, order) }
 }
 
-pub fn answer_molt_offer(is_accepted: Bool) {
-  who = @molt_offer.take() else return
-  if is_accepted { carry_out(who, :molt) }
+pub fn accept_molt(who: Who) {
+  if @molt_offer.take() == who { carry_out(who, :molt) }
 }
 
+pub fn decline_molt() { @molt_offer = none }
+
 fn carry_out(who: Who, order: Order) {
+  claim before Game.give(_, to, given) { to == who and given == order }
+
   if not @game.give(who, order) { return }
   @diary.entries.push(Entry { who, order })
   @saved_diary.set(@diary)
