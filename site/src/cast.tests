@@ -1,5 +1,5 @@
-import ./rules/doors { Stage }
-import ./rules/seafloor { best_door, hearth }
+import ./rules/doors { Stage, exits }
+import ./rules/seafloor { Furnishing, Patch, best_door, hearth }
 
 fn is_inside(at: Point) -> Bool { (at.x - hearth.x).abs() < sponge.half_width(at.y) }
 
@@ -19,4 +19,85 @@ test "a shrimp is drawn crossing the wall once, and at its door" (
 
   expect crossings.size == 1
   expect crossings[0].distance_to(door.at) < 7.0
+}
+
+const frames_per_tide = 200
+
+fn grown_to(stage: Stage, has_eaten: Bool) -> Shrimp {
+  var shrimp = Shrimp()
+  while shrimp.stage != stage {
+    shrimp.eat_for_molt()
+    shrimp.rest()
+    _ = shrimp.pass_tide()
+  }
+
+  if has_eaten { shrimp.eat_for_molt() }
+  shrimp
+}
+
+// How a shrimp is drawn in each frame, from the start of its errand until it's been home a while.
+fn film(who: Who, take shrimp: Shrimp) -> List<Pose> {
+  width = shrimp.stage.width
+  start = Pose { at: perch(who, F64(width)), width_mm: F64(width), facing: 1.0 }
+  var actor = Actor { pose: start, shell_width: width }, poses: List<Pose> = [start]
+  for _ in 0..16 {
+    for frame in 0..frames_per_tide {
+      actor.follow(who, shrimp, F64(frame) / F64(frames_per_tide), 1.0 / F64(3 * frames_per_tide))
+      poses.push(actor.pose)
+    }
+
+    _ = shrimp.pass_tide()
+  }
+
+  expect shrimp.is_idle()
+  poses
+}
+
+fn crossings_in(poses: [Pose]) -> List<Pose> {
+  var crossings = List<Pose>()
+  for i in 1..poses.size {
+    if is_inside(poses[i].at) != is_inside(poses[i - 1].at) { crossings.push(poses[i]) }
+  }
+
+  crossings
+}
+
+test "every trip is drawn out by one door and back by the other, even with a molt between" {
+  (who, has_eaten) = (each(Who.all), each(false, true))
+  stage = each(Stage.hatchling, :youngster, :juvenile, :adolescent)
+  for site in Patch.all.map(patch => Site.patch(patch))
+      + Furnishing.all.map(find => Site.find(find)) {
+    var shrimp = grown_to(stage, has_eaten)
+    trip = shrimp.trip_to(site) else panic("only an adult has no trip")
+    shrimp.set_out(site, 0)
+    poses = film(who, shrimp)
+
+    crossings = crossings_in(poses)
+    expect is_inside(poses[0].at) and crossings.size == 2
+    for i, door in [trip.out, trip.back] {
+      expect crossings[i].at.distance_to(door.at) < 7.0
+      expect crossings[i].width_mm < F64(door.width)
+    }
+
+    // It gets to its site, and never jumps on the way.
+    expect poses.any(pose => pose.at.distance_to(site.at()) < 40.0)
+    for i in 1..poses.size { expect poses[i].at.distance_to(poses[i - 1].at) < 7.0 }
+  }
+}
+
+test "a shrimp that works or molts at home is never drawn outside" {
+  (who, stage, has_eaten) = (each(Who.all), each(Stage.all), each(false, true))
+  idle = grown_to(stage, has_eaten and stage != :adult)
+  var resting = copy idle, tending = copy idle
+  resting.rest()
+  tending.tend()
+
+  var workers: List<Shrimp> = [resting, tending]
+  for door in exits(stage) {
+    var clearing = copy idle
+    clearing.clear(door)
+    workers.push(clearing)
+  }
+
+  for shrimp in workers { expect film(who, shrimp).all(pose => is_inside(pose.at)) }
 }
