@@ -176,6 +176,21 @@ pub fn Game.give(edit self, who: Who, order: Order) -> Bool {
     }
   }
 
+  // An order adds to their home just what it was for, and only by a shrimp that's up to the job.
+  claim @home.health == old @home.health + if result and order == :tend { 1 } else { 0 }
+  claim if result and order is :clear(door) {
+    @home.cleared == old @home.cleared + [door] and door.width > @shrimp(who).stage.width
+  } else {
+    @home.cleared == old @home.cleared
+  }
+
+  claim if result and order is :visit(:find(find)) {
+    @home.furnishings == old @home.furnishings + [find]
+      and find.weight <= @shrimp(who).stage_outside().load
+  } else {
+    @home.furnishings == old @home.furnishings
+  }
+
   // A trip takes the tides that were foretold, and no order holds up a shrimp that's busy.
   claim if result and order is :visit(site) {
     (old self).shrimp(who).trip_to(site) is some(trip) and @shrimp(who).tides_to_go() == trip.tides
@@ -190,6 +205,7 @@ pub fn Game.give(edit self, who: Who, order: Order) -> Bool {
     @future() == (old self).future() and @shortfall() == (old self).shortfall()
   }
 
+  claim @tide == old @tide and @sea == old @sea
   claim if result { @moves_left() < (old self).moves_left() }
   claim never panics
   claim terminates
@@ -293,6 +309,14 @@ pub fn Game.pass_tide(edit self) {
   @keep_resting(:juno, juno)
 }
 
+// A rest goes on until the partner is free, unless it has just ended in a molt.
+fn Game.keep_resting(edit self, who: Who, before: Shrimp) {
+  was_resting = before.activity == :resting and not before.is_molt_due
+  if was_resting and @shrimp(who).is_idle() and not @shrimp(who.partner()).is_idle() {
+    @pair[Int(who)].rest()
+  }
+}
+
 // Every tide, and every order that's accepted, lowers this. So no game goes on forever.
 spec fn Game.moves_left(self) -> Int {
   claim result >= 0
@@ -313,7 +337,7 @@ pub proof fn never_stalls(game: Game) {
     })
 
   // Until then, either the tides are running or there's an order that it will accept.
-  claim game.is_over() or game.is_running() or any who: Who { game.refusal(who, :rest) is none }
+  claim game.is_over() or game.is_running() or any who: Who { game.accepts(who, :rest) }
 
   // Time never runs on while a shrimp that could still go out has nothing to do.
   claim every who: Who {
@@ -327,17 +351,41 @@ pub proof fn can_always_grow(game: Game, who: Who) {
   require game.needs_orders(who)
   require game.shrimp(who).stage != :adult and not game.shrimp(who).is_molt_due
 
-  claim game.refusal(who, :molt) is none
+  claim game.accepts(who, :molt)
     or any patch: Patch {
-      game.refusal(who, :visit(:patch(patch))) is none and game.haul(who, patch) > 0
+      game.accepts(who, :visit(:patch(patch))) and game.haul(who, patch) > 0
     }
     or game.shrimp(who.partner()).food > 0
 }
 
-// A rest goes on until the partner is free, unless it has just ended in a molt.
-fn Game.keep_resting(edit self, who: Who, before: Shrimp) {
-  was_resting = before.activity == :resting and not before.is_molt_due
-  if was_resting and @shrimp(who).is_idle() and not @shrimp(who.partner()).is_idle() {
-    @pair[Int(who)].rest()
+// A game that refused every order would keep most rules, so these say what a free shrimp may do.
+pub proof fn accepts_fair_orders(game: Game, who: Who) {
+  require game.shrimp(who).is_idle() and not game.is_over()
+
+  spec shrimp = game.shrimp(who)
+  spec can_leave = any door: Door { door.width > shrimp.stage.width }
+  spec budget = min(game.larder, game.food_toward_growing() + total_food(game.patches) - 2 * 28)
+
+  claim every patch: Patch {
+    game.accepts(who, :visit(:patch(patch))) == (can_leave and game.food_at(patch) > 0)
   }
+
+  claim every find: Furnishing {
+    game.accepts(who, :visit(:find(find)))
+      == (can_leave
+        and not game.home.furnishings.has(find)
+        and game.home.furnishings.size < 3
+        and find.weight <= shrimp.stage_outside().load)
+  }
+
+  claim every door: Door {
+    game.accepts(who, :clear(door))
+      == (door.width > shrimp.stage.width and not game.home.cleared.has(door) and budget >= 2)
+  }
+
+  claim game.accepts(who, :tend) == (game.home.health < 10 and budget >= game.cost(who, :tend))
+  claim game.accepts(who, :molt)
+    == (can_leave and not shrimp.is_molt_due and game.larder >= shrimp.stage.molt_cost)
 }
+
+spec fn Game.accepts(self, who: Who, order: Order) -> Bool { @refusal(who, order) is none }
