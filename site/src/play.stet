@@ -148,5 +148,5 @@ fn pass_tide() {
 
 fn record_score() {
   (sea, young) = (@game.sea.number, total_young(@game.future()))
-  @scores.change(it => it.by_sea[sea] = max(it.by_sea.get(sea) else 0, young))
+  @scores.change(it => it.record(sea, young))
 }

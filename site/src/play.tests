@@ -61,8 +61,17 @@ test "a worse game doesn't replace a sea's best, and a better one does" {
   tab.double_click("Skip to the end")
   expect text_of(tab, ".forecast strong") == "106"
   expect tab.is_visible("Your best in sea 1 is {kept}.")
+  expect tab.stored(:local, "best") == json.fill(`{"by_sea":[[1,?],[2,900]]}`, kept)
+
+  // Every order of the game was saved, so it ends the same way again.
+  tab.reload()
+  wait(1s)
+  tab.click("Skip to the end")
+  expect text_of(tab, ".forecast strong") == "106"
+
   tab.click("On to sea 2")
   expect text_of(tab, ".shrimp.juno small") == "4 mm · carries 3 · 8 exits"
+  expect tab.stored(:local, "diary") == `{"sea":2,"entries":[]}`
 }
 
 test "a pair that only rests runs out of years" {
@@ -72,6 +81,7 @@ test "a pair that only rests runs out of years" {
   tab.reload()
   wait(2s)
   expect text_of(tab, ".prompt h2") == "They left it too late"
+  expect tab.stored(:local, "best") is none
   tab.click("Try this sea again")
   expect text_of(tab, ".prompt h2") == "What should Pip do?"
 }
