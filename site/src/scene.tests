@@ -3,7 +3,7 @@ import ./art/seasons
 import ./helpers { open_game, order, raise_both, text_of }
 import ./rules/doors { Door }
 import ./rules/point { Point }
-import ./rules/seafloor { Furnishing }
+import ./rules/seafloor { Furnishing, Patch }
 
 with test_tabs
 
@@ -46,6 +46,24 @@ test "a furnishing moves from the seafloor into the sponge" {
   expect is_green(color(tab, outside)) and not is_green(color(tab, inside))
   order(tab, ["Moss garden", "Rest"])
   expect is_green(color(tab, inside)) and not is_green(color(tab, outside))
+}
+
+fn is_pink(seen: TestColor) -> Bool { seen.r > 200 and seen.g < 190 and seen.b >= seen.g }
+
+// A shrimp's head may be on either side of the point where it is.
+fn is_pink_near(tab: BrowserTab, at: Point) -> Bool {
+  is_pink(color(tab, at - point(7.0, 0.0))) or is_pink(color(tab, at + point(7.0, 0.0)))
+}
+
+test "the shrimp that was sent out is drawn at its patch, and then at home again" {
+  tab = open_game()
+  (patch, perch) = (Patch.whale_bone.at + point(0.0, -34.0), point(480.0, 480.0))
+
+  // Time waits for Juno just as Pip, who is the pink one, gets to the patch.
+  order(tab, ["Snow drift", "Snow drift", "Whale bone", "Tend"])
+  expect is_pink_near(tab, patch) and not is_pink_near(tab, perch)
+  order(tab, ["Rest"])
+  expect is_pink_near(tab, perch) and not is_pink_near(tab, patch)
 }
 
 test "the young are drawn where they've drifted, and the next pair's years start from none" {

@@ -215,3 +215,17 @@ test "a shrimp that's outside gets home, unless the years run out first" {
   game.order(:juno, :rest)
   expect game.is_over() and game.shrimp(:pip).is_idle() == is_home
 }
+
+test "the finds and the prices are those that old saves were played with" {
+  expect Furnishing.all.map(find => find.weight) == [3, 6, 6, 10, 16]
+
+  var game = with_larder(100), prices = List<Int>()
+  while game.refusal(:pip, :tend) is none {
+    prices.push(game.cost(:pip, :tend))
+    game.order(:pip, :tend)
+    game.order(:juno, :rest)
+  }
+
+  expect prices == [4, 7, 10, 13, 16, 19, 22]
+  expect (game.home.health, game.tide) == (10, 7 * 3)
+}
