@@ -41,25 +41,59 @@ These are **proved** of the game's rules, for every sea and every run of orders:
 - A molt closes exactly the exits on the list that's worked out for it.
 - A shrimp that's outside always fits some door. A molt that would lock it out is put off until it's
   home, and any other happens at its next stop.
-- Each molt raises the load that a shrimp can carry.
-- An order takes just its price from the larder, which never goes below zero. A refused order
-  changes nothing.
+- A shrimp that sets out is home after just the tides that were worked out for its trip, unless year
+  12 begins first.
+- The game can't stall. Until both are shut in or year 12 begins, either the tides are running or an
+  order can be given, and no game goes on forever. No order, tide or replay of a save can panic or
+  hang.
+- A free shrimp with a molt to pay for can pay now or go for food, or else its partner is bringing
+  some.
+- A free shrimp may forage, clear, tend, furnish or molt exactly when that's still to be done, and it
+  has the size, the strength, the room and the food for it. An order adds to the sponge just what it
+  was for, and no door or furnishing counts twice.
+- Each molt raises the load that a shrimp can carry. It takes a full load from its patch, or all
+  that's left there.
+- An order takes just its price from the larder, which never goes below zero. That's 2 for a door,
+  4, 7, 10 and so on for tending, and 3, 5, 8 and 12 for the molts. A refused order changes nothing.
+- No food appears or vanishes while they're young. All that the sea was dealt is in a patch, on its
+  way home or in the larder, or has paid for a door, a tending or a molt that they have.
 - The sea and the larder always hold enough food for both to finish growing. There may not be enough
   time.
 - The sponge has at most three furnishings.
 - Paying for a molt, resting and the tides of one year change neither the forecast nor the food that
   it says they need. So a pair that only molts and rests, and is shut in that same year, has exactly
   the young that it gave.
+- The forecast's leftovers, and the food that it says they need, are as given above.
+- There's one brood for each year after they settle. It's current × health, half as much again in a
+  bloom, or half in a lean year without the lantern. To that come 15 from the garden and, for the
+  first brood only, the leftovers. They eat 10, the cradle adds a quarter to what's left, and
+  fractions round down. No brood is negative.
+- A quake without the anchor takes 2 health, but never the last. A storm without the broom silts up a
+  clear door with the strongest current. Nothing else changes a settled home.
+- Recording a score never lowers a best score, or touches another sea's.
+
+This is **proved of the page**, for every handler, including any that's added later:
+
+- Only the yes button of the molt's dialog can order a molt, and only once the dialog has worked out
+  exactly which exits that same shrimp will lose. The one exception is a saved game, whose molts are
+  played again without asking as the page loads.
+
+The proofs stop at the rules' answers and the handlers' calls. None says what's drawn, or that the
+page keeps the tides coming. The page's proof relies on Stet's experimental model of pages.
 
 These are **only tested**:
 
-- The page shows that list before each molt, and waits for a yes.
-- A shrimp's drawn path crosses the wall at the door that the rules chose. Its legs, tail and load
-  can overlap the lattice as it goes.
-- The prices, the length of a trip, the size of each brood, and that no food appears or vanishes.
-- How much food the forecast says they need, and that it then counts no leftovers.
-- The page's figures and lists, and the silt, doors, furnishings and young on the canvas.
-- Saving, the keys and the layout on small screens.
+- The dialog shows that list, for all eight molts, and time waits while it's open.
+- The page runs the tides, and whenever time waits, its buttons are for a shrimp that's free.
+- A shrimp's drawn path crosses the wall at the doors that the rules chose, out and back, with or
+  without a molt between. One that works at home stays inside. Its legs, tail and load can overlap
+  the lattice as it goes.
+- Which door each trip takes, the length of each trip and job, and the figures for widths, loads and
+  weights.
+- Old saves and best scores keep their meaning. The tests pin what all 9,999 seas deal, and how two
+  whole saved games end.
+- The page's figures and lists, and the silt, doors, shrimp, furnishings and young on the canvas.
+- Saving, which score is recorded and when, the keys and the layout on small screens.
 
 The sound's switch is tested, but nobody has listened to the chimes.
 
@@ -70,14 +104,18 @@ The sound's switch is tested, but nobody has listened to the chimes.
 - Silt stops a door's current, but doesn't stop a shrimp.
 - A job counts from when it's ordered, but food counts only once it's home.
 - Weather does nothing until they've settled, and leftover food goes to the first brood.
-- A pair that hasn't settled before year 12 has no young.
+- A pair that hasn't settled before year 12 has no young. The game ends there, even if a shrimp is
+  still out.
 - There's no undo. The game and each sea's best score are kept in the browser, and a reload goes on
   from the latest order. With two tabs open, the one that last gave an order is kept.
 
 ## The code
 
 In site/src, rules/ has the game and its claims, and art/ has the drawings. play.stet has the state,
-picture.stet paints a frame, and app.stet puts the views together.
+picture.stet paints a frame, and app.stet puts the views together and has the page's claims.
+
+A save is only a sea's number and its orders. So a change to the dealing, a price or a time changes
+players' old games, and so can moving a door or a site in the scene. Tests then fail, on purpose.
 
 It uses Stet's look, icons, dialog, toasts, tooltips and shortcuts. The list of broods doesn't use
 extra/data_table, since it's a bar chart that grows as the years pass, with nothing to sort or filter.
