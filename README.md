@@ -49,8 +49,9 @@ These are **proved** of the game's rules, for every sea and every run of orders:
 - A free shrimp with a molt to pay for can pay now or go for food, or else its partner is bringing
   some.
 - A free shrimp may forage, clear, tend, furnish or molt exactly when that's still to be done, and it
-  has the size, the strength, the room and the food for it. An order adds to the sponge just what it
-  was for, and no door or furnishing counts twice.
+  has the size, the strength, the room and the food for it. Clearing and tending can't use the last
+  food that their molts will need.
+- An order adds to the sponge just what it was for, and no door or furnishing counts twice.
 - Each molt raises the load that a shrimp can carry. It takes a full load from its patch, or all
   that's left there.
 - An order takes just its price from the larder, which never goes below zero. That's 2 for a door,
@@ -83,7 +84,8 @@ page keeps the tides coming. The page's proof relies on Stet's experimental mode
 
 These are **only tested**:
 
-- The dialog shows that list, for all eight molts, and time waits while it's open.
+- The dialog shows that list, for all eight molts. Time waits while it's open, and its yes takes a
+  press.
 - The page runs the tides, and whenever time waits, its buttons are for a shrimp that's free.
 - A shrimp's drawn path crosses the wall at the doors that the rules chose, out and back, with or
   without a molt between. One that works at home stays inside. Its legs, tail and load can overlap
