@@ -97,3 +97,12 @@ test "an old save ends on the page with the young and the best score that it alw
   expect text_of(tab, ".forecast strong") == young
   expect tab.is_visible("Your best in sea {sea} is {young}.")
 }
+
+test "an order in a tab that was left open doesn't wipe out what's been played since" {
+  set_time_limit(3m)
+  (forgotten, played) = (open_game(), open_game())
+  order(played, ["Snow drift", "Snow drift", "Pinhole"])
+  forgotten.click("Rest")
+  forgotten.reload()
+  expect text_of(forgotten, ".stores dd") == "4 food | 6 | 3 of 10 | 0 of 3"
+}
