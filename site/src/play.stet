@@ -49,6 +49,11 @@ pub live chosen = if not @game.needs_orders(@preferred)
   @preferred
 }
 
+// The game on show is the one that's saved, so an order only ever adds to the save.
+tested claim if @saved_diary.found is some(saved) and not @saved_diary.has_failed {
+  @diary == saved
+}
+
 // While a molt waits for its yes, time waits too, and the yes would be accepted.
 tested claim if @molt_offer is some(who) {
   not @game.is_running() and @game.refusal(who, :molt) is none

@@ -106,3 +106,58 @@ test "an order in a tab that was left open doesn't wipe out what's been played s
   forgotten.reload()
   expect text_of(forgotten, ".stores dd") == "4 food | 6 | 3 of 10 | 0 of 3"
 }
+
+test "whatever a tab was doing, it takes up the game that another has saved" {
+  set_time_limit(3m)
+  (doing, is_frozen) = each(("waiting", true), ("tides", false), ("molt", false), ("years", false))
+  tab = open_game()
+  match doing {
+    "tides" => for _ in 0..2 { tab.click("Whale bone") }
+    "molt" => {
+      order(tab, ["Snow drift", "Rest"])
+      tab.click("Molt")
+    }
+    "years" => {
+      tab.store(:local, "diary", old_save_in_sea_2)
+      tab.reload()
+      expect becomes_true(10s, () => tab.is_visible("Skip to the end"))
+    }
+    else => {}
+  }
+
+  garden = Entry { who: :pip, order: :visit(:find(:garden)) }
+  tab.hide()
+  tab.store(
+    :local,
+    "diary",
+    json.encode(Diary { sea: 77, entries: [garden] }),
+    is_heard: not is_frozen,
+  )
+  tab.show()
+  expect text_of(tab, ".shrimp > span") == "Pip Off to the moss garden | Juno Ready"
+  expect tab.count(css("dialog")) == 0
+
+  tab.press("r")
+  rest = Entry { who: :juno, order: :rest }
+  expect tab.stored(:local, "diary") == json.encode(Diary { sea: 77, entries: [garden, rest] })
+}
+
+test "a game goes on if its save is erased, spoiled or can't be written" {
+  mishap = each("erased", "spoiled", "full")
+  tab = open_game()
+  tab.click("Moss garden")
+  match mishap {
+    "erased" => tab.store(:local, "diary", none)
+    "spoiled" => tab.store(:local, "diary", `{"sea":0}`)
+    else => tab.set_storage_full(true)
+  }
+
+  order(tab, ["Snow drift"])
+  expect text_of(tab, ".stores dd") == "3 food | 2 | 3 of 10 | 1 of 3"
+
+  // The next save that works has the whole game.
+  tab.set_storage_full(false)
+  tab.press("r")
+  tab.reload()
+  expect text_of(tab, ".stores dd") == "3 food | 2 | 3 of 10 | 1 of 3"
+}
