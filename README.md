@@ -77,7 +77,7 @@ This is **proved of the page**, for every handler, including any that's added la
 
 - Only the yes button of the molt's dialog can order a molt, and only once the dialog has worked out
   exactly which exits that same shrimp will lose. The one exception is a saved game, whose molts are
-  played again without asking as the page loads.
+  played again without asking as the page loads, or when another tab saves.
 
 The proofs stop at the rules' answers and the handlers' calls. None says what's drawn, or that the
 page keeps the tides coming. The page's proof relies on Stet's experimental model of pages.
@@ -109,7 +109,7 @@ The sound's switch is tested, but nobody has listened to the chimes.
 - A pair that hasn't settled before year 12 has no young. The game ends there, even if a shrimp is
   still out.
 - There's no undo. The game and each sea's best score are kept in the browser, and a reload goes on
-  from the latest order. With two tabs open, the one that last gave an order is kept.
+  from the latest order. There's one game at a time, and every open tab follows it.
 
 ## The code
 

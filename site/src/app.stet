@@ -29,8 +29,10 @@ claim never uses Game.give except [play.carry_out, Diary.replay]
 claim never uses play.carry_out except [play.give, molt.YesButton]
 
 view Page() {
-  // A save's molts are played again without asking, but only as the page loads.
-  claim never uses Diary.replay except [play.game]
+  // A save's molts are played again without asking, but only as the page loads or as another tab
+  // saves.
+  claim never uses Diary.replay except [play.game, play.take_up_save]
+  claim never uses play.take_up_save except [play.saved_diary]
 
   var is_choosing_sea = false
   var shows_help = false

@@ -14,10 +14,10 @@ const seconds_per_year = 2.4
 // There's a pause of this many years between the last molt and the first brood.
 const hush = 1.2
 
-live saved_diary = storage.slot("diary", Diary {})
+live saved_diary = storage.slot("diary", Diary {}, on.outside_change: take_up_save())
 live scores = storage.slot("best", Scores {})
 
-// Each tab keeps its own diary and saves the whole of it, so that two games never get mixed.
+// The whole diary is saved with each order, so one save that works makes up for any that didn't.
 var diary: Diary = @saved_diary.value
 pub var game: Game = @diary.replay()
 
@@ -32,7 +32,7 @@ pub var considered: Order? = none
 // The shrimp whose molt is waiting for a yes, while the exits that it would lose are listed.
 pub var molt_offer: Who? = none
 
-// This counts up with each new game, so that the scene starts over with a new pair.
+// This counts up whenever the game is replaced, so that the scene starts over with its pair.
 pub var games_started = 0
 
 var preferred = Who.pip
@@ -65,12 +65,23 @@ tested claim @game.is_over() or @game.is_running() or @game.needs_orders(@chosen
 pub fn start(sea: SeaNumber) {
   @diary = Diary { sea }
   @saved_diary.set(@diary)
-  @game = Game(sea)
+  show(Game(sea))
+}
+
+// All tabs play one game. Otherwise an order in an old tab would be saved over newer ones.
+fn take_up_save() {
+  @diary = @saved_diary.found else return
+  show(@diary.replay())
+}
+
+fn show(take game: Game) {
+  @game = game
   @games_started += 1
   @tide_share = 0.0
   @years_clock = -hush
   @preferred = :pip
   @considered = none
+  @molt_offer = none
 }
 
 pub fn choose(who: Who) { @preferred = who }

@@ -22,14 +22,18 @@ test "a save that can't be read gives a fresh game" {
   expect text_of(tab, ".timeline p") == "Year 1 of 12 tide 1 of 24"
 }
 
-test "two tabs never mix their games, and the latest order decides which is kept" {
+test "two tabs can take turns at one game" {
+  set_time_limit(3m)
   (first, second) = (open_game(), open_game())
   order(first, ["Snow drift"])
   order(second, ["Moss garden"])
   order(first, ["Worm bed"])
   second.reload()
   wait(3s)
-  expect text_of(second, ".stores dd") == "6 food | 2 | 3 of 10 | 0 of 3"
+  for tab in [first, second] {
+    expect text_of(tab, ".stores dd") == "3 food | 2 | 3 of 10 | 1 of 3"
+    expect text_of(tab, ".shrimp > span") == "Pip At the worm bed | Juno Ready"
+  }
 }
 
 test "a new game needs a real sea, and can be canceled" {
@@ -109,7 +113,7 @@ test "an order in a tab that was left open doesn't wipe out what's been played s
 
 test "whatever a tab was doing, it takes up the game that another has saved" {
   set_time_limit(3m)
-  (doing, is_frozen) = each(("waiting", true), ("tides", false), ("molt", false), ("years", false))
+  doing = each("waiting", "tides", "molt", "years")
   tab = open_game()
   match doing {
     "tides" => for _ in 0..2 { tab.click("Whale bone") }
@@ -127,12 +131,7 @@ test "whatever a tab was doing, it takes up the game that another has saved" {
 
   garden = Entry { who: :pip, order: :visit(:find(:garden)) }
   tab.hide()
-  tab.store(
-    :local,
-    "diary",
-    json.encode(Diary { sea: 77, entries: [garden] }),
-    is_heard: not is_frozen,
-  )
+  tab.store(:local, "diary", json.encode(Diary { sea: 77, entries: [garden] }))
   tab.show()
   expect text_of(tab, ".shrimp > span") == "Pip Off to the moss garden | Juno Ready"
   expect tab.count(css("dialog")) == 0
