@@ -90,3 +90,15 @@ test "sound is off until it's asked for, and then stays on" {
   tab.click("Snow drift")
   expect tab.attribute("Sound", "aria-pressed") == "true"
 }
+
+test "holding R rests one shrimp, and doesn't run the years away" {
+  tab = open_game()
+  tab.key_down("r")
+  for _ in 0..6 {
+    tab.key_repeat("r")
+    wait(500ms)
+  }
+
+  expect text_of(tab, ".timeline p") == "Year 1 of 12 tide 1 of 24"
+  expect text_of(tab, ".shrimp > span") == "Pip Resting | Juno Ready"
+}
