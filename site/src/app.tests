@@ -1,5 +1,5 @@
 import test_tabs { css, wait }
-import ./helpers { open_game, text_of }
+import ./helpers { open_game, order, text_of }
 
 with test_tabs
 
@@ -101,4 +101,20 @@ test "holding R rests one shrimp, and doesn't run the years away" {
 
   expect text_of(tab, ".timeline p") == "Year 1 of 12 tide 1 of 24"
   expect text_of(tab, ".shrimp > span") == "Pip Resting | Juno Ready"
+}
+
+test "a key that's held does only what it did as it went down" {
+  set_time_limit(3m)
+  tab = open_game()
+  key = each(help.commands.map(command => Text(command.keys)) + ["enter"])
+
+  // Both are free, and can afford any order twice.
+  order(tab, ["Worm bed", "Worm bed", "Worm bed", "Worm bed"])
+  tab.focus("Whale bone")
+  before = tab.screen()
+  tab.key_down(key)
+  after = tab.screen()
+  expect after != before
+  tab.key_repeat(key)
+  expect tab.screen() == after
 }
