@@ -6,7 +6,7 @@ import widgets/tooltips
 import ./advice { advice }
 import ./chimes
 import ./chronicle { Caption, Chronicle }
-import ./help { Help, Shortcut }
+import ./help { Help }
 import ./molt { MoltOffer }
 import ./new_game { NewGame }
 import ./orders { Places }
@@ -38,7 +38,11 @@ view Page() {
   var shows_help = false
   var listener = shortcuts.Listener()
 
-  fn run(shortcut: Shortcut) {
+  fn press(key: KeyEvent) {
+    shortcut = @listener.press(key, help.commands) else return
+
+    // There's no undo, so a key that's held mustn't go on giving orders.
+    if key.repeat { return }
     match shortcut {
       :give(order) => play.give(order)
       :switch => play.choose(play.chosen.partner())
@@ -46,10 +50,7 @@ view Page() {
     }
   }
 
-  <div
-    class="game dark"
-    on.keydown={if @listener.press(event, help.commands) is some(id) { run(id) }}
-  >
+  <div class="game dark" on.keydown={press(event)}>
     <header>
       <h1>"Too Big for the Door"</h1>
       <Timeline/>
