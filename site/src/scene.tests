@@ -85,3 +85,15 @@ test "random presses break nothing" {
   set_time_limit(2m)
   open_game().run_random_steps(60)
 }
+
+// That's the size of a canvas that has never been given one.
+test "the sea is painted on a canvas that opens at 300 by 150" {
+  tab = open_game()
+  tab.resize(300, 300)
+  tab.reload()
+  wait(1s)
+  box = tab.bounding_box(css("canvas"))
+  expect (box.width, box.height) == (300.0, 150.0)
+  water = tab.color_at(css("canvas"), 20.0, 10.0)
+  expect water.a == 255 and water.b > water.r
+}
