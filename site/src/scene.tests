@@ -97,3 +97,26 @@ test "the sea is painted on a canvas that opens at 300 by 150" {
   water = tab.color_at(css("canvas"), 20.0, 10.0)
   expect water.a == 255 and water.b > water.r
 }
+
+// A row of colors across the sand and the sponge's foot.
+fn strip(tab: BrowserTab) -> List<TestColor> {
+  wait(1s)
+  box = tab.bounding_box(css("canvas"))
+  List.filled_by(
+    9,
+    i => tab.color_at(css("canvas"), box.width * F64(i + 1) / 10.0, box.height * 0.9),
+  )
+}
+
+test "the picture is the same however the canvas came by its size" {
+  set_time_limit(2m)
+  (width, height, pixel_ratio) = each((1000, 740, 1.0), (360, 740, 3.0), (300, 300, 1.0))
+  tab = open_game()
+  tab.set_reduced_motion(true)
+  wait(1s)
+  tab.resize(width, height, pixel_ratio: pixel_ratio)
+  resized = strip(tab)
+  expect resized.all(seen => seen.a == 255)
+  tab.reload()
+  expect strip(tab) == resized
+}
