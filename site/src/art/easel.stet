@@ -19,15 +19,16 @@ pub fn easel_for(canvas: HTMLCanvasElement) -> Easel? {
   }
 }
 
-// Starts afresh if the canvas has changed size since the last frame.
+// Starts afresh if the canvas is new, has changed size, or has been wiped by the browser.
 pub fn Easel.fit(self) {
   canvas = @pen.canvas
   sharpness = min(window.device_pixel_ratio, 2.0)
   width = (F64(canvas.client_width) * sharpness).to_int_clamped(1, 8192)
   height = (F64(canvas.client_height) * sharpness).to_int_clamped(1, 8192)
-  if (width, height) == (canvas.width, canvas.height) { return }
+  pens = [@pen, @behind, @lattice]
+  if (width, height) == (canvas.width, canvas.height) and pens.all(is_set_up) { return }
 
-  for pen in [@pen, @behind, @lattice] { resize(pen, F64(width), F64(height)) }
+  for pen in pens { resize(pen, F64(width), F64(height)) }
   backdrop.draw(@behind)
   sponge.draw_back(@behind)
   sponge.draw_front(@lattice)
@@ -55,6 +56,9 @@ fn resize(pen: Pen, width: F64, height: F64) {
   pen.line_cap = :round
   pen.line_join = :round
 }
+
+// A browser that resets its graphics wipes a canvas and its pen's settings, but keeps its size.
+fn is_set_up(pen: Pen) -> Bool { pen.line_join == :round }
 
 pub fn Easel.paste(self, layer: Pen) {
   @pen.save()
