@@ -118,3 +118,12 @@ test "a key that's held does only what it did as it went down" {
   tab.key_repeat(key)
   expect tab.screen() == after
 }
+
+test "in a narrow window, Shift+Tab doesn't take the focus under the scene" {
+  tab = open_game()
+  tab.resize(640, 560)
+  tab.focus("Shell cradle")
+  for _ in 0..13 { tab.press("shift+tab") }
+  expect tab.is_focused("Whale bone")
+  expect not tab.bounding_box("Whale bone").overlaps(tab.bounding_box(css(".stage")))
+}
