@@ -127,3 +127,20 @@ test "in a narrow window, Shift+Tab doesn't take the focus under the scene" {
   expect tab.is_focused("Whale bone")
   expect not tab.bounding_box("Whale bone").overlaps(tab.bounding_box(css(".stage")))
 }
+
+test "every button is in full view when Tab or Shift+Tab reaches it, on any screen" {
+  set_time_limit(3m)
+  (width, height) = each((1366, 620), (900, 700), (640, 560), (360, 740), (844, 390), (320, 256))
+  is_over_scene = width >= 960
+  tab = open_game()
+  tab.resize(width, height)
+  tab.focus("Snow drift")
+  for key in ["tab", "shift+tab"] {
+    for _ in 1..tab.count(css("main button")) {
+      tab.press(key)
+      box = tab.bounding_box(css("main :focus"))
+      expect box.y > -1.0 and box.y + box.height < F64(height) + 1.0
+      expect is_over_scene or not box.overlaps(tab.bounding_box(css(".stage")))
+    }
+  }
+}
