@@ -200,13 +200,15 @@ dialog.help { width: 38rem }
 
 /* On a small screen the scene stays in view, and the places become a list that scrolls. */
 @media (width < 60rem), (height < 34rem) {
+  /* The padding keeps a button that gets the focus from being left under the scene. */
+  :root { --stage-height: min(72vw + 3.2rem, 50dvh); scroll-padding-top: calc(var(--stage-height) + 0.25rem) }
   .game { display: block; height: auto; min-height: 100dvh }
   .game > header { flex-wrap: wrap; justify-content: space-between; gap: 0.2rem; padding: 0.4rem 0.8rem }
   h1 { font-size: 1.3rem }
   .timeline { order: 1; flex-basis: 100%; gap: 0.3rem; font-size: 0.8rem }
   .timeline p { width: 5.2rem; text-align: left }
   main { display: flex; flex-direction: column }
-  .stage { position: sticky; top: 0; z-index: 1; height: min(72vw + 3.2rem, 50dvh) }
+  .stage { position: sticky; top: 0; z-index: 1; height: var(--stage-height) }
   .prompt { top: 0.3rem }
   aside { display: contents }
   aside > * { padding-inline: 0.8rem }
@@ -229,6 +231,7 @@ dialog.help { width: 38rem }
 }
 
 @media (height < 34rem) and (orientation: landscape) {
+  :root { scroll-padding-top: 0 }
   main { padding-left: 55% }
   .game > header { margin-left: 55% }
   .stage { position: fixed; left: 0; width: 55%; height: 100dvh }
