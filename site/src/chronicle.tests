@@ -53,3 +53,11 @@ test "the toast about a last molt doesn't cover Skip, on any screen" {
     expect not tab.bounding_box(css(".toast")).overlaps(tab.bounding_box("Skip to the end"))
   }
 }
+
+test "a tap on a year tells of its weather" {
+  tab = open_game()
+  tab.resize(360, 740)
+  tab.tap(css(".weather-storm"))
+  wait(1s)
+  expect tab.screen().contains("the strongest clear door silts up for good")
+}
