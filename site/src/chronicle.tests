@@ -61,3 +61,23 @@ test "a tap on a year tells of its weather" {
   wait(1s)
   expect tab.screen().contains("the strongest clear door silts up for good")
 }
+
+test "a finger and a keyboard learn all that a mouse does about each year" {
+  set_time_limit(2m)
+  tab = open_game()
+  for number in 1..=12 {
+    year = css(".timeline li:nth-child({number})")
+    tip = tab.attribute(year, "data-tip") else panic("each year has a tooltip")
+    expect tip.starts_with("Year {number}: ") and not tab.screen().contains(tip)
+    tab.tap(year)
+    expect tab.screen().contains(tip)
+  }
+
+  tab.reload()
+  for number in 1..=12 {
+    tab.press("tab")
+    wait(500ms)
+    expect tab.texts(role(:tooltip))
+      == [tab.attribute(css(".timeline li:nth-child({number})"), "data-tip") else ""]
+  }
+}
