@@ -1,5 +1,6 @@
 // The twelve years of their lives, with the weather that each will bring.
 import icons { Icon }
+import widgets/toasts
 import ./play
 import ./rules/sea { Weather, life_years, tides_per_year }
 import ./rules/years { quake_damage, shelter_from }
@@ -21,6 +22,9 @@ pub view Timeline() {
     <ol>
       for i, weather in play.game.sea.weather key i {
         youth = (play.game.tide - i * tides_per_year).clamp(0, tides_per_year)
+        tip = "Year {i + 1}: {outlook(weather)}"
+
+        // A finger can't open a tooltip, so a press shows the same words.
         <li
           class="weather-{weather.name}"
           class.sheltered={is_sheltered(weather)}
@@ -28,7 +32,8 @@ pub view Timeline() {
           style.background-size="{youth * 100 / tides_per_year}% 100%"
           tabindex="0"
           aria-label="Year {i + 1}: {weather.label}"
-          data-tip="Year {i + 1}: {outlook(weather)}"
+          data-tip={tip}
+          on.click={toasts.show(tip, duration: 8s)}
         >
           <WeatherIcon weather={weather}/>
         </li>
