@@ -1,0 +1,34 @@
+const whale = Order.visit(:patch(:whale_bone))
+
+fn carry_out(edit game: Game, who: Who, order: Order) {
+  expect game.give(who, order)
+  while game.is_running() { game.pass_tide() }
+}
+
+// Juno only rests. Pip grows to this width, fills the larder, and rests until this tide.
+fn late_game(width: Int, tide: Int) -> Game {
+  var game = Game(1)
+  while game.shrimp(:pip).stage.width < width or game.larder < 12 {
+    if game.shrimp(:pip).stage.width < width { _ = game.give(:pip, :molt) }
+    carry_out(edit game, :pip, whale)
+    carry_out(edit game, :juno, :rest)
+  }
+
+  while game.tide < tide {
+    for who in Who.all { carry_out(edit game, who, :rest) }
+  }
+
+  game
+}
+
+test "a trip that the years would cut short doesn't promise food" {
+  var game = late_game(10, 11 * 24 - 4)
+  carry_out(edit game, :pip, :molt)
+  (promise, tag) = (explain(game, :pip, whale), site_tag(game, :pip, :patch(:whale_bone)))
+
+  carry_out(edit game, :pip, whale)
+  carry_out(edit game, :juno, :rest)
+  expect game.is_over() and game.shrimp(:pip).activity is :gathering(_)
+  expect promise == "Pip wouldn't be home before year 12 begins, so they'd have no young."
+  expect tag == "too late"
+}
