@@ -1,3 +1,5 @@
+import ./rules/seafloor { Patch }
+
 const whale = Order.visit(:patch(:whale_bone))
 
 fn carry_out(edit game: Game, who: Who, order: Order) {
@@ -31,4 +33,24 @@ test "a trip that the years would cut short doesn't promise food" {
   expect game.is_over() and game.shrimp(:pip).activity is :gathering(_)
   expect promise == "Pip wouldn't be home before year 12 begins, so they'd have no young."
   expect tag == "too late"
+}
+
+test "a trip is offered just when it gets home with time left, and otherwise leaves no young" {
+  (width, is_molting) = (each(4, 6, 8, 10), each(false, true))
+  sites = Patch.all.map(patch => Site.patch(patch)) + Furnishing.all.map(find => Site.find(find))
+  for tides_left in 1..=15 {
+    var late = late_game(width, 11 * 24 - tides_left)
+    if is_molting { carry_out(edit late, :pip, :molt) }
+    for site in sites.filter(site => late.refusal(:pip, :visit(site)) is none) {
+      var game = copy late
+      carry_out(edit game, :pip, :visit(site))
+      carry_out(edit game, :juno, :rest)
+
+      words = explain(late, :pip, :visit(site))
+      expect words.contains("It takes {game.tide - late.tide} tides") == not game.is_over()
+      expect words.contains("no young") == game.is_over()
+      expect (site_tag(late, :pip, site) == "too late") == game.is_over()
+      if game.is_over() { expect game.future().is_empty() }
+    }
+  }
 }
