@@ -30,7 +30,7 @@ pub view MoltOffer(who: Who) {
     </ul>
     <small>
       if @grown == :adult {
-        "There's time for one last errand, since this molt waits until {who.label} is home. "
+        "This molt waits until {who.label} is home, so it can follow one last errand. "
         "Once both are shut in, the years run."
       } else {
         "The shell comes off at {who.label}'s next stop: at the far end of a trip, or after a job at home."

@@ -1,6 +1,7 @@
 // What the page says about each order.
 import ./rules/doors { Door }
 import ./rules/game { Game, Order, Refusal, Who, max_furnishings }
+import ./rules/sea { life_years }
 import ./rules/seafloor { Furnishing, Site }
 import ./rules/shrimp { Shrimp, clearing_tides, tending_tides }
 import ./rules/years { garden_food }
@@ -27,6 +28,7 @@ table benefit_in_brief(furnishing: Furnishing) -> Str {
 pub fn site_tag(game: Game, who: Who, site: Site) -> Text {
   tides = game.shrimp(who).trip_to(site)?.tides else 0
   match (site, game.obstacle(who, :visit(site))) {
+    (_, none) if game.is_too_late_for(who, site) => "too late"
     (:patch(patch), none) => "+{game.haul(who, patch)} food · {tides} tides"
     (:find(find), none) => benefit_in_brief(find)
     (:patch(_), some(:already_done)) => "picked clean"
@@ -52,6 +54,8 @@ pub fn explain(game: Game, who: Who, order: Order) -> Text {
   if game.obstacle(who, order) is some(refusal) { return excuse(game, who, order, refusal) }
   (shrimp, cost) = (game.shrimp(who), game.cost(who, order))
   match order {
+    :visit(site) if game.is_too_late_for(who, site) =>
+      "{who.label} wouldn't be home before year {life_years} begins, so they'd have no young."
     :visit(:patch(patch)) => "Bring home {game.haul(who, patch)} of the {game.food_at(patch)} food here. {route(shrimp, :patch(patch))}"
     :visit(:find(find)) =>
       "The {find.label.lower_ascii()} {benefit(find)}. {route(shrimp, :find(find))}"

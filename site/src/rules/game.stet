@@ -124,6 +124,12 @@ pub fn Game.haul(self, who: Who, patch: Patch) -> Int {
   min(@food_at(patch), @shrimp(who).stage_outside().load)
 }
 
+// Whether their last year would have begun by the time that this shrimp was back from a site.
+pub fn Game.is_too_late_for(self, who: Who, site: Site) -> Bool {
+  trip = @shrimp(who).trip_to(site) else return false
+  @tide + trip.tides >= (life_years - 1) * tides_per_year
+}
+
 // Why this order can't be given now, or none if it can.
 pub fn Game.refusal(self, who: Who, order: Order) -> Refusal? {
   if @needs_orders(who) { @obstacle(who, order) } else { :busy }
