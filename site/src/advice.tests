@@ -21,3 +21,10 @@ test "a pair that dawdles is told how long it has" {
   game = after(List.filled_by(200, i => (Who.all[i % 2], Order.rest)))
   expect advice(game, :pip) == "Shut both in within 19 tides, or they'll miss the brood of year 6."
 }
+
+test "a shrimp isn't called the last to fit a door that its partner can still clear" {
+  worms = Order.visit(:patch(:worm_bed))
+  game = after([(:pip, worms), (:juno, worms), (:pip, :molt)])
+  expect game.refusal(:pip, :clear(:pinhole)) is none
+  expect not advice(game, :juno).starts_with("Only Juno")
+}
