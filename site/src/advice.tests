@@ -28,3 +28,18 @@ test "a shrimp isn't called the last to fit a door that its partner can still cl
   expect game.refusal(:pip, :clear(:pinhole)) is none
   expect not advice(game, :juno).starts_with("Only Juno")
 }
+
+test "a door is left to one shrimp just when the other won't fit it once it's free" {
+  worms = Order.visit(:patch(:worm_bed))
+  (who, has_eaten) = (each(Who.all), each(false, true))
+  errand: Order? = each([none, some(worms), some(:rest), some(:tend), some(:clear(:keyhole))])
+  var game = after(List.filled_by(4, i => (Who.all[i % 2], worms)))
+  if has_eaten { expect game.give(who.partner(), :molt) }
+  if errand is some(order) { expect game.give(who.partner(), order) }
+  words = advice(game, who)
+
+  if errand is not none { expect game.give(who, :rest) }
+  while game.is_running() { game.pass_tide() }
+  expect (words == "Only {who.label} is small enough to clear the Pinhole and the Buttonhole.")
+    == (game.refusal(who.partner(), :clear(:pinhole)) == :too_big)
+}
