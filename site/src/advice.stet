@@ -34,10 +34,11 @@ pub fn advice(game: Game, who: Who) -> Text {
 }
 
 fn spending_advice(game: Game, who: Who) -> Text {
+  // A partner that has eaten for a molt still has one errand at its old size.
   partner = game.shrimp(who.partner())
-  left_to_this_one = exits_lost(game.shrimp(who).stage).filter(
-    door => game.obstacle(who, :clear(door)) is none and not fits(partner.coming_stage(), door)
-  )
+  partner_stage = if partner.is_idle() { partner.stage } else { partner.coming_stage() }
+  left_to_this_one = exits_lost(game.shrimp(who).stage)
+    .filter(door => game.obstacle(who, :clear(door)) is none and not fits(partner_stage, door))
 
   if not left_to_this_one.is_empty() {
     "Only {who.label} is small enough to clear {wording.name_doors(left_to_this_one)}."
