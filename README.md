@@ -105,7 +105,7 @@ The sound's switch is tested, but nobody has listened to the chimes.
   end of a job or a rest. So a shrimp can leave by one door and need a wider one to get back.
 - Silt stops a door's current, but doesn't stop a shrimp.
 - A job counts from when it's ordered, but food counts only once it's home.
-- Weather does nothing until they've settled, and leftover food goes to the first brood.
+- Weather does nothing until the year after they settle, and leftover food goes to the first brood.
 - A pair that hasn't settled before year 12 has no young. The game ends there, even if a shrimp is
   still out. A trip that wouldn't be home in time is marked "too late", but isn't refused.
 - There's no undo. The game and each sea's best score are kept in the browser, and a reload goes on

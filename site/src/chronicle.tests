@@ -39,7 +39,7 @@ test "the timeline counts the tides, and tells of the weather to come" {
   tab.hover(css(".weather-storm"))
   wait(1s)
   expect tab.texts(role(:tooltip)) == [
-    "Year 5: Silt storm. If they've settled, the strongest clear door silts up for good, unless they have the feather broom.",
+    "Year 5: Silt storm. If they settled in an earlier year, the strongest clear door silts up for good, unless they have the feather broom.",
   ]
 }
 

@@ -65,5 +65,5 @@ fn outlook(weather: Weather) -> Text {
 
   unless =
     shelter_from(weather).map(shelter => ", unless they have the {shelter.label.lower_ascii()}")
-  "{weather.label}. If they've settled, {effect}{unless else ""}."
+  "{weather.label}. If they settled in an earlier year, {effect}{unless else ""}."
 }
