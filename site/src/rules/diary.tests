@@ -41,3 +41,11 @@ test "an old save ends as it always did" {
   expect ending(old_save_in_sea_2) == (156, 16, [276, 256, 256, 131, 381])
   expect ending(old_save_in_sea_9999) == (118, 2, [154, 152, 152, 152, 152, 233, 152])
 }
+
+const record_in_sea_1: Str = embed "old_saves/sea_1_record.json"
+
+test "the record that README.md gives for sea 1 can be reached" {
+  diary = json.decode<Diary>(record_in_sea_1)
+  (_, _, broods) = ending(record_in_sea_1)
+  expect diary.sea == 1 and broods.sum() == 1809
+}
