@@ -154,17 +154,16 @@ aside small, dialog small { color: var(--mist) }
 .timeline ol { flex: 1; display: flex; gap: 3px; min-width: 0; margin: 0; padding: 0 }
 .timeline li {
   flex: 1;
-  display: grid;
-  place-content: center;
+  display: flex;
   min-width: 0;
   height: 1.8rem;
   margin: 0;
   border-radius: 5px;
   background: linear-gradient(#2a6a8c, #2a6a8c) no-repeat #10263f;
   color: var(--lost);
-  cursor: help;
   transition: background-color 0.6s, background-size 0.35s linear;
 }
+.timeline button { flex: 1; display: grid; place-content: center; min-width: 0; padding: 0; border-radius: inherit; color: inherit; cursor: help }
 .timeline .weather-calm, .timeline .sheltered { color: var(--mist) }
 .timeline .weather-bloom { color: var(--food) }
 .timeline .bred { background-color: #5c4038 }

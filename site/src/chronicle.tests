@@ -66,7 +66,7 @@ test "a finger and a keyboard learn all that a mouse does about each year" {
   set_time_limit(2m)
   tab = open_game()
   for number in 1..=12 {
-    year = css(".timeline li:nth-child({number})")
+    year = css(".timeline li:nth-child({number}) button")
     tip = tab.attribute(year, "data-tip") else panic("each year has a tooltip")
     expect tip.starts_with("Year {number}: ") and not tab.screen().contains(tip)
     tab.tap(year)
@@ -78,6 +78,6 @@ test "a finger and a keyboard learn all that a mouse does about each year" {
     tab.press("tab")
     wait(500ms)
     expect tab.texts(role(:tooltip))
-      == [tab.attribute(css(".timeline li:nth-child({number})"), "data-tip") else ""]
+      == [tab.attribute(css(".timeline li:nth-child({number}) button"), "data-tip") else ""]
   }
 }

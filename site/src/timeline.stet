@@ -22,20 +22,13 @@ pub view Timeline() {
     <ol>
       for i, weather in play.game.sea.weather key i {
         youth = (play.game.tide - i * tides_per_year).clamp(0, tides_per_year)
-        tip = "Year {i + 1}: {outlook(weather)}"
-
-        // A finger can't open a tooltip, so a press shows the same words.
         <li
           class="weather-{weather.name}"
           class.sheltered={is_sheltered(weather)}
           class.bred={play.game.year() <= i < @year}
           style.background-size="{youth * 100 / tides_per_year}% 100%"
-          tabindex="0"
-          aria-label="Year {i + 1}: {weather.label}"
-          data-tip={tip}
-          on.click={toasts.show(tip, duration: 8s)}
         >
-          <WeatherIcon weather={weather}/>
+          <YearButton number={i + 1} weather={weather}/>
         </li>
       }
     </ol>
@@ -43,6 +36,20 @@ pub view Timeline() {
 }
 
 fn is_sheltered(weather: Weather) -> Bool { play.game.home.is_sheltered_from(weather) }
+
+// A finger can't open a tooltip, so a press shows the same words.
+view YearButton(number: Int, weather: Weather) {
+  tip = "Year {number}: {outlook(weather)}"
+
+  <button
+    class="plain"
+    aria-label="Year {number}: {weather.label}"
+    data-tip={tip}
+    on.click={toasts.show(tip, duration: 8s)}
+  >
+    <WeatherIcon weather={weather}/>
+  </button>
+}
 
 view WeatherIcon(weather: Weather) {
   match weather {
