@@ -11,10 +11,21 @@ It's written in Stet, whose pages are experimental, and has been tried only in C
     stet prove
     stet release        # writes the site to site/dist
 
+## Questions for the owner
+
+- **Should a shrimp that's out when year 12 begins swim home?** The game ends there, and it's drawn
+  where it was, though it still fits a door. The page warns of such a trip. It could refuse it, which
+  would change old saves that have one, or draw the swim home, which would change no score.
+- **Should a furnishing have to fit the door?** Only the shrimp does, so the moss garden is drawn
+  going through the wall beside the Buttonhole. It could be drawn smaller while it's carried.
+- **Should two tabs be able to play two seas?** There's one save, so every tab follows one game. A save
+  for each sea would allow it.
+
 ## Playing
 
 Time waits whenever a shrimp needs an errand. Point at a place to see what would happen there, and
-press it to send the shrimp. `?` shows the help and the keys.
+press it to send the shrimp. Point at or press a year on the bar for its weather. `?` shows the help
+and the keys.
 
 - **Forage** at a patch to fill the larder.
 - **Clear** a silted door to let its current in, while a shrimp still fits it.
@@ -76,7 +87,7 @@ These are **proved** of the game's rules, for every sea and every run of orders:
 This is **proved of the page**, for every handler, including any that's added later:
 
 - Only the yes button of the molt's dialog can order a molt, and only once the dialog has worked out
-  exactly which exits that same shrimp will lose. The one exception is a saved game, whose molts are
+  a list of lost exits for that same shrimp. The one exception is a saved game, whose molts are
   played again without asking as the page loads, or when another tab saves.
 
 The proofs stop at the rules' answers and the handlers' calls. None says what's drawn, or that the
@@ -84,8 +95,8 @@ page keeps the tides coming. The page's proof relies on Stet's experimental mode
 
 These are **only tested**:
 
-- The dialog shows that list, for all eight molts. Time waits while it's open, and its yes takes a
-  press.
+- The dialog works that list out from the game that's being played, and shows it, for all eight
+  molts. Time waits while it's open, and its yes takes a press.
 - The page runs the tides, and whenever time waits, its buttons are for a shrimp that's free.
 - A shrimp's drawn path crosses the wall at the doors that the rules chose, out and back, with or
   without a molt between. One that works at home stays inside. Its legs, tail and load can overlap
@@ -95,9 +106,13 @@ These are **only tested**:
 - Old saves and best scores keep their meaning. The tests pin what all 9,999 seas deal, and how two
   whole saved games end.
 - The page's figures and lists, and the silt, doors, shrimp, furnishings and young on the canvas.
-- Saving, which score is recorded and when, the keys and the layout on small screens.
+- Saving, that no tab saves over another's orders, and which score is recorded and when.
+- The warning of a trip that's too late, the advice, and the saved game that raises 1,809 in sea 1.
+- The keys, that a held one acts once, that the focus stays in sight, and the layout on small screens.
 
-The sound's switch is tested, but nobody has listened to the chimes.
+The sound's switch is tested, but nobody has listened to the chimes. Two things were tried only by
+hand: that the picture comes back after the browser resets its graphics, and that a tab that was
+frozen catches up with the save.
 
 ## Choices that the brief left open
 
