@@ -18,8 +18,8 @@ It's written in Stet, whose pages are experimental, and has been tried only in C
   would change old saves that have one, or draw the swim home, which would change no score.
 - **Should a furnishing have to fit the door?** Only the shrimp does, so the moss garden is drawn
   going through the wall beside the Buttonhole. It could be drawn smaller while it's carried.
-- **Should two tabs be able to play two seas?** There's one save, so every tab follows one game. A save
-  for each sea would allow it.
+- **Should two tabs be able to play two seas?** There's one save, so every tab follows one game. A
+  save for each sea would allow it.
 
 ## Playing
 
@@ -108,7 +108,8 @@ These are **only tested**:
 - The page's figures and lists, and the silt, doors, shrimp, furnishings and young on the canvas.
 - Saving, that no tab saves over another's orders, and which score is recorded and when.
 - The warning of a trip that's too late, the advice, and the saved game that raises 1,809 in sea 1.
-- The keys, that a held one acts once, that the focus stays in sight, and the layout on small screens.
+- The keys, that a held one acts once, that the focus stays in sight, and the layout on small
+  screens.
 
 The sound's switch is tested, but nobody has listened to the chimes. Two things were tried only by
 hand: that the picture comes back after the browser resets its graphics, and that a tab that was

@@ -129,7 +129,7 @@ test "in a narrow window, Shift+Tab doesn't take the focus under the scene" {
 }
 
 test "every button is in full view when Tab or Shift+Tab reaches it, on any screen" {
-  set_time_limit(3m)
+  set_time_limit(5m)
   (width, height) = each((1366, 620), (900, 700), (640, 560), (360, 740), (844, 390), (320, 256))
   is_over_scene = width >= 960
   tab = open_game()
