@@ -11,16 +11,6 @@ It's written in Stet, whose pages are experimental, and has been tried only in C
     stet prove
     stet release        # writes the site to site/dist
 
-## Questions for the owner
-
-- **Should a shrimp that's out when year 12 begins swim home?** The game ends there, and it's drawn
-  where it was, though it still fits a door. The page warns of such a trip. It could refuse it, which
-  would change old saves that have one, or draw the swim home, which would change no score.
-- **Should a furnishing have to fit the door?** Only the shrimp does, so the moss garden is drawn
-  going through the wall beside the Buttonhole. It could be drawn smaller while it's carried.
-- **Should two tabs be able to play two seas?** There's one save, so every tab follows one game. A
-  save for each sea would allow it.
-
 ## Playing
 
 Time waits whenever a shrimp needs an errand. Point at a place to see what would happen there, and
@@ -42,6 +32,28 @@ all their remaining molts, did nothing else, and were shut in this year. Its fir
 are the larder, plus the haul of any trip under way, less the price of every molt that isn't yet paid
 for. If that's below zero, it counts no leftovers, and says how much more food they need to finish
 growing. It doesn't judge whether enough tides are left in the year.
+
+## The crab
+
+New game offers **With the crab**, a rival that puts deadlines on growing. It's off for a first game.
+A reload and the ending's buttons keep the choice, and best scores with the crab are kept separately.
+
+- **Its doors.** As year 1 begins, it takes one of the two doors that the first molt closes: the one
+  with the stronger current, or the narrower on a tie. Years 2 to 4 go likewise with the later molts.
+  Unless it's shooed, it leaves its shell as the year ends, which plugs the door for good. If the pair
+  settles, it plugs its door unless a shoo has been ordered, and takes no more.
+- **Shoo** (the key C) takes a shrimp that's already too big for that door. It costs no food and takes
+  3 tides, so it can be ordered up to tide 22. The door is then as it was before the crab came. An
+  adult that can shoo is asked for orders.
+- **A door is shut** from the crab's arrival until a shoo ends, or else for good. It can't be cleared
+  if it would be shut during any of the job's tides.
+- **Each way of a trip** takes the best door that's open for that whole swim, counting only the shoos
+  already ordered. If there's none on the site's side, the shrimp goes round the outside from the
+  narrowest open door that it fits, which takes 2 tides more than that way would without the crab. A
+  trip keeps the doors and tides that it was ordered with.
+- **Current, the forecast and the broods** leave out plugged doors, and the crab's door until a shoo
+  is ordered. Storms pass over plugged doors. A plugged door is no longer an exit, but the one that
+  the crab is in still is.
 
 ## The rules that it keeps
 
@@ -120,12 +132,13 @@ frozen catches up with the save.
 - A molt is paid for at home, and the shell comes off at the next stop: the far end of a trip, or the
   end of a job or a rest. So a shrimp can leave by one door and need a wider one to get back.
 - Silt stops a door's current, but doesn't stop a shrimp.
+- Only the shrimp has to fit a door, and not what it carries.
 - A job counts from when it's ordered, but food counts only once it's home.
 - Weather does nothing until the year after they settle, and leftover food goes to the first brood.
-- A pair that hasn't settled before year 12 has no young. The game ends there, even if a shrimp is
-  still out. A trip that wouldn't be home in time is marked "too late", but isn't refused.
+- A pair that hasn't settled before year 12 has no young. The game ends there, and a shrimp that's
+  out stays there. A trip that wouldn't be home in time is marked "too late", but isn't refused.
 - There's no undo. The game and each sea's best score are kept in the browser, and a reload goes on
-  from the latest order. There's one game at a time, and every open tab follows it.
+  from the latest order. There's one save, and every open tab follows it.
 
 ## The code
 
