@@ -1,3 +1,5 @@
+import random
+
 const snow = Order.visit(:patch(:snow_drift))
 
 fn with_larder(larder: Size) -> Game { Game { ..Game(1), larder } }
@@ -228,4 +230,26 @@ test "the finds and the prices are those that old saves were played with" {
 
   expect prices == [4, 7, 10, 13, 16, 19, 22]
   expect (game.home.health, game.tide) == (10, 7 * 3)
+}
+
+// The figure was taken before there was a crab, from 300 whole games of random orders.
+test "a game without the crab goes as it always did" {
+  orders = Patch.all.map(patch => Order.visit(:patch(patch)))
+    + Furnishing.all.map(find => Order.visit(:find(find)))
+    + Door.all.map(door => Order.clear(door))
+    + [Order.tend, :molt, :molt, :rest]
+
+  var digest = 0, rng = random.new(1)
+  for number in 1..=300 {
+    var game = Game(number)
+    while not game.is_over() {
+      _ = game.give(Who.all[rng.below(2)], orders[rng.below(orders.size)])
+      game.run()
+      for figure in [game.tide, game.larder, game.young(), game.shortfall()] {
+        digest = (digest * 31 + figure) % 1_000_000_007
+      }
+    }
+  }
+
+  expect digest == 6_760_717
 }
