@@ -74,9 +74,9 @@ fn position(activity: Activity, home: Point, share: F64) -> Point {
       sill = door.at - point(sponge.outward(door) * 14.0, 0.0)
       home.toward(sill, ease(min(share, 1.0 - share) * 4.0))
     }
-    :leaving(door, site) => along_route(home, door, site, share)
-    :gathering(site) => above(site)
-    :returning(door, site) => along_route(home, door, site, 1.0 - share)
+    :leaving(trip) => along_route(home, trip.out.door, trip.site, share)
+    :gathering(trip) => above(trip.site)
+    :returning(trip) => along_route(home, trip.back.door, trip.site, 1.0 - share)
   }
 }
 

@@ -1,5 +1,5 @@
 import ./rules/doors { Stage, exits }
-import ./rules/seafloor { Furnishing, Patch, best_door, hearth }
+import ./rules/seafloor { Furnishing, Patch, hearth }
 
 fn is_inside(at: Point) -> Bool { (at.x - hearth.x).abs() < sponge.half_width(at.y) }
 
@@ -8,17 +8,17 @@ test "a shrimp is drawn crossing the wall once, and at its door" (
   stage: Stage,
   site: Site,
 ) {
-  door = best_door(stage, site) else return
+  trip = grown_to(stage, false).trip_to(site) else return
   home = perch(who, F64(stage.width))
   var crossings = List<Point>(), last = home
   for step in 1..=500 {
-    at = position(:leaving(door, site), home, F64(step) / 500.0)
+    at = position(:leaving(trip), home, F64(step) / 500.0)
     if is_inside(at) != is_inside(last) { crossings.push(at) }
     last = at
   }
 
   expect crossings.size == 1
-  expect crossings[0].distance_to(door.at) < 7.0
+  expect crossings[0].distance_to(trip.out.door.at) < 7.0
 }
 
 const frames_per_tide = 200
@@ -69,12 +69,12 @@ test "every trip is drawn out by one door and back by the other, even with a mol
       + Furnishing.all.map(find => Site.find(find)) {
     var shrimp = grown_to(stage, has_eaten)
     trip = shrimp.trip_to(site) else panic("only an adult has no trip")
-    shrimp.set_out(site, 0)
+    shrimp.set_out(trip, 0)
     poses = film(who, shrimp)
 
     crossings = crossings_in(poses)
     expect is_inside(poses[0].at) and crossings.size == 2
-    for i, door in [trip.out, trip.back] {
+    for i, door in [trip.out.door, trip.back.door] {
       expect crossings[i].at.distance_to(door.at) < 7.0
       expect crossings[i].width_mm < F64(door.width)
     }

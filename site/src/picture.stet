@@ -63,7 +63,7 @@ fn Frame.unfinished(self, job: Activity) -> F64 {
 }
 
 fn is_yet_to_collect(shrimp: Shrimp, site: Site) -> Bool {
-  shrimp.activity.site() == site and shrimp.activity is not :returning(_, _)
+  shrimp.activity.site() == site and shrimp.activity is not :returning(_)
 }
 
 fn Frame.paint_food(self, pen: Pen) {
@@ -110,7 +110,7 @@ fn Frame.paint_shrimp(self, pen: Pen, who: Who) {
   }
 
   creature.draw(pen, actor.pose, creature.colors_of(who))
-  if shrimp.activity is :returning(_, _) { things.draw_heap(pen, actor.pose.grip(), shrimp.food) }
+  if shrimp.activity is :returning(_) { things.draw_heap(pen, actor.pose.grip(), shrimp.food) }
 }
 
 fn Frame.paint_door(self, pen: Pen, door: Door) {
@@ -128,9 +128,9 @@ fn Frame.paint_preview(self, pen: Pen, order: Order) {
   if @game.refusal(@chosen, order) is not none { return }
   if order is :clear(door) { brush.glow(pen, door.at, 56.0, "125 230 255", 0.6) }
   :visit(site) = order else return
-  trip = @game.shrimp(@chosen).trip_to(site) else return
+  trip = @game.trip_to(@chosen, site) else return
   home = @actors[Int(@chosen)].pose.at
-  for door in [trip.out, trip.back] {
+  for door in [trip.out.door, trip.back.door] {
     for step in 0..40 {
       at = cast.along_route(home, door, site, (F64(step) + (@seconds * 2.0).floor_mod(1.0)) / 40.0)
       brush.dot(pen, at, 1.7, creature.colors_of(@chosen).shell)

@@ -26,7 +26,7 @@ table benefit_in_brief(furnishing: Furnishing) -> Str {
 
 // The few words under a site's name.
 pub fn site_tag(game: Game, who: Who, site: Site) -> Text {
-  tides = game.shrimp(who).trip_to(site)?.tides else 0
+  tides = game.trip_to(who, site)?.tides() else 0
   match (site, game.obstacle(who, :visit(site))) {
     (_, none) if game.is_too_late_for(who, site) => "too late"
     (:patch(patch), none) => "+{game.haul(who, patch)} food · {tides} tides"
@@ -56,9 +56,9 @@ pub fn explain(game: Game, who: Who, order: Order) -> Text {
   match order {
     :visit(site) if game.is_too_late_for(who, site) =>
       "{who.label} wouldn't be home before year {life_years} begins, so they'd have no young."
-    :visit(:patch(patch)) => "Bring home {game.haul(who, patch)} of the {game.food_at(patch)} food here. {route(shrimp, :patch(patch))}"
+    :visit(:patch(patch)) => "Bring home {game.haul(who, patch)} of the {game.food_at(patch)} food here. {route(game, who, :patch(patch))}"
     :visit(:find(find)) =>
-      "The {find.label.lower_ascii()} {benefit(find)}. {route(shrimp, :find(find))}"
+      "The {find.label.lower_ascii()} {benefit(find)}. {route(game, who, :find(find))}"
     :clear(door) => "Spend {cost} food and {clearing_tides} tides to clear the {door.label}, for {game.sea.current(door)} more current."
     :tend => "Spend {cost} food and {tending_tides} tides to raise the sponge's health to {game.home.health + 1}."
     :molt => "Spend {cost} food to grow and carry more. You'll see which exits it closes first."
@@ -67,17 +67,17 @@ pub fn explain(game: Game, who: Who, order: Order) -> Text {
   }
 }
 
-fn route(shrimp: Shrimp, site: Site) -> Text {
-  trip = shrimp.trip_to(site) else return ""
-  if shrimp.coming_stage() == :adult {
-    return "It takes {trip.tides} tides, and the last molt waits until home."
+fn route(game: Game, who: Who, site: Site) -> Text {
+  trip = game.trip_to(who, site) else return ""
+  if game.shrimp(who).coming_stage() == :adult {
+    return "It takes {trip.tides()} tides, and the last molt waits until home."
   }
 
-  if trip.out == trip.back {
-    return "It takes {trip.tides} tides, by the {trip.out.label}."
+  if trip.out.door == trip.back.door {
+    return "It takes {trip.tides()} tides, by the {trip.out.door.label}."
   }
 
-  "It takes {trip.tides} tides: out by the {trip.out.label}, a molt, and back by the {trip.back.label}."
+  "It takes {trip.tides()} tides: out by the {trip.out.door.label}, a molt, and back by the {trip.back.door.label}."
 }
 
 fn excuse(game: Game, who: Who, order: Order, refusal: Refusal) -> Text {
@@ -108,9 +108,9 @@ pub fn doing(shrimp: Shrimp) -> Text {
     :resting => "Resting"
     :tending => "Tending the sponge"
     :clearing(door) => "Clearing the {door.label}"
-    :leaving(_, site) => "Off to the {site.label().lower_ascii()}"
-    :gathering(site) => "At the {site.label().lower_ascii()}"
-    :returning(door, _) => "Heading for the {door.label}"
+    :leaving(trip) => "Off to the {trip.site.label().lower_ascii()}"
+    :gathering(trip) => "At the {trip.site.label().lower_ascii()}"
+    :returning(trip) => "Heading for the {trip.back.door.label}"
   }
 }
 

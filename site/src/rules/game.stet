@@ -2,7 +2,7 @@
 import ./doors { Door, fits, food_to_grow_up }
 import ./sea { Sea, SeaNumber, life_years, tides_per_year, total_food }
 import ./seafloor { Furnishing, Patch, Site }
-import ./shrimp { Shrimp }
+import ./shrimp { Shrimp, Trip }
 import ./years { Home, Year, full_health, live_out }
 
 pub const clearing_cost = 2
@@ -124,10 +124,13 @@ pub fn Game.haul(self, who: Who, patch: Patch) -> Int {
   min(@food_at(patch), @shrimp(who).stage_outside().load)
 }
 
+// The trip that this shrimp would make if it set out now, or none if it can't get out.
+pub fn Game.trip_to(self, who: Who, site: Site) -> Trip? { @shrimp(who).trip_to(site) }
+
 // Whether their last year would have begun by the time that this shrimp was back from a site.
 pub fn Game.is_too_late_for(self, who: Who, site: Site) -> Bool {
-  trip = @shrimp(who).trip_to(site) else return false
-  @tide + trip.tides >= (life_years - 1) * tides_per_year
+  trip = @trip_to(who, site) else return false
+  @tide + trip.tides() >= (life_years - 1) * tides_per_year
 }
 
 // Why this order can't be given now, or none if it can.
@@ -199,7 +202,9 @@ pub fn Game.give(edit self, who: Who, order: Order) -> Bool {
 
   // A trip takes the tides that were foretold, and no order holds up a shrimp that's busy.
   claim if result and order is :visit(site) {
-    (old self).shrimp(who).trip_to(site) is some(trip) and @shrimp(who).tides_to_go() == trip.tides
+    (old self).trip_to(who, site) is some(trip)
+      and @shrimp(who).activity == :leaving(trip)
+      and @shrimp(who).tides_to_go() == trip.tides()
   }
 
   claim every anyone: Who {
@@ -220,14 +225,19 @@ pub fn Game.give(edit self, who: Who, order: Order) -> Bool {
   @larder -= @cost(who, order)
 
   match order {
-    :visit(:patch(patch)) => {
-      haul = @haul(who, patch)
-      @patches[Int(patch)] -= u8(haul)
-      @pair[Int(who)].set_out(:patch(patch), haul)
-    }
-    :visit(:find(find)) => {
-      @home.furnishings.push(find)
-      @pair[Int(who)].set_out(:find(find), 0)
+    :visit(site) => {
+      trip = @trip_to(who, site) else panic("only an adult has no way out")
+      match site {
+        :patch(patch) => {
+          haul = @haul(who, patch)
+          @patches[Int(patch)] -= u8(haul)
+          @pair[Int(who)].set_out(trip, haul)
+        }
+        :find(find) => {
+          @home.furnishings.push(find)
+          @pair[Int(who)].set_out(trip, 0)
+        }
+      }
     }
     :clear(door) => {
       @home.cleared.push(door)

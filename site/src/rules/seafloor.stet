@@ -59,4 +59,15 @@ pub fn best_door(stage: Stage, site: Site) -> Door? {
   exits(stage).min_by(door => (is_left(door.at) != is_left(site.at()), swim_tides(door, site)))
 }
 
+// One way of a trip, out or back.
+pub data Way { door: Door, tides: Int } where tides >= 1
+
+pub fn best_way(stage: Stage, site: Site) -> Way? {
+  claim if result is some(way) { way.door.width > stage.width }
+  claim (result is none) == (stage == :adult)
+
+  door = try best_door(stage, site)
+  Way { door, tides: swim_tides(door, site) }
+}
+
 pub fn is_left(at: Point) -> Bool { at.x < hearth.x }

@@ -1,25 +1,32 @@
 // One shrimp: its size, its errand and its molts. Only this file can move a shrimp or change its
 // size, so the claims here hold for the whole game.
 import ./doors { Door, Stage, fits, next_stage }
-import ./seafloor { Site, best_door, swim_tides }
+import ./seafloor { Site, Way, best_way }
 
 pub const tending_tides = 3
 pub const clearing_tides = 4
 const gathering_tides = 1
+
+// Both ways are chosen as a shrimp sets out.
+pub data Trip { site: Site, out: Way, back: Way }
+
+pub fn Trip.tides(self) -> Int { @out.tides + gathering_tides + @back.tides }
 
 pub type Activity =
   | idle
   | resting
   | tending
   | clearing(Door)
-  | leaving(Door, Site)
-  | gathering(Site)
-  | returning(Door, Site)
+  | leaving(Trip)
+  | gathering(Trip)
+  | returning(Trip)
 
 // The door that the shrimp goes through, or works in.
 pub fn Activity.door(self) -> Door? {
   match self {
-    :clearing(door) | :leaving(door, _) | :returning(door, _) => door
+    :clearing(door) => door
+    :leaving(trip) => trip.out.door
+    :returning(trip) => trip.back.door
     else => none
   }
 }
@@ -27,7 +34,7 @@ pub fn Activity.door(self) -> Door? {
 // Where the shrimp's trip goes, or none if it's at home.
 pub fn Activity.site(self) -> Site? {
   match self {
-    :leaving(_, site) | :gathering(site) | :returning(_, site) => site
+    :leaving(trip) | :gathering(trip) | :returning(trip) => trip.site
     else => none
   }
 }
@@ -38,7 +45,8 @@ pub fn Activity.tides(self) -> Int {
     :tending => tending_tides
     :clearing(_) => clearing_tides
     :gathering(_) => gathering_tides
-    :leaving(door, site) | :returning(door, site) => swim_tides(door, site)
+    :leaving(trip) => trip.out.tides
+    :returning(trip) => trip.back.tides
   }
 }
 
@@ -57,6 +65,11 @@ pub type Shrimp {
   claim if @activity.site() is not none {
     any door: Door { door.width > @stage.width }
   }
+  // The door that it has chosen for the way back will fit, even after a molt at the far end.
+  claim if @activity is :leaving(trip) {
+    trip.back.door.width > size_outside(@stage, @is_molt_due).width
+  }
+  claim if @activity is :gathering(trip) { trip.back.door.width > @stage.width }
   claim if @is_molt_due { @stage != :adult }
   claim @food >= 0 and (@food == 0 or @activity.site() is not none)
   claim 0 <= @tides_spent < @activity.tides()
@@ -71,18 +84,18 @@ pub spec fn Shrimp.tides_to_go(self) -> Int {
 
   match @activity {
     :idle => 0
-    :leaving(_, site) => @activity.tides() - @tides_spent + 1 + tides_back(@stage_outside(), site)
-    :gathering(site) => 1 + tides_back(@stage, site)
+    :leaving(trip) => trip.out.tides - @tides_spent + 1 + trip.back.tides
+    :gathering(trip) => 1 + trip.back.tides
     else => @activity.tides() - @tides_spent
   }
 }
 
-spec fn tides_back(stage: Stage, site: Site) -> Int {
-  if best_door(stage, site) is some(door) { swim_tides(door, site) } else { 0 }
+spec fn size_outside(stage: Stage, is_molt_due: Bool) -> Stage {
+  if is_molt_due and next_stage(stage) != :adult { next_stage(stage) } else { stage }
 }
 
 pub fn Shrimp.eat_for_molt(edit self) {
-  proved require @stage != :adult
+  proved require @is_idle() and @stage != :adult
 
   @is_molt_due = true
 }
@@ -105,26 +118,21 @@ pub fn Shrimp.clear(edit self, door: Door) {
   @activity = :clearing(door)
 }
 
-pub fn Shrimp.set_out(edit self, site: Site, food: Int) {
-  proved require @is_idle() and @stage != :adult and food >= 0
+pub fn Shrimp.set_out(edit self, trip: Trip, food: Int) {
+  proved require @is_idle() and food >= 0
+  proved require fits(@stage, trip.out.door) and fits(@stage_outside(), trip.back.door)
 
   // The trip is as long as was foretold.
-  claim (old self).trip_to(site) is some(trip) and @tides_to_go() == trip.tides
+  claim @tides_to_go() == trip.tides()
 
-  @activity = :leaving(door_to(@stage, site), site)
+  @activity = :leaving(trip)
   @food = food
-}
-
-fn door_to(stage: Stage, site: Site) -> Door {
-  proved require stage != :adult
-
-  best_door(stage, site) else panic("only an adult has no door")
 }
 
 // Lets one tide pass, and returns the food that the shrimp brought home in it.
 pub fn Shrimp.pass_tide(edit self) -> Int {
   spec is_stopping = old @tides_spent + 1 >= (old @activity).tides() and not old @is_idle()
-  spec would_lock_out = old @activity is :leaving(_, _)
+  spec would_lock_out = old @activity is :leaving(_)
     and every door: Door { door.width <= next_stage(old @stage).width }
 
   // A molt that's due happens at the next stop, unless it would lock the shrimp outside. Then it's
@@ -151,13 +159,13 @@ pub fn Shrimp.pass_tide(edit self) -> Int {
   @tides_spent = 0
 
   match @activity {
-    :leaving(_, site) => {
-      @activity = :gathering(site)
-      if best_door(next_stage(@stage), site) is not none { @molt_if_due() }
+    :leaving(trip) => {
+      @activity = :gathering(trip)
+      if next_stage(@stage) != :adult { @molt_if_due() }
       0
     }
-    :gathering(site) => {
-      @activity = :returning(door_to(@stage, site), site)
+    :gathering(trip) => {
+      @activity = :returning(trip)
       0
     }
     else => {
@@ -171,6 +179,7 @@ pub fn Shrimp.pass_tide(edit self) -> Int {
 
 fn Shrimp.molt_if_due(edit self) {
   proved require @is_idle() or (@activity is :gathering(_) and next_stage(@stage) != :adult)
+  proved require if @activity is :gathering(trip) { fits(@coming_stage(), trip.back.door) }
 
   if @is_molt_due { @stage = next_stage(@stage) }
   @is_molt_due = false
@@ -188,14 +197,10 @@ pub fn Shrimp.stage_outside(self) -> Stage {
 
 // Whether it has put off a molt until it's home.
 pub fn Shrimp.is_postponing(self) -> Bool {
-  @is_molt_due and @activity is :gathering(_) | :returning(_, _)
+  @is_molt_due and @activity is :gathering(_) | :returning(_)
 }
-
-pub data Trip { out: Door, back: Door, tides: Int }
 
 // The trip that it would make to a site, or none if it can't get out.
 pub fn Shrimp.trip_to(self, site: Site) -> Trip? {
-  out = try best_door(@stage, site)
-  back = try best_door(@stage_outside(), site)
-  Trip { out, back, tides: swim_tides(out, site) + gathering_tides + swim_tides(back, site) }
+  Trip { site, out: try best_way(@stage, site), back: try best_way(@stage_outside(), site) }
 }

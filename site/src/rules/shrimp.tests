@@ -2,6 +2,12 @@ const snow = Site.patch(:snow_drift)
 
 fn grown_to(stage: Stage) -> Shrimp { Shrimp { stage } }
 
+fn send(edit shrimp: Shrimp, site: Site, food: Int) -> Trip {
+  trip = shrimp.trip_to(site) else panic("only an adult has no trip")
+  shrimp.set_out(trip, food)
+  trip
+}
+
 // What the shrimp is doing, and how big it is, after each tide of its errand.
 fn follow(edit shrimp: Shrimp) -> List<(Activity, Stage)> {
   var seen = List<(Activity, Stage)>()
@@ -15,7 +21,7 @@ fn follow(edit shrimp: Shrimp) -> List<(Activity, Stage)> {
 
 test "food arrives only when the shrimp is home" {
   var shrimp = Shrimp()
-  shrimp.set_out(snow, 3)
+  _ = send(edit shrimp, snow, 3)
   var delivered = List<Int>()
   for _ in 0..6 { delivered.push(shrimp.pass_tide()) }
   expect delivered == [0, 0, 0, 0, 3, 0]
@@ -24,12 +30,13 @@ test "food arrives only when the shrimp is home" {
 test "a shrimp that molts outside comes home by a wider door" {
   var shrimp = Shrimp()
   shrimp.eat_for_molt()
-  shrimp.set_out(snow, 6)
+  trip = send(edit shrimp, snow, 6)
+  expect (trip.site, trip.out.door, trip.back.door) == (snow, :pinhole, :keyhole)
   expect follow(edit shrimp) == [
-    (:leaving(:pinhole, snow), :hatchling),
-    (:gathering(snow), :youngster),
-    (:returning(:keyhole, snow), :youngster),
-    (:returning(:keyhole, snow), :youngster),
+    (:leaving(trip), :hatchling),
+    (:gathering(trip), :youngster),
+    (:returning(trip), :youngster),
+    (:returning(trip), :youngster),
     (:idle, :youngster),
   ]
 }
@@ -37,7 +44,7 @@ test "a shrimp that molts outside comes home by a wider door" {
 test "the last molt is postponed until the shrimp is home" {
   var shrimp = grown_to(:adolescent)
   shrimp.eat_for_molt()
-  shrimp.set_out(snow, 12)
+  _ = send(edit shrimp, snow, 12)
   for tide in 1..=10 {
     _ = shrimp.pass_tide()
     expect shrimp.stage == :adolescent
@@ -64,15 +71,16 @@ test "stage_outside foretells the size at which a shrimp gathers" (
   var shrimp = grown_to(stage)
   if has_eaten { shrimp.eat_for_molt() }
   foretold = shrimp.stage_outside()
-  shrimp.set_out(site, 0)
-  expect follow(edit shrimp).has((:gathering(site), foretold))
+  trip = send(edit shrimp, site, 0)
+  expect follow(edit shrimp).has((:gathering(trip), foretold))
 }
 
 test "a trip goes just as trip_to foretold" (stage: Stage, site: Site, has_eaten: Bool) {
   var shrimp = Shrimp { stage, is_molt_due: has_eaten and stage != :adult }
   trip = shrimp.trip_to(site) else return
-  shrimp.set_out(site, 0)
-  expect shrimp.activity == :leaving(trip.out, site)
+  shrimp.set_out(trip, 0)
+  expect (shrimp.activity.door(), shrimp.activity.site()) == (trip.out.door, site)
   seen = follow(edit shrimp).map(step => step.0)
-  expect seen.size == trip.tides and seen.has(:returning(trip.back, site))
+  expect seen.size == trip.tides()
+    and seen.any(step => step is :returning(_) and step.door() == trip.back.door)
 }
