@@ -1,3 +1,4 @@
+import ./rules/crab { Crab }
 import ./rules/doors { Stage, exits }
 import ./rules/seafloor { Furnishing, Patch, hearth }
 
@@ -8,7 +9,7 @@ test "a shrimp is drawn crossing the wall once, and at its door" (
   stage: Stage,
   site: Site,
 ) {
-  trip = grown_to(stage, false).trip_to(site) else return
+  trip = grown_to(stage, false).trip_to(site, Crab.absent(), 0) else return
   home = perch(who, F64(stage.width))
   var crossings = List<Point>(), last = home
   for step in 1..=500 {
@@ -68,7 +69,7 @@ test "every trip is drawn out by one door and back by the other, even with a mol
   for site in Patch.all.map(patch => Site.patch(patch))
       + Furnishing.all.map(find => Site.find(find)) {
     var shrimp = grown_to(stage, has_eaten)
-    trip = shrimp.trip_to(site) else panic("only an adult has no trip")
+    trip = shrimp.trip_to(site, Crab.absent(), 0) else panic("only an adult has no trip")
     shrimp.set_out(trip, 0)
     poses = film(who, shrimp)
 

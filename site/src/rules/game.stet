@@ -1,8 +1,9 @@
 // The pair's youth: the orders that the player can give, and the passing of the tides.
+import ./crab { Crab }
 import ./doors { Door, fits, food_to_grow_up }
 import ./sea { Sea, SeaNumber, life_years, tides_per_year, total_food }
 import ./seafloor { Furnishing, Patch, Site }
-import ./shrimp { Shrimp, Trip }
+import ./shrimp { Shrimp, Trip, clearing_tides }
 import ./years { Home, Year, full_health, live_out }
 
 pub const clearing_cost = 2
@@ -18,12 +19,22 @@ pub fn Who.partner(self) -> Who {
 }
 
 pub type Order = visit(Site) | clear(Door) | tend | molt | rest
-pub type Refusal = busy | already_done | too_big | no_room | too_weak | too_poor | needed_to_grow
+
+pub type Refusal =
+  | busy
+  | already_done
+  | too_big
+  | no_room
+  | too_weak
+  | too_poor
+  | needed_to_grow
+  | shut
 
 // `home` includes work that's still under way, since work always gets finished, and so that both
 // shrimp can't be sent to do the same job.
 pub type Game {
   pub readonly sea: Sea,
+  pub readonly crab: Crab,
   pub readonly pair: [Shrimp; 2] = [Shrimp(), Shrimp()],
   pub readonly home: Home = Home {},
   pub readonly larder: Int = 0,
@@ -41,6 +52,8 @@ pub type Game {
   // No door's current is counted twice, and no furnishing takes up two places.
   claim every door: Door { @home.cleared.count(other => other == door) <= 1 }
   claim every find: Furnishing { @home.furnishings.count(other => other == find) <= 1 }
+  // No errand that's under way will meet a shut door.
+  claim @pair[0].is_clear_of(@crab, @tide) and @pair[1].is_clear_of(@crab, @tide)
 
 // What their doors, health and molts must have cost. The prices are written out again here, so
 // that a slip in `cost` can't change both.
@@ -71,9 +84,9 @@ fn food_once_grown(larder: Int, pair: [Shrimp; 2]) -> Int {
   larder + pair[0].food + pair[1].food - needed
 }
 
-pub fn Game.new(number: SeaNumber) -> Game {
+pub fn Game.new(number: SeaNumber, has_crab: Bool = false) -> Game {
   sea = Sea(number)
-  Game { sea, patches: sea.food }
+  Game { sea, crab: if has_crab { Crab(sea) } else { Crab.absent() }, patches: sea.food }
 }
 
 pub fn Game.shrimp(self, who: Who) -> Shrimp { @pair[Int(who)] }
@@ -83,6 +96,8 @@ pub fn Game.is_settled(self) -> Bool { @pair[0].stage == :adult and @pair[1].sta
 
 // Youth ends when both are too big to leave, or when no year is left for a brood.
 pub fn Game.is_over(self) -> Bool { @is_settled() or @year() >= life_years }
+
+pub fn Game.is_shut(self, door: Door) -> Bool { @crab.shuts(door, @tide, 1) }
 
 // The years that they'd live if they finished their errands and their molts, did nothing else, and
 // were shut in this year.
@@ -125,7 +140,9 @@ pub fn Game.haul(self, who: Who, patch: Patch) -> Int {
 }
 
 // The trip that this shrimp would make if it set out now, or none if it can't get out.
-pub fn Game.trip_to(self, who: Who, site: Site) -> Trip? { @shrimp(who).trip_to(site) }
+pub fn Game.trip_to(self, who: Who, site: Site) -> Trip? {
+  @shrimp(who).trip_to(site, @crab, @tide)
+}
 
 // Whether their last year would have begun by the time that this shrimp was back from a site.
 pub fn Game.is_too_late_for(self, who: Who, site: Site) -> Bool {
@@ -147,8 +164,10 @@ pub fn Game.obstacle(self, who: Who, order: Order) -> Refusal? {
     :visit(_) if shrimp.stage == :adult => :too_big
     :visit(:find(_)) if @home.furnishings.size >= max_furnishings => :no_room
     :visit(:find(find)) if find.weight > shrimp.stage_outside().load => :too_weak
+    :clear(door) if @is_shut(door) => :shut
     :clear(door) if @home.cleared.has(door) => :already_done
     :clear(door) if not fits(shrimp.stage, door) => :too_big
+    :clear(door) if @crab.shuts(door, @tide, clearing_tides) => :shut
     :tend if @home.health == full_health => :already_done
     :molt if shrimp.is_molt_due or shrimp.stage == :adult => :already_done
     _ if @cost(who, order) > @larder => :too_poor
@@ -345,6 +364,11 @@ spec fn orders_left(shrimp: Shrimp) -> Int {
   if not shrimp.is_idle() { 0 } else if shrimp.is_molt_due { 1 } else { 2 }
 }
 
+// A shrimp that's swimming through a door, or clearing it, never finds it shut.
+pub proof fn never_uses_a_shut_door(game: Game, who: Who) {
+  claim if game.shrimp(who).activity.door() is some(door) { not game.is_shut(door) }
+}
+
 pub proof fn never_stalls(game: Game) {
   // It's over only when neither fits any door, or eleven years have passed.
   claim game.is_over()
@@ -396,7 +420,10 @@ pub proof fn accepts_fair_orders(game: Game, who: Who) {
 
   claim every door: Door {
     game.accepts(who, :clear(door))
-      == (door.width > shrimp.stage.width and not game.home.cleared.has(door) and budget >= 2)
+      == (door.width > shrimp.stage.width
+        and not game.home.cleared.has(door)
+        and budget >= 2
+        and every later in 0..4 { not game.crab.shuts(door, game.tide + later, 1) })
   }
 
   claim game.accepts(who, :tend) == (game.home.health < 10 and budget >= game.cost(who, :tend))

@@ -253,3 +253,40 @@ test "a game without the crab goes as it always did" {
 
   expect digest == 6_760_717
 }
+
+const worms = Order.visit(:patch(:worm_bed))
+
+fn Game.rest_until(edit self, tide: Int) {
+  while @tide < tide {
+    for who in Who.all { _ = @give(who, :rest) }
+    @run()
+  }
+}
+
+test "a door can't be cleared if the crab would be in it for any of the job" {
+  var game = Game(1, has_crab: true)
+  for who in Who.all { game.order(who, worms) }
+  expect game.refusal(:pip, :clear(:pinhole)) == :shut
+  game.rest_until(20)
+  expect game.refusal(:pip, :clear(:keyhole)) is none
+  game.rest_until(21)
+  expect game.refusal(:pip, :clear(:keyhole)) == :shut
+  expect game.refusal(:pip, :clear(:mousehole)) is none
+}
+
+test "a trip keeps clear of the crab's door, and of the one that it's about to take" {
+  (tide, out, back, tides) = each(
+    (0, Door.keyhole, Door.keyhole, 5),
+    (19, :keyhole, :keyhole, 5),
+    (20, :keyhole, :cat_flap, 7),
+    (24, :cat_flap, :cat_flap, 9),
+  )
+
+  var game = Game(1, has_crab: true)
+  game.rest_until(tide)
+  trip = game.trip_to(:pip, :patch(:snow_drift)) else panic("a hatchling has a way out")
+  expect (trip.out.door, trip.back.door, trip.tides()) == (out, back, tides)
+  game.order(:pip, snow)
+  game.order(:juno, :rest)
+  expect (game.tide, game.larder) == (tide + tides, 3)
+}

@@ -1,4 +1,5 @@
 // What lies around the sponge, and how long it takes to swim there. Time is counted in tides.
+import ./crab { Crab }
 import ./doors { Door, Stage, exits }
 import ./point { Point, point }
 
@@ -6,6 +7,7 @@ import ./point { Point, point }
 pub const hearth = point(502.0, 470.0)
 
 const units_per_tide = 135.0
+const detour_tides = 2
 
 // `usual_food` is what the patch holds in an average sea.
 pub table Patch | label: Str   | usual_food: Int | at: Point {
@@ -50,24 +52,39 @@ pub fn swim_tides(door: Door, site: Site) -> Int {
   (distance(door, site) / units_per_tide).round().to_int_clamped(1, 99)
 }
 
-// The shortest way to a site for a shrimp of this size, or none if it fits no door.
+// The shortest way to a site for a shrimp of this size if no door is shut, or none if it fits none.
 pub fn best_door(stage: Stage, site: Site) -> Door? {
   claim if result is some(door) { door.width > stage.width }
   claim (result is none) == (stage == :adult)
 
   // A door on the far side would mean swimming right round the sponge, so those come last.
-  exits(stage).min_by(door => (is_left(door.at) != is_left(site.at()), swim_tides(door, site)))
+  exits(stage).min_by(door => (is_round(door, site), swim_tides(door, site)))
 }
 
 // One way of a trip, out or back.
 pub data Way { door: Door, tides: Int } where tides >= 1
 
-pub fn best_way(stage: Stage, site: Site) -> Way? {
-  claim if result is some(way) { way.door.width > stage.width }
+// The best of the ways that stay open for the whole of a swim that begins on this tide.
+pub fn best_way(stage: Stage, site: Site, crab: Crab, tide: Int) -> Way? {
+  claim if result is some(way) {
+    way.door.width > stage.width and not crab.shuts(way.door, tide, way.tides)
+  }
+
+  // The crab never leaves a shrimp without a way.
   claim (result is none) == (stage == :adult)
 
-  door = try best_door(stage, site)
-  Way { door, tides: swim_tides(door, site) }
+  tides_round = swim_tides(try best_door(stage, site), site) + detour_tides
+  ways = exits(stage).map(door => Way {
+    door,
+    tides: if is_round(door, site) { tides_round } else { swim_tides(door, site) },
+  })
+
+  ways
+    .filter(way => not crab.shuts(way.door, tide, way.tides))
+    .min_by(way => (is_round(way.door, site), way.tides, way.door.width))
 }
+
+// Whether a door is on the far side from a site, so that a shrimp has to swim round the sponge.
+pub fn is_round(door: Door, site: Site) -> Bool { is_left(door.at) != is_left(site.at()) }
 
 pub fn is_left(at: Point) -> Bool { at.x < hearth.x }

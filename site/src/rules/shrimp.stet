@@ -1,5 +1,6 @@
 // One shrimp: its size, its errand and its molts. Only this file can move a shrimp or change its
 // size, so the claims here hold for the whole game.
+import ./crab { Crab }
 import ./doors { Door, Stage, fits, next_stage }
 import ./seafloor { Site, Way, best_way }
 
@@ -200,7 +201,22 @@ pub fn Shrimp.is_postponing(self) -> Bool {
   @is_molt_due and @activity is :gathering(_) | :returning(_)
 }
 
-// The trip that it would make to a site, or none if it can't get out.
-pub fn Shrimp.trip_to(self, site: Site) -> Trip? {
-  Trip { site, out: try best_way(@stage, site), back: try best_way(@stage_outside(), site) }
+// The trip that it would make to a site if it set out on this tide, or none if it can't get out.
+pub fn Shrimp.trip_to(self, site: Site, crab: Crab, tide: Int) -> Trip? {
+  out = try best_way(@stage, site, crab, tide)
+  back = try best_way(@stage_outside(), site, crab, tide + out.tides + gathering_tides)
+  Trip { site, out, back }
+}
+
+// Whether each door that it has yet to use on this errand is open for as long as it's needed.
+pub spec fn Shrimp.is_clear_of(self, crab: Crab, tide: Int) -> Bool {
+  left = @activity.tides() - @tides_spent
+  match @activity {
+    :clearing(door) => not crab.shuts(door, tide, left)
+    :leaving(trip) => not crab.shuts(trip.out.door, tide, left)
+      and not crab.shuts(trip.back.door, tide + left + 1, trip.back.tides)
+    :gathering(trip) => not crab.shuts(trip.back.door, tide + 1, trip.back.tides)
+    :returning(trip) => not crab.shuts(trip.back.door, tide, left)
+    else => true
+  }
 }

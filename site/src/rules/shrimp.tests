@@ -3,7 +3,7 @@ const snow = Site.patch(:snow_drift)
 fn grown_to(stage: Stage) -> Shrimp { Shrimp { stage } }
 
 fn send(edit shrimp: Shrimp, site: Site, food: Int) -> Trip {
-  trip = shrimp.trip_to(site) else panic("only an adult has no trip")
+  trip = shrimp.trip_to(site, Crab.absent(), 0) else panic("only an adult has no trip")
   shrimp.set_out(trip, food)
   trip
 }
@@ -77,7 +77,7 @@ test "stage_outside foretells the size at which a shrimp gathers" (
 
 test "a trip goes just as trip_to foretold" (stage: Stage, site: Site, has_eaten: Bool) {
   var shrimp = Shrimp { stage, is_molt_due: has_eaten and stage != :adult }
-  trip = shrimp.trip_to(site) else return
+  trip = shrimp.trip_to(site, Crab.absent(), 0) else return
   shrimp.set_out(trip, 0)
   expect (shrimp.activity.door(), shrimp.activity.site()) == (trip.out.door, site)
   seen = follow(edit shrimp).map(step => step.0)
