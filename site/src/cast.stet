@@ -70,14 +70,20 @@ fn position(activity: Activity, home: Point, share: F64) -> Point {
   match activity {
     :idle | :resting => home
     :tending => home + point((share * tau).sin() * 30.0, (share * pi).sin() * -60.0)
-    :clearing(door) => {
-      sill = door.at - point(sponge.outward(door) * 14.0, 0.0)
-      home.toward(sill, ease(min(share, 1.0 - share) * 4.0))
-    }
+    :clearing(door) => at_work(home, door, 14.0, share)
+
+    // It keeps back from a door that it doesn't fit, and makes three darts at the crab.
+    :shooing(door) =>
+      at_work(home, door, 26.0 + F64(door.width) * 3.5 + (share * tau * 3.0).cos() * 8.0, share)
     :leaving(trip) => along_route(home, trip.out.door, trip.site, share)
     :gathering(trip) => above(trip.site)
     :returning(trip) => along_route(home, trip.back.door, trip.site, 1.0 - share)
   }
+}
+
+// Swims over to just inside a door, stays a while, and swims home.
+fn at_work(home: Point, door: Door, gap: F64, share: F64) -> Point {
+  home.toward(door.at - point(sponge.outward(door) * gap, 0.0), ease(min(share, 1.0 - share) * 4.0))
 }
 
 fn above(site: Site) -> Point { site.at() - point(0.0, 34.0) }

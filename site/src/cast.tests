@@ -100,5 +100,11 @@ test "a shrimp that works or molts at home is never drawn outside" {
     workers.push(clearing)
   }
 
+  for door in Door.all.filter(door => door.width <= stage.width) {
+    var shooing = copy idle
+    shooing.shoo(door)
+    workers.push(shooing)
+  }
+
   for shrimp in workers { expect film(who, shrimp).all(pose => is_inside(pose.at)) }
 }

@@ -1,4 +1,5 @@
 // What the page says about each order.
+import ./rules/crab { shooing_tides }
 import ./rules/doors { Door }
 import ./rules/game { Game, Order, Refusal, Who, max_furnishings }
 import ./rules/sea { life_years }
@@ -62,6 +63,7 @@ pub fn explain(game: Game, who: Who, order: Order) -> Text {
     :clear(door) => "Spend {cost} food and {clearing_tides} tides to clear the {door.label}, for {game.sea.current(door)} more current."
     :tend => "Spend {cost} food and {tending_tides} tides to raise the sponge's health to {game.home.health + 1}."
     :molt => "Spend {cost} food to grow and carry more. You'll see which exits it closes first."
+    :shoo => "Spend {shooing_tides} tides to shoo the crab, and leave its door as it was before."
     :rest if shrimp.is_molt_due => "Stay home for a tide, and molt."
     :rest => "Stay home until {who.partner().label} is free."
   }
@@ -108,6 +110,7 @@ pub fn doing(shrimp: Shrimp) -> Text {
     :resting => "Resting"
     :tending => "Tending the sponge"
     :clearing(door) => "Clearing the {door.label}"
+    :shooing(_) => "Shooing the crab"
     :leaving(trip) => "Off to the {trip.site.label().lower_ascii()}"
     :gathering(trip) => "At the {trip.site.label().lower_ascii()}"
     :returning(trip) => "Heading for the {trip.back.door.label}"

@@ -3,8 +3,16 @@
 import ./doors { Door, Stage, exits_lost }
 import ./sea { Sea, tides_per_year }
 
+pub const shooing_tides = 3
+
+// The last tide on which a shoo can be ordered, as the page numbers a year's tides.
+pub const last_shooing_tide = tides_per_year - shooing_tides + 1
+
 // What the crab does with a door, once that door's year has come.
-type Stay = spares | keeps
+type Stay = spares | keeps | leaves(tide: Int)
+
+// How things stand at a door. The crab is `sitting` there until a shoo is ordered.
+pub type Visit = spared | coming | sitting | being_shooed | shooed | plugged
 
 pub type Crab { stays: [Stay; 8] = [:spares; 8] }
   // It never takes both of the widest doors, so a shrimp that fits any door has one that's open.
@@ -59,5 +67,23 @@ pub fn Crab.shuts(self, door: Door, from: Int, tides: Int) -> Bool {
   match @stays[Int(door)] {
     :spares => false
     :keeps => from + tides > arrival_at(door)
+    :leaves(tide) => from + tides > arrival_at(door) and from < tide
   }
+}
+
+// The tides stop when the pair settles, so that decides at once what becomes of each door.
+pub fn Crab.visit_to(self, door: Door, tide: Int, is_settled: Bool) -> Visit {
+  match @stays[Int(door)] {
+    :spares => :spared
+    _ if tide < arrival_at(door) => if is_settled { :spared } else { :coming }
+    :keeps if is_settled or tide >= arrival_at(door) + tides_per_year => :plugged
+    :keeps => :sitting
+    :leaves(gone) => if is_settled or tide >= gone { :shooed } else { :being_shooed }
+  }
+}
+
+pub fn Crab.shoo(edit self, door: Door, tide: Int) {
+  proved require @visit_to(door, tide, false) == :sitting
+
+  @stays[Int(door)] = :leaves(tide + shooing_tides)
 }

@@ -1,5 +1,5 @@
 // The pair's youth: the orders that the player can give, and the passing of the tides.
-import ./crab { Crab }
+import ./crab { Crab, Visit, last_shooing_tide }
 import ./doors { Door, fits, food_to_grow_up }
 import ./sea { Sea, SeaNumber, life_years, tides_per_year, total_food }
 import ./seafloor { Furnishing, Patch, Site }
@@ -18,7 +18,7 @@ pub fn Who.partner(self) -> Who {
   if self == :pip { :juno } else { :pip }
 }
 
-pub type Order = visit(Site) | clear(Door) | tend | molt | rest
+pub type Order = visit(Site) | clear(Door) | tend | molt | rest | shoo
 
 pub type Refusal =
   | busy
@@ -29,6 +29,9 @@ pub type Refusal =
   | too_poor
   | needed_to_grow
   | shut
+  | no_crab
+  | too_small
+  | too_late
 
 // `home` includes work that's still under way, since work always gets finished, and so that both
 // shrimp can't be sent to do the same job.
@@ -98,19 +101,33 @@ pub fn Game.is_settled(self) -> Bool { @pair[0].stage == :adult and @pair[1].sta
 pub fn Game.is_over(self) -> Bool { @is_settled() or @year() >= life_years }
 
 pub fn Game.is_shut(self, door: Door) -> Bool { @crab.shuts(door, @tide, 1) }
+pub fn Game.visit_to(self, door: Door) -> Visit { @crab.visit_to(door, @tide, @is_settled()) }
+
+// The door that the crab is in, if a shoo has yet to be ordered.
+pub fn Game.door_to_shoo(self) -> Door? {
+  Door.all.first_where(door => @visit_to(door) == :sitting)
+}
+
+// Their home as it counts toward the broods, without the doors that the crab has stopped.
+pub fn Game.working_home(self) -> Home {
+  Home {
+    ..@home,
+    cleared: @home.cleared.filter(door => @visit_to(door) is not :sitting | :plugged),
+  }
+}
 
 // The years that they'd live if they finished their errands and their molts, did nothing else, and
 // were shut in this year.
 pub fn Game.future(self) -> List<Year> {
   // Once they've settled, these are their real broods, and the first gets the whole larder.
-  claim if @is_settled() { result == live_out(@sea, @home, @larder, @year()) }
+  claim if @is_settled() { result == live_out(@sea, @working_home(), @larder, @year()) }
   claim every leftovers: Int {
     if leftovers == max(@food_toward_growing() - 2 * 28, 0) {
-      result == live_out(@sea, @home, leftovers, @year())
+      result == live_out(@sea, @working_home(), leftovers, @year())
     }
   }
 
-  live_out(@sea, @home, max(food_once_grown(@larder, @pair), 0), @year())
+  live_out(@sea, @working_home(), max(food_once_grown(@larder, @pair), 0), @year())
 }
 
 // The food that they still have to gather before both can finish growing.
@@ -130,7 +147,7 @@ pub fn Game.cost(self, who: Who, order: Order) -> Int {
     :clear(_) => clearing_cost
     :tend => 3 * @home.health - 5
     :molt => @shrimp(who).stage.molt_cost
-    :visit(_) | :rest => 0
+    :visit(_) | :rest | :shoo => 0
   }
 }
 
@@ -170,10 +187,18 @@ pub fn Game.obstacle(self, who: Who, order: Order) -> Refusal? {
     :clear(door) if @crab.shuts(door, @tide, clearing_tides) => :shut
     :tend if @home.health == full_health => :already_done
     :molt if shrimp.is_molt_due or shrimp.stage == :adult => :already_done
+    :shoo => @obstacle_to_shoo(shrimp)
     _ if @cost(who, order) > @larder => :too_poor
     :clear(_) | :tend if @cost(who, order) > spare_food(@larder, @patches, @pair) => :needed_to_grow
     else => none
   }
+}
+
+fn Game.obstacle_to_shoo(self, shrimp: Shrimp) -> Refusal? {
+  if Door.all.any(door => @visit_to(door) == :being_shooed) { return :already_done }
+  door = @door_to_shoo() else return :no_crab
+  if @tide % tides_per_year >= last_shooing_tide { return :too_late }
+  if fits(shrimp.stage, door) { :too_small } else { none }
 }
 
 // Returns false, and changes nothing, if the order is refused.
@@ -268,14 +293,20 @@ pub fn Game.give(edit self, who: Who, order: Order) -> Bool {
     }
     :molt => @pair[Int(who)].eat_for_molt()
     :rest => @pair[Int(who)].rest()
+    :shoo => {
+      door = @door_to_shoo() else panic("a shoo is refused when there's no crab")
+      @crab.shoo(door, @tide)
+      @pair[Int(who)].shoo(door)
+    }
   }
 
   true
 }
 
-// An adult who can't tend the sponge has nothing to choose, so it doesn't hold up the tides.
+// An adult who can't tend or shoo has nothing to choose, so it doesn't hold up the tides.
 pub fn Game.needs_orders(self, who: Who) -> Bool {
-  has_choice = @shrimp(who).stage != :adult or @obstacle(who, :tend) is none
+  has_choice =
+    @shrimp(who).stage != :adult or @obstacle(who, :tend) is none or @obstacle(who, :shoo) is none
   has_choice and @shrimp(who).is_idle() and not @is_over()
 }
 

@@ -91,9 +91,10 @@ fn Game.all_food(self) -> Int {
 
 test "no food appears or vanishes, and the game never gets stuck" (
   number: SeaNumber,
+  has_crab: Bool,
   orders: List<(Who, Order)>,
 ) {
-  var game = Game(number), unspent = game.all_food()
+  var game = Game(number, has_crab), unspent = game.all_food()
 
   // The orders are repeated, so that even a short list makes a long game.
   for _ in 0..20 {
@@ -192,17 +193,19 @@ test "the shortfall is just the food that keeps them from growing up" {
 // Each order is followed by just one tide, so that the forecast is also read in mid-errand.
 test "a pair that only molts and rests, and is shut in that year, has the broods forecast" (
   number: SeaNumber,
+  has_crab: Bool,
   larder: u8,
   orders: List<(Who, Order)>,
 ) {
-  var game = Game { ..Game(number), larder }
+  var game = Game { ..Game(number, has_crab), larder }
   for _ in 0..10 {
     for (who, order) in orders {
       _ = game.give(who, order)
       var ending = copy game
       ending.grow_up()
       if ending.is_settled() and ending.year() == game.year() {
-        expect game.future() == live_out(ending.sea, ending.home, ending.larder, ending.year())
+        expect game.future()
+          == live_out(ending.sea, ending.working_home(), ending.larder, ending.year())
       }
 
       game.pass_tide()

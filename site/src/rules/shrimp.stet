@@ -1,6 +1,6 @@
 // One shrimp: its size, its errand and its molts. Only this file can move a shrimp or change its
 // size, so the claims here hold for the whole game.
-import ./crab { Crab }
+import ./crab { Crab, shooing_tides }
 import ./doors { Door, Stage, fits, next_stage }
 import ./seafloor { Site, Way, best_way }
 
@@ -18,11 +18,12 @@ pub type Activity =
   | resting
   | tending
   | clearing(Door)
+  | shooing(Door)
   | leaving(Trip)
   | gathering(Trip)
   | returning(Trip)
 
-// The door that the shrimp goes through, or works in.
+// The door that the shrimp goes through, or works in. Shooing is done from inside.
 pub fn Activity.door(self) -> Door? {
   match self {
     :clearing(door) => door
@@ -45,6 +46,7 @@ pub fn Activity.tides(self) -> Int {
     :idle | :resting => 1
     :tending => tending_tides
     :clearing(_) => clearing_tides
+    :shooing(_) => shooing_tides
     :gathering(_) => gathering_tides
     :leaving(trip) => trip.out.tides
     :returning(trip) => trip.back.tides
@@ -117,6 +119,12 @@ pub fn Shrimp.clear(edit self, door: Door) {
   proved require @is_idle() and fits(@stage, door)
 
   @activity = :clearing(door)
+}
+
+pub fn Shrimp.shoo(edit self, door: Door) {
+  proved require @is_idle() and not fits(@stage, door)
+
+  @activity = :shooing(door)
 }
 
 pub fn Shrimp.set_out(edit self, trip: Trip, food: Int) {
