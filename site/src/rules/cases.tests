@@ -91,3 +91,22 @@ test "a whole game with three shoos ends with one door plugged" {
   expect game.is_settled() and plugged(game) == [:front_door]
   expect broods(game) == [255, 231, 231, 343, 231, 186, 141]
 }
+
+// Juno is an adult, and Pip has eaten for a last molt, with the crab in the Keyhole.
+const one_molt_left = settled_in_year_2.strip_suffix(", P Rest, J Rest") else ""
+
+test "a pair that settles in the middle of a shoo keeps that door" {
+  game = played("{one_molt_left}, P Rest, J Shoo")
+  expect game.is_settled() and game.shrimp(:juno).activity == :shooing(:keyhole)
+  expect plugged(game) == [:pinhole] and figures(game).2 == 5
+}
+
+test "both shrimp can't be sent to shoo" {
+  var game = played(one_molt_left)
+  expect game.give(:pip, :shoo)
+  expect game.obstacle(:juno, :shoo) == :already_done
+}
+
+test "there's nothing to shoo in a game without the crab" {
+  expect Game(1).refusal(:pip, :shoo) == :no_crab
+}

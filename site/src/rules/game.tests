@@ -293,3 +293,21 @@ test "a trip keeps clear of the crab's door, and of the one that it's about to t
   game.order(:juno, :rest)
   expect (game.tide, game.larder) == (tide + tides, 3)
 }
+
+test "an adult with no food to tend with is asked for orders just while it can shoo" {
+  var game = Game { ..Game(1, has_crab: true), larder: 28 }
+  for _ in 0..4 {
+    for (who, order) in [(Who.pip, Order.molt), (:pip, :rest), (:juno, :rest)] {
+      game.order(who, order)
+    }
+  }
+
+  for (tide, is_asked) in [(4, true), (21, true), (22, false), (24, true)] {
+    game.rest_until(tide)
+    expect game.needs_orders(:pip) == is_asked
+  }
+
+  game.order(:pip, :shoo)
+  game.order(:juno, :rest)
+  expect game.shrimp(:pip).is_idle() and not game.needs_orders(:pip)
+}
