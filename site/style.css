@@ -14,6 +14,7 @@
   --flow: #7de6ff;
   --young: #ffe0b8;
   --lost: #ff93a4;
+  --crab: #ffa47a;
 }
 
 body { margin: 0; background: var(--abyss); color: var(--foam) }
@@ -33,10 +34,11 @@ footer button:not(.primary):hover { background: #264c74 }
   display: flex;
   align-items: center;
   gap: 0.5rem 1.75rem;
-  padding: 0.6rem 1rem;
+  padding: 0.45rem 1rem;
   border-bottom: 1px solid var(--edge);
 }
-h1 { margin: 0; font-size: 1.5rem; font-style: italic; white-space: nowrap }
+h1 { margin: 0; font-size: 1.3rem; font-style: italic; line-height: 1.1; white-space: nowrap }
+hgroup p { margin: 0; color: var(--mist); font-size: 0.8rem; line-height: 1.1 }
 .tools { display: flex; gap: 0.15rem }
 main { display: grid; grid-template: minmax(0, 1fr) / minmax(0, 1fr) 19.5rem }
 .stage, .overlay { grid-area: 1 / 1; position: relative; container-type: size }
@@ -169,6 +171,7 @@ aside small, dialog small { color: var(--mist) }
 .timeline .bred { background-color: #5c4038 }
 .chronicle .forecast { margin: 0 }
 .chronicle .forecast strong { font-size: 3.6rem }
+.chronicle .plugs { color: var(--crab); text-align: center }
 .chronicle ol { margin: 0; padding: 0 }
 .chronicle li {
   display: flex;
@@ -181,8 +184,9 @@ aside small, dialog small { color: var(--mist) }
 }
 .chronicle li small { display: block }
 .chronicle li b { color: var(--young); font: 1.3rem var(--font-heading) }
-.chronicle footer { display: grid; gap: 0.4rem; margin-top: auto; text-align: center }
-.chronicle footer p { color: var(--mist); line-height: 2.75rem }
+.chronicle footer { display: flex; flex-wrap: wrap; gap: 0.4rem; margin-top: auto; text-align: center }
+.chronicle footer button { flex: auto; padding-inline: 0.6rem }
+.chronicle footer p { display: grid; place-content: center; width: 100%; min-height: 2.75rem; color: var(--mist) }
 
 /* Dialogs */
 dialog, .toast { border: 1px solid var(--edge); background: var(--slate); color: var(--foam) }
@@ -203,7 +207,6 @@ dialog.help { width: 38rem }
   :root { --stage-height: min(72vw + 3.2rem, 50dvh); scroll-padding-top: calc(var(--stage-height) + 0.25rem) }
   .game { display: block; height: auto; min-height: 100dvh }
   .game > header { flex-wrap: wrap; justify-content: space-between; gap: 0.2rem; padding: 0.4rem 0.8rem }
-  h1 { font-size: 1.3rem }
   .timeline { order: 1; flex-basis: 100%; gap: 0.3rem; font-size: 0.8rem }
   .timeline p { width: 5.2rem; text-align: left }
   main { display: flex; flex-direction: column }

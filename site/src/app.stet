@@ -52,7 +52,10 @@ view Page() {
 
   <div class="game dark" on.keydown={press(event)}>
     <header>
-      <h1>"Too Big for the Door"</h1>
+      <hgroup>
+        <h1>"Too Big for the Door"</h1>
+        <p>"Sea {play.game.sea.number}{wording.with_crab(play.game)}"</p>
+      </hgroup>
       <Timeline/>
       <div class="tools">
         <Tool label="How to play" on.click={@shows_help = true}>

@@ -1,18 +1,22 @@
 // Beside the scene once youth is over: each year's brood, and the reckoning.
 import ./play
+import ./rules/doors { Door }
 import ./rules/years { Year, shelter_from }
+import ./wording
 
 pub view Chronicle() {
   live years = play.settled_years
   live largest = max(@years.map(year => year.young).max() else 0, 1)
   live begun = play.passage.begun_count()
   live is_done = play.passage.is_done()
+  live has_crab = play.game.has_crab()
 
   <aside class="chronicle">
     <p class="forecast">
       <strong>{play.passage.total_hatched().with_commas()}</strong>
       " young sent into the sea"
     </p>
+    if @has_crab { <p class="plugs">{plugs(play.game.plugged())}</p> }
     <ol>
       for year in @years[..@begun] {
         <li style.background-size="{year.young * 100 / @largest}% 3px">
@@ -24,16 +28,33 @@ pub view Chronicle() {
     <footer>
       if @is_done {
         sea = play.game.sea
-        <button class="primary" on.click={play.start(sea.number)}>"Try this sea again"</button>
-        <button on.click={play.start(sea.next_number())}>"On to sea {sea.next_number()}"</button>
+        <button class="primary" on.click={play.start(sea.number, @has_crab)}>
+          "Try this sea again"
+        </button>
+        <button on.click={play.start(sea.next_number(), @has_crab)}>
+          "On to sea {sea.next_number()}"
+        </button>
+        if not @has_crab {
+          <button on.click={play.start(sea.number, true)}>"Try this sea with the crab"</button>
+        }
 
         // This line takes the place of Skip, so a double click there doesn't start a new game.
-        <p>"Your best in sea {sea.number} is {(play.best else 0).with_commas()}."</p>
+        <p>
+          "Your best in sea {sea.number}{wording.with_crab(play.game)} is {(play.best else 0).with_commas()}."
+        </p>
       } else {
         <button on.click={play.skip_years()}>"Skip to the end"</button>
       }
     </footer>
   </aside>
+}
+
+fn plugs(doors: [Door]) -> Text {
+  if doors.is_empty() {
+    "The crab plugged no door."
+  } else {
+    "The crab plugged {wording.name_doors(doors)}."
+  }
 }
 
 pub view Caption() {

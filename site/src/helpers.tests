@@ -1,4 +1,7 @@
+import json
 import test_tabs { BrowserTab, becomes_true, css, open_blank_tab }
+import ./rules/cases { entries_in }
+import ./rules/diary { Diary }
 
 // Frames are slow to paint without a GPU, so tests ask for few of them.
 pub fn open_game() -> BrowserTab {
@@ -17,6 +20,15 @@ pub fn order(tab: BrowserTab, buttons: [Str]) {
     if button == "Molt" { tab.click(css("dialog .primary")) }
     expect becomes_true(30s, () => tab.count(css(".prompt h2")) == 1)
   }
+}
+
+// Opens a save of sea 1 with the crab, made of these orders, and waits for the tides to stop.
+pub fn open_crab_game(script: Str = "") -> BrowserTab {
+  tab = open_game()
+  tab.store(:local, "diary", json.encode(Diary { has_crab: true, entries: entries_in(script) }))
+  tab.reload()
+  expect becomes_true(30s, () => tab.count(css(".prompt h2")) == 1)
+  tab
 }
 
 // A whole youth in sea 1, of 47 tides. They gather 82 food, and spend 56 on molts and 4 on doors.

@@ -4,9 +4,11 @@ import ./rules/sea { SeaNumber }
 
 pub view NewGame(on.close) {
   var sea: SeaNumber? = play.game.sea.number
+  var has_crab = play.game.has_crab()
 
   fn start() {
-    play.start(@sea else return)
+    number = @sea else return
+    play.start(number, @has_crab)
     on.close()
   }
 
@@ -18,6 +20,13 @@ pub view NewGame(on.close) {
     </p>
     <form on.submit={start()}>
       <label>"Sea number" <input inputmode="numeric" value={edit @sea}/></label>
+      <label>
+        <input type="checkbox" aria-describedby="crab-hint" checked={edit @has_crab}/>
+        "With the crab"
+      </label>
+      <small id="crab-hint">
+        "It takes a door in each of the first four years, unless they grow in time to shoo it."
+      </small>
       <footer>
         <button type="button" on.click={on.close()}>"Cancel"</button>
         <button class="primary" disabled={@sea is none}>"Start"</button>

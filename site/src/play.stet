@@ -16,12 +16,14 @@ const hush = 1.2
 
 live saved_diary = storage.slot("diary", Diary {}, on.outside_change: take_up_save())
 live scores = storage.slot("best", Scores {})
+live crab_scores = storage.slot("best_with_crab", Scores {})
 
 // The whole diary is saved with each order, so one save that works makes up for any that didn't.
 var diary: Diary = @saved_diary.value
 pub var game: Game = @diary.replay()
 
-pub live best: Int? = @scores.value.by_sea.get(@game.sea.number)
+live scores_to_beat = if @game.has_crab() { @crab_scores.value } else { @scores.value }
+pub live best: Int? = @scores_to_beat.by_sea.get(@game.sea.number)
 
 // How far the picture is ahead of the rules, in tides.
 pub var tide_share = 0.0
@@ -62,10 +64,10 @@ tested claim if @molt_offer is some(who) {
 // Whenever time is waiting, the buttons are for a shrimp that can take an order.
 tested claim @game.is_over() or @game.is_running() or @game.needs_orders(@chosen)
 
-pub fn start(sea: SeaNumber) {
-  @diary = Diary { sea }
+pub fn start(sea: SeaNumber, has_crab: Bool) {
+  @diary = Diary { sea, has_crab }
   @saved_diary.set(@diary)
-  show(Game(sea))
+  show(Game(sea, has_crab))
 }
 
 // All tabs play one game. Otherwise an order in an old tab would be saved over newer ones.
@@ -164,5 +166,9 @@ fn pass_tide() {
 
 fn record_score() {
   (sea, young) = (@game.sea.number, total_young(@game.future()))
-  @scores.change(it => it.record(sea, young))
+  if @game.has_crab() {
+    @crab_scores.change(it => it.record(sea, young))
+  } else {
+    @scores.change(it => it.record(sea, young))
+  }
 }

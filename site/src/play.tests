@@ -1,6 +1,7 @@
 import json
 import test_tabs { becomes_true, css, wait }
-import ./helpers { open_game, order, raise_both, text_of }
+import ./helpers { open_crab_game, open_game, order, raise_both, text_of }
+import ./rules/cases
 import ./rules/diary { old_save_in_sea_2, old_save_in_sea_9999 }
 
 with test_tabs
@@ -75,7 +76,7 @@ test "a worse game doesn't replace a sea's best, and a better one does" {
 
   tab.click("On to sea 2")
   expect text_of(tab, ".shrimp.juno small") == "4 mm · carries 3 · 8 exits"
-  expect tab.stored(:local, "diary") == `{"sea":2,"entries":[]}`
+  expect tab.stored(:local, "diary") == `{"sea":2,"has_crab":false,"entries":[]}`
 }
 
 test "a pair that only rests runs out of years" {
@@ -159,4 +160,43 @@ test "a game goes on if its save is erased, spoiled or can't be written" {
   tab.press("r")
   tab.reload()
   expect text_of(tab, ".stores dd") == "3 food | 2 | 3 of 10 | 1 of 3"
+}
+
+test "the crab is off for a first game, and a reload and the next New game keep the choice" {
+  tab = open_game()
+  expect text_of(tab, "hgroup p") == "Sea 1"
+  tab.click("New game")
+  expect not tab.is_checked("With the crab")
+  tab.click("With the crab")
+  tab.type("Sea number", "77")
+  tab.click("Start")
+  expect text_of(tab, "hgroup p") == "Sea 77 with the crab"
+
+  tab.reload()
+  expect text_of(tab, "hgroup p") == "Sea 77 with the crab"
+  tab.click("New game")
+  expect tab.is_checked("With the crab")
+  tab.click("With the crab")
+  tab.click("Start")
+  expect text_of(tab, "hgroup p") == "Sea 77"
+}
+
+test "an ending with the crab names the plugged doors, and its buttons keep the crab" {
+  (button, sea) = each(("Try this sea again", 1), ("On to sea 2", 2))
+  tab = open_crab_game(cases.settled_in_year_2)
+  tab.click("Skip to the end")
+  expect text_of(tab, "hgroup p") == "Sea 1 with the crab"
+  expect text_of(tab, ".plugs") == "The crab plugged the Pinhole and the Keyhole."
+  expect text_of(tab, ".chronicle li b") == "11 | 0 | 0 | 0 | 0 | 0 | 0 | 0 | 0 | 0"
+  expect text_of(tab, ".chronicle footer > *")
+    == "Try this sea again | On to sea 2 | Your best in sea 1 with the crab is 11."
+  expect tab.stored(:local, "best") is none
+  tab.click(button)
+  expect text_of(tab, "hgroup p") == "Sea {sea} with the crab"
+}
+
+test "a pair that only rests has all four of the crab's doors plugged" {
+  tab = open_crab_game(List.filled(11 * 24, Text("P Rest, J Rest")).join(", "))
+  expect text_of(tab, ".plugs")
+    == "The crab plugged the Pinhole, the Keyhole, the Porthole and the Front Door."
 }

@@ -11,13 +11,9 @@ pub view Timeline() {
   <div class="timeline">
     <p>
       <b>"Year {@year} of {life_years}"</b>
-      <small>
-        if play.game.is_over() {
-          " sea {play.game.sea.number}"
-        } else {
-          " tide {play.game.tide % tides_per_year + 1} of {tides_per_year}"
-        }
-      </small>
+      if not play.game.is_over() {
+        <small>" tide {play.game.tide % tides_per_year + 1} of {tides_per_year}"</small>
+      }
     </p>
     <ol>
       for i, weather in play.game.sea.weather key i {

@@ -117,4 +117,13 @@ pub fn doing(shrimp: Shrimp) -> Text {
   }
 }
 
-pub fn name_doors(doors: [Door]) -> Text { doors.map(door => "the {door.label}").join(" and ") }
+pub fn name_doors(doors: [Door]) -> Text {
+  var names = doors.map(door => "the {door.label}")
+  last = names.pop() else return ""
+  if names.is_empty() { last } else { "{names.join(", ")} and {last}" }
+}
+
+// What follows a sea's number.
+pub fn with_crab(game: Game) -> Text {
+  if game.has_crab() { " with the crab" } else { "" }
+}

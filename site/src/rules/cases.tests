@@ -42,7 +42,6 @@ fn figures(game: Game) -> (Int, Int, Int, Int) {
 }
 
 fn broods(game: Game) -> List<Int> { game.future().map(year => year.young) }
-fn plugged(game: Game) -> List<Door> { Door.all.filter(door => game.visit_to(door) == :plugged) }
 
 test "a door opens when the shoo ends, and not before" {
   expect played("").refusal(:pip, :shoo) == :too_small
@@ -59,13 +58,13 @@ test "the crab stops a cleared door's current as it moves in" {
   expect figures(played(tide_20)) == (1, 20, 5, 22)
   game = played(year_2)
   expect figures(game) == (2, 1, 2, 0)
-  expect plugged(game) == [:pinhole] and game.door_to_shoo() == :keyhole
+  expect game.plugged() == [:pinhole] and game.door_to_shoo() == :keyhole
 }
 
 test "a shoo can be ordered on tide 22, but not on tide 23" {
   expect figures(played(tide_22)).1 == 22
   game = played("{tide_22}, P Shoo, J Rest")
-  expect game.tide == 24 and plugged(game).is_empty()
+  expect game.tide == 24 and game.plugged().is_empty()
   expect game.refusal(:juno, :clear(:pinhole)) is none
   expect played("{tide_22}, P Rest, J Rest").refusal(:pip, :shoo) == :too_late
 }
@@ -73,7 +72,7 @@ test "a shoo can be ordered on tide 22, but not on tide 23" {
 test "a pair that settles has the crab's door plugged, and loses no more" {
   game = played(settled_in_year_2)
   expect game.is_settled() and game.year() == 2
-  expect plugged(game) == [:pinhole, :keyhole]
+  expect game.plugged() == [:pinhole, :keyhole]
   expect broods(game) == [11, 0, 0, 0, 0, 0, 0, 0, 0, 0]
 }
 
@@ -88,7 +87,7 @@ test "with the Front Door taken, the sunken log is round by the Back Door" {
 
 test "a whole game with three shoos ends with one door plugged" {
   game = played("{year_4}, {from_year_4}")
-  expect game.is_settled() and plugged(game) == [:front_door]
+  expect game.is_settled() and game.plugged() == [:front_door]
   expect broods(game) == [255, 231, 231, 343, 231, 186, 141]
 }
 
@@ -98,7 +97,7 @@ const one_molt_left = settled_in_year_2.strip_suffix(", P Rest, J Rest") else ""
 test "a pair that settles in the middle of a shoo keeps that door" {
   game = played("{one_molt_left}, P Rest, J Shoo")
   expect game.is_settled() and game.shrimp(:juno).activity == :shooing(:keyhole)
-  expect plugged(game) == [:pinhole] and figures(game).2 == 5
+  expect game.plugged() == [:pinhole] and figures(game).2 == 5
 }
 
 test "both shrimp can't be sent to shoo" {

@@ -1,8 +1,9 @@
 test "a saved game comes back as it was, whenever its orders were given" (
   sea: SeaNumber,
+  has_crab: Bool,
   tries: List<Entry>,
 ) {
-  var game = Game(sea), saved = Game(sea), diary = Diary { sea }
+  var game = Game(sea, has_crab), saved = Game(sea, has_crab), diary = Diary { sea, has_crab }
   for _ in 0..60 {
     for entry in tries {
       if game.give(entry.who, entry.order) {
@@ -42,7 +43,7 @@ test "an old save ends as it always did" {
   expect ending(old_save_in_sea_9999) == (118, 2, [154, 152, 152, 152, 152, 233, 152])
 }
 
-const record_in_sea_1: Str = embed "old_saves/sea_1_record.json"
+pub const record_in_sea_1: Str = embed "old_saves/sea_1_record.json"
 
 test "the record that README.md gives for sea 1 can be reached" {
   diary = json.decode<Diary>(record_in_sea_1)

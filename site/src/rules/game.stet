@@ -94,6 +94,7 @@ pub fn Game.new(number: SeaNumber, has_crab: Bool = false) -> Game {
 
 pub fn Game.shrimp(self, who: Who) -> Shrimp { @pair[Int(who)] }
 pub fn Game.food_at(self, patch: Patch) -> Int { @patches[Int(patch)] }
+pub fn Game.has_crab(self) -> Bool { Door.all.any(door => @crab.wants(door)) }
 pub fn Game.year(self) -> Int { @tide / tides_per_year + 1 }
 pub fn Game.is_settled(self) -> Bool { @pair[0].stage == :adult and @pair[1].stage == :adult }
 
@@ -107,6 +108,8 @@ pub fn Game.visit_to(self, door: Door) -> Visit { @crab.visit_to(door, @tide, @i
 pub fn Game.door_to_shoo(self) -> Door? {
   Door.all.first_where(door => @visit_to(door) == :sitting)
 }
+
+pub fn Game.plugged(self) -> List<Door> { Door.all.filter(door => @visit_to(door) == :plugged) }
 
 // Their home as it counts toward the broods, without the doors that the crab has stopped.
 pub fn Game.working_home(self) -> Home {

@@ -48,7 +48,7 @@ const sites =
 fn Model.check_figures(self, game: Game) {
   lost = @doors[..min(game.year(), 4)].filter(door => not @shoos.has(door))
   plugged = lost.filter(door => game.is_settled() or @doors.get(game.year() - 1) != door)
-  expect Door.all.filter(door => game.visit_to(door) == :plugged) == plugged
+  expect game.plugged() == plugged
 
   home = Home { ..game.home, cleared: game.home.cleared.filter(door => not lost.has(door)) }
   expect game.working_home() == home
