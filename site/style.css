@@ -134,9 +134,10 @@ aside small, dialog small { color: var(--mist) }
 .gauge .lost { opacity: 0.3 }
 .gauge .closing .door { stroke: var(--lost); stroke-dasharray: 1 1 }
 .gauge path { stroke: var(--foam); stroke-width: 0.5 }
-.chores { --tint: var(--shell); display: grid; grid-template-columns: repeat(3, 1fr); gap: 0.4rem }
+.chores { --tint: var(--shell); display: grid; grid-auto-flow: column; grid-auto-columns: 1fr; gap: 0.4rem }
 .chores .order { padding: 0 }
 .chores .order span { padding: 0.55rem 0; background: var(--slate); font-size: 0.95rem }
+.crab-notice { color: var(--crab); font-size: 0.8rem; line-height: 1.3; text-align: center; text-wrap: balance }
 .stores div { display: flex; justify-content: space-between; align-items: baseline; padding: 0.25rem; border-bottom: 1px solid #16304b }
 .stores dt { color: var(--mist) }
 .stores dd { font-weight: 600; font-variant-numeric: tabular-nums }
@@ -196,6 +197,7 @@ dialog::backdrop { background: rgb(3 10 22 / 0.55) }
 dialog footer { display: flex; flex-wrap: wrap; justify-content: end; gap: 0.5rem; margin-top: 1rem }
 .losses { padding: 0; list-style: none }
 .losses li { display: grid; margin: 0.4rem 0; padding: 0.4rem 0.75rem; border-radius: 8px; background: var(--abyss) }
+.losses .crab { color: var(--crab) }
 .losses .last-chance { color: var(--lost) }
 dialog.help { width: 38rem }
 .help h2 { outline: none }

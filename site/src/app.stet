@@ -39,7 +39,7 @@ view Page() {
   var listener = shortcuts.Listener()
 
   fn press(key: KeyEvent) {
-    shortcut = @listener.press(key, help.commands) else return
+    shortcut = @listener.press(key, help.commands(play.game.has_crab())) else return
 
     // There's no undo, so a key that's held mustn't go on giving orders.
     if key.repeat { return }

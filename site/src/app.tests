@@ -106,7 +106,7 @@ test "holding R rests one shrimp, and doesn't run the years away" {
 test "a key that's held does only what it did as it went down" {
   set_time_limit(3m)
   tab = open_game()
-  key = each(help.commands.map(command => Text(command.keys)) + ["enter"])
+  key = each(help.commands(false).map(command => Text(command.keys)) + ["enter"])
 
   // Both are free, and can afford any order twice.
   order(tab, ["Worm bed", "Worm bed", "Worm bed", "Worm bed"])

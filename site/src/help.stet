@@ -1,17 +1,23 @@
 import widgets/dialog
 import widgets/shortcuts { Command }
+import ./play
 import ./rules/game { Order, max_furnishings }
 import ./rules/years { appetite }
 
 pub type Shortcut = give(Order) | switch | help
 
-pub const commands: List<Command<Shortcut>> = [
+const all_commands: List<Command<Shortcut>> = [
   Command { id: :give(:molt), label: "Molt", keys: "m" },
   Command { id: :give(:tend), label: "Tend the sponge", keys: "t" },
   Command { id: :give(:rest), label: "Rest", keys: "r" },
+  Command { id: :give(:shoo), label: "Shoo the crab", keys: "c" },
   Command { id: :switch, label: "Switch shrimp, if both are free", keys: "s" },
   Command { id: :help, label: "Show this help", keys: "?" },
 ]
+
+pub fn commands(has_crab: Bool) -> List<Command<Shortcut>> {
+  all_commands.filter(command => has_crab or command.id != :give(:shoo))
+}
 
 pub view Help(on.close) {
   <dialog.Dialog class="help" aria-labelledby="help-title" on.close={on.close()}>
@@ -40,7 +46,7 @@ pub view Help(on.close) {
       "food. They eat {appetite}, and the rest becomes young. So a longer youth makes a better home, "
       "but leaves fewer broods."
     </p>
-    <shortcuts.Sheet commands={commands}/>
+    <shortcuts.Sheet commands={commands(play.game.has_crab())}/>
     <footer>
       <button type="button" class="primary" on.click={on.close()}>"Back to the sea"</button>
     </footer>

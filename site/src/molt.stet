@@ -2,7 +2,8 @@
 import widgets/dialog
 import ./gauge { Gauge }
 import ./play
-import ./rules/doors { Door, exits_lost, fits, next_stage }
+import ./rules/crab { year_of }
+import ./rules/doors { Door, fits, next_stage }
 import ./rules/game { Game, Who }
 
 pub view MoltOffer(who: Who) {
@@ -23,8 +24,10 @@ pub view MoltOffer(who: Who) {
         "carry {@grown.load} instead of {@stage.load}."
       }
     </p>
-    <Gauge stage={@stage} is_molting={true}/>
-    <p>"These exits will close to {who.label} for good:"</p>
+    <Gauge stage={@stage} exits={play.game.exits(who)} is_molting={true}/>
+    <p>
+      "{if losses.size == 1 { "This exit" } else { "These exits" }} will close to {who.label} for good:"
+    </p>
     <ul class="losses">
       for door in losses { <Loss door={door} partner={who.partner()}/> }
     </ul>
@@ -47,10 +50,11 @@ pub view MoltOffer(who: Who) {
 fn exits_to_list(game: Game, who: Who) -> List<Door> {
   spec stage = game.shrimp(who).stage
   claim every door: Door {
-    result.has(door) == (stage.width < door.width <= next_stage(stage).width)
+    result.has(door)
+      == (stage.width < door.width <= next_stage(stage).width and game.visit_to(door) != :plugged)
   }
 
-  exits_lost(game.shrimp(who).stage)
+  game.exits_lost(who)
 }
 
 view YesButton(who: Who, children: view()) {
@@ -59,13 +63,32 @@ view YesButton(who: Who, children: view()) {
 
 view Loss(door: Door, partner: Who) {
   live other = play.game.shrimp(partner)
+  live visit = play.game.visit_to(door)
 
   <li>
     <b>"{door.label}, {door.width} mm"</b>
+    match @visit {
+      :coming => <small class="crab">"The crab takes it in year {year_of(door)}."</small>
+      :sitting => <small class="crab">"The crab is in it."</small>
+      :being_shooed => <small class="crab">"The crab is in it until the shoo ends."</small>
+      else => {}
+    }
     if play.game.home.cleared.has(door) {
-      <small>"Cleared, so its current will keep flowing."</small>
+      <small>
+        if @visit is :spared | :shooed {
+          "Cleared, so its current will keep flowing."
+        } else {
+          "Cleared, but no current flows while the crab is there."
+        }
+      </small>
     } else if fits(@other.coming_stage(), door) {
-      <small>"Still silted, but {partner.label} can clear it."</small>
+      <small>
+        if @visit is :spared | :shooed {
+          "Still silted, but {partner.label} can clear it."
+        } else {
+          "Still silted, and can't be cleared while the crab is there."
+        }
+      </small>
     } else {
       <small class="last-chance">
         "Still silted. After this molt, its {play.game.sea.current(door)} current is out of reach."

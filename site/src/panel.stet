@@ -2,7 +2,6 @@
 import ./gauge { Gauge }
 import ./orders { OrderButton }
 import ./play
-import ./rules/doors { exits }
 import ./rules/game { Order, Who, max_furnishings }
 import ./rules/years { appetite, full_health, total_young }
 import ./wording
@@ -16,7 +15,11 @@ pub view Panel() {
       <OrderButton order={:molt} label="Molt" tag={price(:molt)}/>
       <OrderButton order={:tend} label="Tend" tag={price(:tend)}/>
       <OrderButton order={:rest} label="Rest" tag="free"/>
+      if play.game.has_crab() {
+        <OrderButton order={:shoo} label="Shoo" tag={shoo_tag()}/>
+      }
     </div>
+    if wording.crab_notice(play.game) is some(notice) { <p class="crab-notice">{notice}</p> }
     <Stores/>
     <Forecast/>
   </aside>
@@ -28,8 +31,18 @@ fn price(order: Order) -> Text {
   "{play.game.cost(play.chosen, order)} food"
 }
 
+fn shoo_tag() -> Str {
+  match play.game.obstacle(play.chosen, :shoo) {
+    some(:already_done) => "done"
+    some(:no_crab) => "gone"
+    some(:too_late) => "too late"
+    else => "free"
+  }
+}
+
 view Card(who: Who) {
   live shrimp = play.game.shrimp(who)
+  live exits = play.game.exits(who)
   live is_free = play.game.needs_orders(who)
 
   <button
@@ -39,17 +52,17 @@ view Card(who: Who) {
     on.click={play.choose(who)}
   >
     <span><em>{who.label}</em>" {wording.doing(@shrimp)}"</span>
-    <Gauge stage={@shrimp.stage} is_molting={@shrimp.is_molt_due}/>
+    <Gauge stage={@shrimp.stage} exits={@exits} is_molting={@shrimp.is_molt_due}/>
     <small>
       "{@shrimp.stage.width} mm · carries {@shrimp.stage.load} · "
-      {exits(@shrimp.stage).size.with_noun("exit", "exits")}
+      {@exits.size.with_noun("exit", "exits")}
       if @shrimp.is_postponing() { " · molt put off" } else if @shrimp.is_molt_due { " · molt due" }
     </small>
   </button>
 }
 
 view Stores() {
-  live home = play.game.home
+  live home = play.game.working_home()
 
   <dl class="stores">
     <div class="larder"><dt>"Larder"</dt><dd>"{play.game.larder} food"</dd></div>
@@ -62,7 +75,7 @@ view Stores() {
 view Forecast() {
   live future = play.game.future()
   live shortfall = play.game.shortfall()
-  live harvest = play.game.home.flow(play.game.sea) * play.game.home.health
+  live harvest = play.game.working_home().flow(play.game.sea) * play.game.home.health
 
   <div class="forecast">
     <p>

@@ -1,9 +1,9 @@
 // What the page says about each order.
-import ./rules/crab { shooing_tides }
-import ./rules/doors { Door }
+import ./rules/crab { last_shooing_tide, shooing_tides, year_of }
+import ./rules/doors { Door, Stage, fits }
 import ./rules/game { Game, Order, Refusal, Who, max_furnishings }
-import ./rules/sea { life_years }
-import ./rules/seafloor { Furnishing, Site }
+import ./rules/sea { life_years, tides_per_year }
+import ./rules/seafloor { Furnishing, Site, is_round }
 import ./rules/shrimp { Shrimp, clearing_tides, tending_tides }
 import ./rules/years { garden_food }
 
@@ -42,8 +42,10 @@ pub fn site_tag(game: Game, who: Who, site: Site) -> Text {
 
 pub fn door_tag(game: Game, who: Who, door: Door) -> Text {
   state = match game.obstacle(who, :clear(door)) {
+    _ if game.visit_to(door) == :plugged => "plugged"
+    _ if game.is_shut(door) => "crab"
     some(:already_done) => "flowing"
-    some(:too_big) => "silted"
+    some(:too_big) | some(:shut) => "silted"
     else => "+{game.sea.current(door)} current"
   }
 
@@ -71,15 +73,18 @@ pub fn explain(game: Game, who: Who, order: Order) -> Text {
 
 fn route(game: Game, who: Who, site: Site) -> Text {
   trip = game.trip_to(who, site) else return ""
-  if game.shrimp(who).coming_stage() == :adult {
+  shrimp = game.shrimp(who)
+  if shrimp.coming_stage() == :adult {
     return "It takes {trip.tides()} tides, and the last molt waits until home."
   }
 
-  if trip.out.door == trip.back.door {
-    return "It takes {trip.tides()} tides, by the {trip.out.door.label}."
-  }
+  (out, back) = (by_way_of(trip.out.door, site), by_way_of(trip.back.door, site))
+  if out == back { return "It takes {trip.tides()} tides, {out}." }
+  "It takes {trip.tides()} tides: out {out}{if shrimp.is_molt_due { ", a molt," } else { "" }} and back {back}."
+}
 
-  "It takes {trip.tides()} tides: out by the {trip.out.door.label}, a molt, and back by the {trip.back.door.label}."
+fn by_way_of(door: Door, site: Site) -> Text {
+  if is_round(door, site) { "round the outside by the {door.label}" } else { "by the {door.label}" }
 }
 
 fn excuse(game: Game, who: Who, order: Order, refusal: Refusal) -> Text {
@@ -89,6 +94,13 @@ fn excuse(game: Game, who: Who, order: Order, refusal: Refusal) -> Text {
     (_, :needed_to_grow) =>
       "That would leave too little food in the sea for both to finish growing."
     (_, :no_room) => "The sponge has room for only {max_furnishings} furnishings."
+    (:clear(door), :shut) if game.is_shut(door) =>
+      "{crab_news(game, door)} That door can't be cleared."
+    (:clear(door), :shut) => "{crab_news(game, door)} There's no time to clear it first."
+    (_, :no_crab) => "The crab isn't in any door now."
+    (_, :too_late) => "It's too late. Shooing takes {shooing_tides} tides, so it has to be ordered by tide {last_shooing_tide}."
+    (_, :too_small) if game.door_to_shoo() is some(door) => "At {shrimp.stage.width} mm, {who.label} still fits the {door.label}. Only a shrimp that's too big for it can shoo the crab."
+    (:shoo, _) => "The crab is already being shooed."
     (:clear(door), :too_big) =>
       "At {shrimp.stage.width} mm, {who.label} no longer fits the {door.label}."
     (_, :too_big) => "{who.label} is too big for every door."
@@ -101,6 +113,31 @@ fn excuse(game: Game, who: Who, order: Order, refusal: Refusal) -> Text {
     (:molt, _) => "{who.label} is fully grown."
     else => "The sponge is in perfect health."
   }
+}
+
+// How things stand at one of the crab's four doors.
+pub fn crab_news(game: Game, door: Door) -> Text {
+  match game.visit_to(door) {
+    :spared => "They settled before the crab came for the {door.label}."
+    :coming => "The crab takes the {door.label} as year {year_of(door)} begins."
+    :sitting => "The crab is in the {door.label}."
+    :being_shooed => "The crab is in the {door.label} until the shoo ends."
+    :shooed => "The crab was shooed from the {door.label}."
+    :plugged => "The crab's shell has plugged the {door.label} for good."
+  }
+}
+
+// What the crab is doing or will do next, or none if it's done with them.
+pub fn crab_notice(game: Game) -> Text? {
+  door = try Door.all.first_where(door => game.visit_to(door) is :coming | :sitting | :being_shooed)
+  if game.visit_to(door) != :sitting { return crab_news(game, door) }
+  size = Stage.all.first_where(stage => not fits(stage, door)) else panic("an adult fits no door")
+  need = "a shrimp {size.width} mm wide by tide {last_shooing_tide}"
+  if game.tide % tides_per_year >= last_shooing_tide {
+    return "The crab will plug the {door.label}. Shooing it needed {need}."
+  }
+
+  "The crab is in the {door.width} mm {door.label}. Shooing it needs {need}."
 }
 
 pub fn doing(shrimp: Shrimp) -> Text {

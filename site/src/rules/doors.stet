@@ -38,7 +38,7 @@ pub fn exits(stage: Stage) -> List<Door> {
   Door.all.filter(door => fits(stage, door))
 }
 
-// The exits that a shrimp of this size will lose by its next molt.
+// The doors that a shrimp of this size will outgrow by its next molt.
 pub fn exits_lost(stage: Stage) -> List<Door> {
   claim every door: Door {
     result.has(door) == (stage.width < door.width <= next_stage(stage).width)

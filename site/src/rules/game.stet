@@ -111,6 +111,20 @@ pub fn Game.door_to_shoo(self) -> Door? {
 
 pub fn Game.plugged(self) -> List<Door> { Door.all.filter(door => @visit_to(door) == :plugged) }
 
+// The door that the crab is in is still an exit, since it may be shooed. A plugged one isn't.
+pub fn Game.exits(self, who: Who) -> List<Door> {
+  claim every door: Door {
+    result.has(door) == (door.width > @shrimp(who).stage.width and @visit_to(door) != :plugged)
+  }
+
+  doors.exits(@shrimp(who).stage).filter(door => @visit_to(door) != :plugged)
+}
+
+// The exits that this shrimp will lose by its next molt.
+pub fn Game.exits_lost(self, who: Who) -> List<Door> {
+  doors.exits_lost(@shrimp(who).stage).filter(door => @visit_to(door) != :plugged)
+}
+
 // Their home as it counts toward the broods, without the doors that the crab has stopped.
 pub fn Game.working_home(self) -> Home {
   Home {

@@ -1,0 +1,122 @@
+// The crab on the page, by the cases that it was specified with.
+import test_tabs { BrowserTab, css }
+import ./helpers { open_crab_game, open_game, order, text_of }
+import ./rules/cases
+
+with test_tabs
+
+fn words_for(tab: BrowserTab, button: Str) -> Text {
+  tab.hover(button)
+  text_of(tab, ".prompt p")
+}
+
+// The bar's year and tide, the larder, the current and the forecast.
+fn figures(tab: BrowserTab) -> Text {
+  text_of(tab, ".timeline p, .stores div:nth-child(-n+2) dd, .forecast strong")
+}
+
+fn molt_list(tab: BrowserTab) -> List<Text> {
+  tab.click("Molt")
+  listed = tab.texts(css(".losses li"))
+  expect tab.count(css("dialog .closing")) == listed.size
+  tab.click("Not yet")
+  listed
+}
+
+test "a game without the crab has no Shoo, by button or by key" {
+  tab = open_game()
+  before = tab.screen()
+  tab.press("c")
+  expect tab.screen() == before and not before.contains("crab")
+  expect text_of(tab, ".chores b") == "Molt | Tend | Rest"
+}
+
+test "the first screen says where the crab is, and what it takes to shoo it" {
+  tab = open_crab_game()
+  expect text_of(tab, ".crab-notice")
+    == "The crab is in the 5 mm Pinhole. Shooing it needs a shrimp 6 mm wide by tide 22."
+  expect tab.texts(css(".doors small"))[..3]
+    == ["5 mm · crab", "6 mm · +2 current", "7 mm · +3 current"]
+  expect words_for(tab, "Snow drift")
+    == "Bring home 3 of the 9 food here. It takes 5 tides, by the Keyhole."
+  tab.press("c")
+  expect text_of(tab, ".prompt p")
+    == "At 4 mm, Pip still fits the Pinhole. Only a shrimp that's too big for it can shoo the crab."
+}
+
+test "one shrimp grows and shoos, and then the other can clear the door" {
+  set_time_limit(2m)
+  tab = open_crab_game(cases.two_hauls)
+  expect words_for(tab, "Pinhole") == "The crab is in the Pinhole. That door can't be cleared."
+  expect molt_list(tab) == [
+    "Pinhole, 5 mm The crab is in it. Still silted, and can't be cleared while the crab is there.",
+    "Buttonhole, 6 mm Still silted, but Juno can clear it.",
+  ]
+
+  order(tab, ["Molt", "Rest", "Rest"])
+  tab.press("c")
+  expect text_of(tab, ".shrimp > span") == "Pip Shooing the crab | Juno Ready"
+  expect text_of(tab, ".shrimp.juno small") == "4 mm · carries 3 · 8 exits"
+  expect text_of(tab, ".crab-notice") == "The crab is in the Pinhole until the shoo ends."
+  expect words_for(tab, "Shoo") == "The crab is already being shooed."
+  expect words_for(tab, "Pinhole")
+    == "The crab is in the Pinhole until the shoo ends. That door can't be cleared."
+
+  order(tab, ["Rest"])
+  expect text_of(tab, ".crab-notice") == "The crab takes the Keyhole as year 2 begins."
+  expect words_for(tab, "Shoo") == "The crab isn't in any door now."
+  tab.click(css(".shrimp.juno"))
+  order(tab, ["Pinhole"])
+  expect figures(tab) == "Year 1 of 12 tide 10 of 24 | 1 food | 6 | 33 young"
+}
+
+test "a crab that isn't shooed plugs its door, and takes the next" {
+  set_time_limit(2m)
+  tab = open_crab_game(cases.tide_20)
+  expect figures(tab) == "Year 1 of 12 tide 20 of 24 | 10 food | 5 | 22 young"
+  expect words_for(tab, "Snow drift").ends_with("It takes 5 tides, by the Keyhole.")
+
+  order(tab, ["Snow drift", "Rest"])
+  expect figures(tab) == "Year 2 of 12 tide 1 of 24 | 13 food | 2 | 0 young"
+  expect text_of(tab, ".forecast small:last-child").starts_with("Current × health brings 6 food")
+  expect tab.texts(css(".doors small"))[..3]
+    == ["5 mm · plugged", "6 mm · +2 current", "7 mm · crab"]
+  expect text_of(tab, ".shrimp small") == "4 mm · carries 3 · 7 exits | 4 mm · carries 3 · 7 exits"
+  expect tab.count(css(".pip .lost")) == 1
+  expect molt_list(tab) == ["Buttonhole, 6 mm Still silted, but Juno can clear it."]
+  expect words_for(tab, "Snow drift").ends_with("It takes 9 tides, by the Cat Flap.")
+  expect words_for(tab, "Pinhole")
+    == "The crab's shell has plugged the Pinhole for good. That door can't be cleared."
+}
+
+test "a trip that comes back by another door doesn't speak of a molt" {
+  tab = open_crab_game("{cases.tide_20}, P Rest, J Rest")
+  expect words_for(tab, "Snow drift")
+    .ends_with("It takes 7 tides: out by the Keyhole and back by the Cat Flap.")
+}
+
+test "a shoo on tide 22 is in time" {
+  tab = open_crab_game(cases.tide_22)
+  expect molt_list(tab)[0]
+    == "Keyhole, 7 mm The crab takes it in year 2. Cleared, but no current flows while the crab is there."
+  order(tab, ["Shoo", "Rest"])
+  tab.click(css(".shrimp.juno"))
+  expect text_of(tab, ".timeline p") == "Year 2 of 12 tide 1 of 24"
+  expect words_for(tab, "Pinhole")
+    == "Spend 2 food and 4 tides to clear the Pinhole, for 4 more current."
+}
+
+test "the page says when it's too late to shoo, or to clear the crab's next door" {
+  tab = open_crab_game("{cases.tide_22}, P Rest, J Rest")
+  expect text_of(tab, ".chores small") == "5 food | 4 food | free | too late"
+  expect words_for(tab, "Shoo")
+    == "It's too late. Shooing takes 3 tides, so it has to be ordered by tide 22."
+  expect text_of(tab, ".crab-notice")
+    == "The crab will plug the Pinhole. Shooing it needed a shrimp 6 mm wide by tide 22."
+
+  tab.close()
+  late = open_crab_game(cases.two_hauls + ", P Rest, J Rest".repeat(16))
+  expect text_of(late, "[aria-label=Keyhole] small") == "7 mm · silted"
+  expect words_for(late, "Keyhole")
+    == "The crab takes the Keyhole as year 2 begins. There's no time to clear it first."
+}
