@@ -169,6 +169,11 @@ aside small, dialog small { color: var(--mist) }
 .timeline button { flex: 1; display: grid; place-content: center; min-width: 0; padding: 0; border-radius: inherit; color: inherit; cursor: help }
 .timeline .weather-calm, .timeline .sheltered { color: var(--mist) }
 .timeline .weather-bloom { color: var(--food) }
+.timeline .crab-year { flex: 1.5 0 auto; width: 3rem }
+.timeline .crab-year button { display: flex; align-items: center; gap: 0.15rem }
+.timeline .crab-year small { color: #ffc9ad; font-size: 0.72rem; white-space: nowrap }
+.timeline .crab-year .shooed, .timeline .crab-year .spared { color: var(--foam); opacity: 0.7 }
+.timeline .crab-year .plugged { text-decoration: line-through }
 .timeline .bred { background-color: #5c4038 }
 .chronicle .forecast { margin: 0 }
 .chronicle .forecast strong { font-size: 3.6rem }
@@ -211,6 +216,10 @@ dialog.help { width: 38rem }
   .game > header { flex-wrap: wrap; justify-content: space-between; gap: 0.2rem; padding: 0.4rem 0.8rem }
   .timeline { order: 1; flex-basis: 100%; gap: 0.3rem; font-size: 0.8rem }
   .timeline p { width: 5.2rem; text-align: left }
+  /* The four years that name the crab's doors get a row of their own. */
+  .timeline ol:has(.crab-year) { flex-wrap: wrap }
+  .timeline .crab-year { flex: 1 0 calc(25% - 3px) }
+  .timeline ol:has(.crab-year) li:not(.crab-year) { flex-basis: 10% }
   main { display: flex; flex-direction: column }
   .stage { position: sticky; top: 0; z-index: 1; height: var(--stage-height) }
   .prompt { top: 0.3rem }

@@ -1,5 +1,5 @@
 // A nudge for whatever matters most just now. It's also how a new player learns the game.
-import ./rules/doors { exits_lost, fits }
+import ./rules/doors { exits, fits }
 import ./rules/game { Game, Who }
 import ./rules/sea { tides_per_year }
 import ./wording
@@ -13,12 +13,18 @@ pub fn advice(game: Game, who: Who) -> Text {
     return "Ready the sponge for a family before they outgrow its doors. First, pick a patch of green food."
   }
 
+  if not shrimp.is_molt_due
+      and game.obstacle(who, :shoo) is none
+      and game.door_to_shoo() is some(door) {
+    return "{who.label} is big enough to shoo the crab from the {door.label}."
+  }
+
   if shrimp.stage == :adult {
     return "{who.label} is shut in, but can still tend the sponge."
   }
 
   if shrimp.is_molt_due {
-    return "Pick an errand. {who.label} will molt on it, and lose {wording.name_doors(exits_lost(shrimp.stage))}."
+    return "Pick an errand. {who.label} will molt on it, and lose {wording.name_doors(game.exits_lost(who))}."
   }
 
   if game.year() >= late_year {
@@ -37,15 +43,20 @@ fn spending_advice(game: Game, who: Who) -> Text {
   // A partner that has eaten for a molt still has one errand at its old size.
   partner = game.shrimp(who.partner())
   partner_stage = if partner.is_idle() { partner.stage } else { partner.coming_stage() }
-  left_to_this_one = exits_lost(game.shrimp(who).stage)
+  left_to_this_one = game.exits_lost(who)
     .filter(door => game.obstacle(who, :clear(door)) is none and not fits(partner_stage, door))
+
+  silted = exits(game.shrimp(who).stage).filter(door => not game.home.cleared.has(door))
+  is_kept_from_clearing =
+    not silted.is_empty() and silted.all(door => game.obstacle(who, :clear(door)) == :shut)
 
   if not left_to_this_one.is_empty() {
     "Only {who.label} is small enough to clear {wording.name_doors(left_to_this_one)}."
   } else if game.pair.all(shrimp => shrimp.coming_stage() == :hatchling)
-      and game.obstacle(who, :molt) is none {
+      and game.obstacle(who, :molt) is none
+      and not is_kept_from_clearing {
     "Molt to carry twice as much, or clear a silted door so that its current feeds the sponge."
-  } else if game.home.cleared.size < 3 {
+  } else if game.home.cleared.size < 3 and not is_kept_from_clearing {
     "Once they're shut in, cleared doors bring the food. The narrow ones often have the best currents."
   } else if game.obstacle(who, :tend) is none {
     "Tending raises the sponge's health, which multiplies every current."

@@ -120,3 +120,26 @@ test "the page says when it's too late to shoo, or to clear the crab's next door
   expect words_for(late, "Keyhole")
     == "The crab takes the Keyhole as year 2 begins. There's no time to clear it first."
 }
+
+test "years 1 to 4 on the bar name the crab's doors, and tell what became of each" {
+  tab = open_crab_game("{cases.shoo_ordered}, J Rest")
+  expect text_of(tab, ".timeline li small") == "Pinhole | Keyhole | Porthole | Front Door"
+  tab.tap("Year 1: Calm, crab's door: Pinhole")
+  expect tab.has_text(css(".toast"), "Year 1: Calm. The crab was shooed from the Pinhole.")
+  tab.tap(css(".timeline li:nth-child(4)"))
+  expect tab.screen()
+    .contains("half as much again. The crab takes the Front Door as year 4 begins.")
+
+  tab.click("New game")
+  tab.type("Sea number", "2")
+  tab.click("Start")
+  expect text_of(tab, ".timeline li small") == "Pinhole | Mousehole | Porthole | Back Door"
+}
+
+test "the help explains the crab, and lists its key only where it works" {
+  has_crab = each(false, true)
+  tab = if has_crab { open_crab_game() } else { open_game() }
+  tab.press("?")
+  expect tab.has_text(css("dialog"), "Shoo the crab by tide 22")
+  expect tab.has_text(css("dialog dl"), "Shoo the crab") == has_crab
+}

@@ -1,6 +1,7 @@
 import widgets/dialog
 import widgets/shortcuts { Command }
 import ./play
+import ./rules/crab { last_shooing_tide, shooing_tides }
 import ./rules/game { Order, max_furnishings }
 import ./rules/years { appetite }
 
@@ -45,6 +46,15 @@ pub view Help(on.close) {
       "After four molts each, they're home for good. Every later year brings current × health in "
       "food. They eat {appetite}, and the rest becomes young. So a longer youth makes a better home, "
       "but leaves fewer broods."
+    </p>
+    <p>
+      <b>"The crab"</b>" comes if you choose it under New game. In each of years 1 to 4 it takes the "
+      "door that's named on the bar, and no shrimp or current gets through. Trips go by another door, "
+      "or round the outside. When the year ends, or the pair settles, its shell plugs that door for good."
+    </p>
+    <p>
+      "To save the door, "<b>"Shoo"</b>" the crab by tide {last_shooing_tide}. That takes "
+      "{shooing_tides} tides and no food, but only a shrimp that's already too big for the door can do it."
     </p>
     <shortcuts.Sheet commands={commands(play.game.has_crab())}/>
     <footer>

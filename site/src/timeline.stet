@@ -4,6 +4,7 @@ import widgets/toasts
 import ./play
 import ./rules/sea { Weather, life_years, tides_per_year }
 import ./rules/years { quake_damage, shelter_from }
+import ./wording
 
 pub view Timeline() {
   live year = play.passage.latest()?.number else play.game.year()
@@ -21,6 +22,7 @@ pub view Timeline() {
         <li
           class="weather-{weather.name}"
           class.sheltered={is_sheltered(weather)}
+          class.crab-year={play.game.crab.door_in(i + 1) is not none}
           class.bred={play.game.year() <= i < @year}
           style.background-size="{youth * 100 / tides_per_year}% 100%"
         >
@@ -35,15 +37,18 @@ fn is_sheltered(weather: Weather) -> Bool { play.game.home.is_sheltered_from(wea
 
 // A finger can't open a tooltip, so a press shows the same words.
 view YearButton(number: Int, weather: Weather) {
-  tip = "Year {number}: {outlook(weather)}"
+  crab_door = play.game.crab.door_in(number)
+  news = crab_door.map(door => " {wording.crab_news(play.game, door)}") else ""
+  tip = "Year {number}: {outlook(weather)}{news}"
 
   <button
     class="plain"
-    aria-label="Year {number}: {weather.label}"
+    aria-label="Year {number}: {weather.label}{crab_door.map(door => ", crab's door: {door.label}") else ""}"
     data-tip={tip}
     on.click={toasts.show(tip, duration: 8s)}
   >
-    <WeatherIcon weather={weather}/>
+    if crab_door is none or weather != :calm { <WeatherIcon weather={weather}/> }
+    if crab_door is some(door) { <small class={play.game.visit_to(door).name}>{door.label}</small> }
   </button>
 }
 

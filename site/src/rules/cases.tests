@@ -92,7 +92,7 @@ test "a whole game with three shoos ends with one door plugged" {
 }
 
 // Juno is an adult, and Pip has eaten for a last molt, with the crab in the Keyhole.
-const one_molt_left = settled_in_year_2.strip_suffix(", P Rest, J Rest") else ""
+pub const one_molt_left = settled_in_year_2.strip_suffix(", P Rest, J Rest") else ""
 
 test "a pair that settles in the middle of a shoo keeps that door" {
   game = played("{one_molt_left}, P Rest, J Shoo")
