@@ -15,7 +15,7 @@ pub fn advice(game: Game, who: Who) -> Text {
 
   if not shrimp.is_molt_due
       and game.obstacle(who, :shoo) is none
-      and game.door_to_shoo() is some(door) {
+      and game.crab_door() is some(door) {
     return "{who.label} is big enough to shoo the crab from the {door.label}."
   }
 

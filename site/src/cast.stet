@@ -1,5 +1,5 @@
-// Where the shrimp are from one frame to the next. The rules move in whole tides, and this fills in
-// the swimming between them.
+// Where the shrimp and the crab are from one frame to the next. The rules move in whole tides, and
+// this fills in the swimming between them.
 import math { pi, tau }
 import ./art/brush { ease }
 import ./art/creature { Pose }
@@ -11,6 +11,9 @@ import ./rules/seafloor { Site }
 import ./rules/shrimp { Activity, Shrimp }
 
 pub const husk_seconds = 4.0
+
+// In units a second.
+const scuttle_speed = 130.0
 
 // A shell that has been shed, `age` seconds ago.
 pub data Husk { pose: Pose, age: F64 = 0.0 }
@@ -56,6 +59,33 @@ fn Actor.turn_toward(edit self, heading: Point, elapsed: F64) {
 pub fn approach(value: F64, target: F64, rate: F64) -> F64 {
   target + (value - target) * (-rate).exp()
 }
+
+// The crab comes and goes by the clock, since the tides may be waiting for an order. `door` is the
+// one that it's in, or was in last.
+pub data CrabActor { door: Door, at: Point, has_shell: Bool = true }
+
+pub fn CrabActor.new(game: Game) -> CrabActor {
+  door = game.crab_door() else return CrabActor { door: :pinhole, at: lair(:pinhole) }
+  CrabActor { door, at: door.at }
+}
+
+pub fn CrabActor.follow(edit self, game: Game, elapsed: F64) {
+  if game.visit_to(@door) == :plugged { @has_shell = false }
+  var goal = lair(@door)
+  if game.crab_door() is some(door) {
+    if @opacity() == 0.0 { self = CrabActor { door, at: lair(door) } }
+    (@door, goal) = (door, door.at)
+  }
+
+  (step, distance) = (elapsed * scuttle_speed, @at.distance_to(goal))
+  @at = if step < distance { @at.toward(goal, step / distance) } else { goal }
+  if @at == @door.at and game.crab_door() == @door { @has_shell = true }
+}
+
+pub fn CrabActor.opacity(self) -> F64 { ease(@at.distance_to(lair(@door)) / 50.0) }
+
+// Where the crab fades from sight as it leaves a door.
+fn lair(door: Door) -> Point { door.at + point(sponge.outward(door) * 130.0, 90.0) }
 
 // The pair moves up into the wide part of the sponge as it grows.
 fn perch(who: Who, width_mm: F64) -> Point {

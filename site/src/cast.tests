@@ -1,3 +1,4 @@
+import ./rules/cases { played }
 import ./rules/crab { Crab }
 import ./rules/doors { Stage, exits }
 import ./rules/seafloor { Furnishing, Patch, hearth }
@@ -108,3 +109,28 @@ test "a shrimp that works or molts at home is never drawn outside" {
 
   for shrimp in workers { expect film(who, shrimp).all(pose => is_inside(pose.at)) }
 }
+
+test "the crab walks to its next door without its shell, though the tides are waiting" {
+  var crab = CrabActor(played(cases.tide_20))
+  expect crab == CrabActor { door: :pinhole, at: Door.pinhole.at }
+  crab.follow(played(cases.year_2), 0.4)
+  expect Door.keyhole.at.y < crab.at.y < Door.pinhole.at.y
+  expect crab.opacity() == 1.0 and not crab.has_shell
+  crab.follow(played(cases.year_2), 9.0)
+  expect crab == CrabActor { door: :keyhole, at: Door.keyhole.at }
+}
+
+test "the crab is seen leaving, with its shell only if it was shooed" {
+  (before, after, has_shell) = each(
+    (cases.shoo_ordered, "{cases.shoo_ordered}, J Rest", true),
+    (cases.one_molt_left, cases.settled_in_year_2, false),
+  )
+
+  var crab = CrabActor(played(before))
+  crab.follow(played(after), 0.4)
+  expect crab.opacity() == 1.0 and crab.has_shell == has_shell and not is_inside(crab.at)
+  crab.follow(played(after), 9.0)
+  expect crab.opacity() == 0.0 and CrabActor(played(after)).opacity() == 0.0
+}
+
+expect CrabActor(Game(1)).opacity() == 0.0

@@ -4,10 +4,11 @@ import ./art/backdrop
 import ./art/brush { Pen, ease }
 import ./art/creature { Pose }
 import ./art/easel { Easel }
+import ./art/hermit
 import ./art/seasons
 import ./art/sponge
 import ./art/things
-import ./cast { Actor, husk_seconds, progress }
+import ./cast { Actor, CrabActor, husk_seconds, progress }
 import ./passage { Passage }
 import ./rules/doors { Door, fits }
 import ./rules/game { Game, Order, Who }
@@ -26,6 +27,7 @@ pub data Frame {
   home: Home,
   passage: Passage,
   actors: [Actor; 2],
+  crab: CrabActor,
   chosen: Who,
   considered: Order?,
   tide_share: F64,
@@ -48,6 +50,7 @@ pub fn Frame.paint(self, easel: Easel) {
   easel.paste(easel.lattice)
   sponge.draw_ridges(pen, health)
   for door in Door.all { @paint_door(pen, door) }
+  @paint_crab(pen)
   backdrop.draw_snow(pen, @seconds)
   seasons.draw_weather(pen, @passage, @seconds)
   seasons.draw_young(pen, @passage, @seconds)
@@ -115,7 +118,7 @@ fn Frame.paint_shrimp(self, pen: Pen, who: Who) {
 
 fn Frame.paint_door(self, pen: Pen, door: Door) {
   silt = if @home.cleared.has(door) { @unfinished(:clearing(door)) } else { 1.0 }
-  if silt < 0.3 {
+  if silt < 0.3 and @game.visit_to(door) is :spared | :coming | :shooed {
     sponge.draw_current(pen, door, @game.sea.current(door), @seconds)
   }
 
@@ -123,10 +126,25 @@ fn Frame.paint_door(self, pen: Pen, door: Door) {
   sponge.draw_door(pen, door, silt, is_marked)
 }
 
+fn Frame.paint_crab(self, pen: Pen) {
+  for door in @game.plugged() { hermit.draw_shell(pen, door, door.at) }
+  if @crab.opacity() == 0.0 { return }
+
+  is_calm = @game.visit_to(@crab.door) == :sitting and @crab.at == @crab.door.at
+  pen.global_alpha = @crab.opacity()
+  if @crab.has_shell { hermit.draw_shell(pen, @crab.door, @crab.at) }
+  hermit.draw_crab(pen, @crab.door, @crab.at, @seconds * if is_calm { 1.5 } else { 12.0 })
+  pen.global_alpha = 1
+}
+
 // Shows where an order would take the chosen shrimp.
 fn Frame.paint_preview(self, pen: Pen, order: Order) {
   if @game.refusal(@chosen, order) is not none { return }
   if order is :clear(door) { brush.glow(pen, door.at, 56.0, "125 230 255", 0.6) }
+  if order == :shoo and @game.crab_door() is some(door) {
+    brush.glow(pen, door.at, 56.0, "255 164 122", 0.6)
+  }
+
   :visit(site) = order else return
   trip = @game.trip_to(@chosen, site) else return
   home = @actors[Int(@chosen)].pose.at

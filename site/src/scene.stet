@@ -1,7 +1,7 @@
 // The canvas, and the loop that keeps it moving.
 import browser
 import ./art/easel { easel_for, to_scene }
-import ./cast { Actor }
+import ./cast { Actor, CrabActor }
 import ./orders { press_scene }
 import ./picture { Frame }
 import ./play
@@ -26,31 +26,34 @@ pub view Scene() {
 fn animate(canvas: HTMLCanvasElement) {
   easel = easel_for(canvas) else return
   var actors = [Actor(play.game, :pip), Actor(play.game, :juno)]
+  var crab = CrabActor(play.game)
   var last_frame = await Window.next_frame()
   loop {
     easel.fit()
 
     // With reduced motion, the water and what drifts in it hold still.
     is_still = Window.matches_media("(prefers-reduced-motion: reduce)")
-    frame_at(if is_still { 0.0 } else { last_frame / 1000.0 }, actors).paint(easel)
+    frame_at(if is_still { 0.0 } else { last_frame / 1000.0 }, actors, crab).paint(easel)
     now = await Window.next_frame()
 
     // A hidden tab gets no frames, so a long gap counts as a short one.
     elapsed = min(now - last_frame, 500.0) / 1000.0
     last_frame = now
     play.pass_time(elapsed)
+    crab.follow(play.game, elapsed)
     for who in Who.all {
       actors[Int(who)].follow(who, play.game.shrimp(who), play.tide_share, elapsed)
     }
   }
 }
 
-fn frame_at(seconds: F64, actors: [Actor; 2]) -> Frame {
+fn frame_at(seconds: F64, actors: [Actor; 2], crab: CrabActor) -> Frame {
   Frame {
     game: play.game,
     home: play.passage.latest()?.home else play.game.home,
     passage: play.passage,
     actors,
+    crab,
     chosen: play.chosen,
     considered: play.considered,
     tide_share: play.tide_share,

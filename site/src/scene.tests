@@ -1,6 +1,7 @@
 import test_tabs { BrowserTab, TestColor, css, wait }
 import ./art/seasons
-import ./helpers { open_game, order, raise_both, text_of }
+import ./helpers { open_crab_game, open_game, order, raise_both, text_of }
+import ./rules/cases
 import ./rules/doors { Door }
 import ./rules/point { Point }
 import ./rules/seafloor { Furnishing, Patch }
@@ -119,4 +120,42 @@ test "the picture is the same however the canvas came by its size" {
   expect resized.all(seen => seen.a == 255)
   tab.reload()
   expect strip(tab) == resized
+}
+
+// The middle of the crab's body, which is a little below where it is.
+fn is_crab_at(tab: BrowserTab, at: Point) -> Bool {
+  seen = color(tab, at + point(6.0, 6.0))
+  seen.r > 190 and seen.g < 110 and seen.b < 90
+}
+
+fn doors_with_crab(tab: BrowserTab) -> List<Door> {
+  Door.all.filter(door => is_crab_at(tab, door.at))
+}
+
+// A shell is pale, with a mauve spiral, and covers the top of the door.
+fn doors_with_shell(tab: BrowserTab) -> List<Door> {
+  Door.all.filter(door => {
+    seen = color(tab, door.at - point(0.0, F64(door.width) * 1.4))
+    seen.r > 140 and seen.b > 125 and seen.r > seen.b
+  })
+}
+
+test "the crab is drawn in its door, and leaves its shell there as it moves on" {
+  set_time_limit(3m)
+  tab = open_crab_game(cases.tide_20)
+  expect doors_with_crab(tab) == [:pinhole]
+  order(tab, ["Snow drift", "Rest"])
+  wait(2s)
+  expect doors_with_crab(tab) == [:keyhole]
+  expect doors_with_shell(tab).has(:pinhole) and not doors_with_shell(tab).has(:buttonhole)
+}
+
+test "a crab that's shooed takes its shell, and leaves the door as it was" {
+  set_time_limit(3m)
+  tab = open_crab_game(cases.shoo_ordered)
+  expect doors_with_crab(tab) == [:pinhole]
+  order(tab, ["Rest"])
+  wait(2s)
+  expect doors_with_crab(tab).is_empty() and doors_with_shell(tab).is_empty()
+  expect is_silted(tab, :pinhole)
 }

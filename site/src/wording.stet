@@ -99,7 +99,7 @@ fn excuse(game: Game, who: Who, order: Order, refusal: Refusal) -> Text {
     (:clear(door), :shut) => "{crab_news(game, door)} There's no time to clear it first."
     (_, :no_crab) => "The crab isn't in any door now."
     (_, :too_late) => "It's too late. Shooing takes {shooing_tides} tides, so it has to be ordered by tide {last_shooing_tide}."
-    (_, :too_small) if game.door_to_shoo() is some(door) => "At {shrimp.stage.width} mm, {who.label} still fits the {door.label}. Only a shrimp that's too big for it can shoo the crab."
+    (_, :too_small) if game.crab_door() is some(door) => "At {shrimp.stage.width} mm, {who.label} still fits the {door.label}. Only a shrimp that's too big for it can shoo the crab."
     (:shoo, _) => "The crab is already being shooed."
     (:clear(door), :too_big) =>
       "At {shrimp.stage.width} mm, {who.label} no longer fits the {door.label}."

@@ -58,7 +58,7 @@ test "the crab stops a cleared door's current as it moves in" {
   expect figures(played(tide_20)) == (1, 20, 5, 22)
   game = played(year_2)
   expect figures(game) == (2, 1, 2, 0)
-  expect game.plugged() == [:pinhole] and game.door_to_shoo() == :keyhole
+  expect game.plugged() == [:pinhole] and game.crab_door() == :keyhole
 }
 
 test "a shoo can be ordered on tide 22, but not on tide 23" {

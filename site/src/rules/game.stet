@@ -104,9 +104,8 @@ pub fn Game.is_over(self) -> Bool { @is_settled() or @year() >= life_years }
 pub fn Game.is_shut(self, door: Door) -> Bool { @crab.shuts(door, @tide, 1) }
 pub fn Game.visit_to(self, door: Door) -> Visit { @crab.visit_to(door, @tide, @is_settled()) }
 
-// The door that the crab is in, if a shoo has yet to be ordered.
-pub fn Game.door_to_shoo(self) -> Door? {
-  Door.all.first_where(door => @visit_to(door) == :sitting)
+pub fn Game.crab_door(self) -> Door? {
+  Door.all.first_where(door => @visit_to(door) is :sitting | :being_shooed)
 }
 
 pub fn Game.plugged(self) -> List<Door> { Door.all.filter(door => @visit_to(door) == :plugged) }
@@ -212,8 +211,8 @@ pub fn Game.obstacle(self, who: Who, order: Order) -> Refusal? {
 }
 
 fn Game.obstacle_to_shoo(self, shrimp: Shrimp) -> Refusal? {
-  if Door.all.any(door => @visit_to(door) == :being_shooed) { return :already_done }
-  door = @door_to_shoo() else return :no_crab
+  door = @crab_door() else return :no_crab
+  if @visit_to(door) == :being_shooed { return :already_done }
   if @tide % tides_per_year >= last_shooing_tide { return :too_late }
   if fits(shrimp.stage, door) { :too_small } else { none }
 }
@@ -311,7 +310,7 @@ pub fn Game.give(edit self, who: Who, order: Order) -> Bool {
     :molt => @pair[Int(who)].eat_for_molt()
     :rest => @pair[Int(who)].rest()
     :shoo => {
-      door = @door_to_shoo() else panic("a shoo is refused when there's no crab")
+      door = @crab_door() else panic("a shoo is refused when there's no crab")
       @crab.shoo(door, @tide)
       @pair[Int(who)].shoo(door)
     }
