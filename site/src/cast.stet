@@ -7,7 +7,7 @@ import ./art/sponge
 import ./rules/doors { Door }
 import ./rules/game { Game, Who }
 import ./rules/point { Point, point }
-import ./rules/seafloor { Site }
+import ./rules/seafloor { Site, hearth, is_round }
 import ./rules/shrimp { Activity, Shrimp }
 
 pub const husk_seconds = 4.0
@@ -120,14 +120,43 @@ fn above(site: Site) -> Point { site.at() - point(0.0, 34.0) }
 
 // Two curves that meet in the door, and are level there, so that a shrimp goes straight through it.
 pub fn along_route(home: Point, door: Door, site: Site, share: F64) -> Point {
-  (inside, outside) = (home.distance_to(door.at), door.at.distance_to(above(site)))
+  inside = home.distance_to(door.at)
+  outside = if is_round(door, site) {
+    to_crest(door) + crest.distance_to(above(site))
+  } else {
+    door.at.distance_to(above(site))
+  }
+
   swum = ease(share) * (inside + outside)
   out = point(sponge.outward(door), 0.0)
   if swum < inside {
     return curve(home, door.at - out * 70.0, door.at, swum / inside)
   }
 
+  if is_round(door, site) { return round_outside(door, site, swum - inside) }
   curve(door.at, door.at + out * 110.0, above(site), (swum - inside) / outside)
+}
+
+// A shrimp that leaves on the far side from its site swims over the top of the sponge, by here.
+const crest = point(hearth.x, 48.0)
+
+// About how far it is from a door to the crest, allowing for the swing out.
+fn to_crest(door: Door) -> F64 { door.at.distance_to(crest) + 180.0 }
+
+// Where a shrimp is once it has swum this far from its door.
+fn round_outside(door: Door, site: Site, swum: F64) -> Point {
+  out = point(sponge.outward(door), 0.0)
+  if swum < to_crest(door) {
+    (low, high, share) = (door.at + out * 130.0, crest + out * 290.0, swum / to_crest(door))
+    return curve(door.at, low, high, share).toward(curve(low, high, crest, share), share)
+  }
+
+  curve(
+    crest,
+    crest - out * 280.0,
+    above(site),
+    (swum - to_crest(door)) / crest.distance_to(above(site)),
+  )
 }
 
 fn curve(from: Point, pull: Point, to: Point, share: F64) -> Point {

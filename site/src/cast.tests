@@ -1,9 +1,14 @@
 import ./rules/cases { played }
 import ./rules/crab { Crab }
 import ./rules/doors { Stage, exits }
-import ./rules/seafloor { Furnishing, Patch, hearth }
+import ./rules/sea { Sea }
+import ./rules/seafloor { Furnishing, Patch }
+import ./rules/shrimp { Trip }
 
-fn is_inside(at: Point) -> Bool { (at.x - hearth.x).abs() < sponge.half_width(at.y) }
+// The lid rises 36 above the rim, and the widest shrimp that can be out is 18 from back to middle.
+fn is_inside(at: Point) -> Bool {
+  (at.x - hearth.x).abs() < sponge.half_width(at.y) and at.y > sponge.top - 36.0 - 18.0
+}
 
 test "a shrimp is drawn crossing the wall once, and at its door" (
   who: Who,
@@ -42,7 +47,7 @@ fn film(who: Who, take shrimp: Shrimp) -> List<Pose> {
   width = shrimp.stage.width
   start = Pose { at: perch(who, F64(width)), width_mm: F64(width), facing: 1.0 }
   var actor = Actor { pose: start, shell_width: width }, poses: List<Pose> = [start]
-  for _ in 0..16 {
+  for _ in 0..18 {
     for frame in 0..frames_per_tide {
       actor.follow(who, shrimp, F64(frame) / F64(frames_per_tide), 1.0 / F64(3 * frames_per_tide))
       poses.push(actor.pose)
@@ -69,22 +74,51 @@ test "every trip is drawn out by one door and back by the other, even with a mol
   stage = each(Stage.hatchling, :youngster, :juvenile, :adolescent)
   for site in Patch.all.map(patch => Site.patch(patch))
       + Furnishing.all.map(find => Site.find(find)) {
-    var shrimp = grown_to(stage, has_eaten)
-    trip = shrimp.trip_to(site, Crab.absent(), 0) else panic("only an adult has no trip")
-    shrimp.set_out(trip, 0)
-    poses = film(who, shrimp)
-
-    crossings = crossings_in(poses)
-    expect is_inside(poses[0].at) and crossings.size == 2
-    for i, door in [trip.out.door, trip.back.door] {
-      expect crossings[i].at.distance_to(door.at) < 7.0
-      expect crossings[i].width_mm < F64(door.width)
-    }
-
-    // It gets to its site, and never jumps on the way.
-    expect poses.any(pose => pose.at.distance_to(site.at()) < 40.0)
-    for i in 1..poses.size { expect poses[i].at.distance_to(poses[i - 1].at) < 7.0 }
+    shrimp = grown_to(stage, has_eaten)
+    check_film(
+      who,
+      shrimp,
+      shrimp.trip_to(site, Crab.absent(), 0) else panic("only an adult has no trip"),
+    )
   }
+}
+
+fn check_film(who: Who, take shrimp: Shrimp, trip: Trip) {
+  shrimp.set_out(trip, 0)
+  poses = film(who, shrimp)
+
+  crossings = crossings_in(poses)
+  expect is_inside(poses[0].at) and crossings.size == 2
+  for i, door in [trip.out.door, trip.back.door] {
+    expect crossings[i].at.distance_to(door.at) < 7.0
+    expect crossings[i].width_mm < F64(door.width)
+  }
+
+  // It gets to its site, stays in the scene, and never jumps on the way.
+  expect poses.any(pose => pose.at.distance_to(trip.site.at()) < 40.0)
+  expect poses.all(pose => 20.0 < pose.at.x < 980.0 and 20.0 < pose.at.y < 700.0)
+  for i in 1..poses.size { expect poses[i].at.distance_to(poses[i - 1].at) < 7.0 }
+}
+
+test "a trip that the crab has changed is drawn by its doors too, and round the outside" {
+  set_time_limit(2m)
+  (who, has_eaten) = (each(Who.all), each(false, true))
+  shrimp = grown_to(each(Stage.hatchling, :youngster, :juvenile, :adolescent), has_eaten)
+
+  // Many seas and tides give the same trip, and each is filmed once.
+  var trips = Set<Trip>()
+  for number in 1..=80 {
+    crab = Crab(Sea(number))
+    for site in Patch.all.map(patch => Site.patch(patch))
+        + Furnishing.all.map(find => Site.find(find)) {
+      for tide in 0..=72 by 4 {
+        trips.add(shrimp.trip_to(site, crab, tide) else panic("only an adult has no trip"))
+      }
+    }
+  }
+
+  expect trips.any(trip => is_round(trip.out.door, trip.site))
+  for trip in trips { check_film(who, shrimp, trip) }
 }
 
 test "a shrimp that works or molts at home is never drawn outside" {
