@@ -169,8 +169,9 @@ aside small, dialog small { color: var(--mist) }
 .timeline button { flex: 1; display: grid; place-content: center; min-width: 0; padding: 0; border-radius: inherit; color: inherit; cursor: help }
 .timeline .weather-calm, .timeline .sheltered { color: var(--mist) }
 .timeline .weather-bloom { color: var(--food) }
-.timeline .crab-year { flex: 1.5 0 auto; width: 3rem }
-.timeline .crab-year button { display: flex; align-items: center; gap: 0.15rem }
+.timeline .crab-year { flex: 1 0 2.4rem }
+.timeline .crab-year button { place-items: center; gap: 0; line-height: 1 }
+.timeline .crab-year svg { width: 0.85rem; height: 0.85rem }
 .timeline .crab-year small { color: #ffc9ad; font-size: 0.72rem; white-space: nowrap }
 .timeline .crab-year .shooed, .timeline .crab-year .spared { color: var(--foam); opacity: 0.7 }
 .timeline .crab-year .plugged { text-decoration: line-through }
@@ -208,6 +209,14 @@ dialog.help { width: 38rem }
 .help h2 { outline: none }
 .help b { color: var(--young) }
 
+/* In a short window, these make room for the crab's notice and for the ending's buttons. */
+@media (height < 46rem) {
+  .chronicle li { padding: 0.2rem 0 0.35rem }
+  .with-crab .stores { display: flex; justify-content: space-between; font-size: 0.8rem }
+  .with-crab .stores div { display: block; padding: 0; border: 0 }
+  .with-crab .stores .larder dd { font-size: inherit }
+}
+
 /* On a small screen the scene stays in view, and the places become a list that scrolls. */
 @media (width < 60rem), (height < 34rem) {
   /* The padding keeps a button that gets the focus from being left under the scene. */
@@ -233,6 +242,7 @@ dialog.help { width: 38rem }
   .stores div { display: block; border: 0 }
   .stores .larder dd { font-size: inherit }
   aside > div.forecast { order: 2; padding-bottom: 1.5rem }
+  aside > .crab-notice { margin-top: 0.4rem }
   .chronicle { display: flex; border: 0 }
   .overlay { order: 1; container-type: normal }
   .places { position: static; width: auto; height: auto; padding: 0 0.8rem 1rem; font-size: 0.82rem }

@@ -102,9 +102,8 @@ fn position(activity: Activity, home: Point, share: F64) -> Point {
     :tending => home + point((share * tau).sin() * 30.0, (share * pi).sin() * -60.0)
     :clearing(door) => at_work(home, door, 14.0, share)
 
-    // It keeps back from a door that it doesn't fit, and makes three darts at the crab.
-    :shooing(door) =>
-      at_work(home, door, 26.0 + F64(door.width) * 3.5 + (share * tau * 3.0).cos() * 8.0, share)
+    // It keeps back, so that only its claws reach the crab.
+    :shooing(door) => at_work(home, door, 26.0 + F64(door.width) * 5.0, share)
     :leaving(trip) => along_route(home, trip.out.door, trip.site, share)
     :gathering(trip) => above(trip.site)
     :returning(trip) => along_route(home, trip.back.door, trip.site, 1.0 - share)

@@ -1,7 +1,8 @@
 // The crab on the page, by the cases that it was specified with.
-import test_tabs { BrowserTab, css }
+import test_tabs { BrowserTab, becomes_true, css }
 import ./helpers { open_crab_game, open_game, order, text_of }
 import ./rules/cases
+import ./rules/diary { record_in_sea_1 }
 
 with test_tabs
 
@@ -142,4 +143,75 @@ test "the help explains the crab, and lists its key only where it works" {
   tab.press("?")
   expect tab.has_text(css("dialog"), "Shoo the crab by tide 22")
   expect tab.has_text(css("dialog dl"), "Shoo the crab") == has_crab
+}
+
+test "at 1366 by 620, the forecast's figure and the shortfall are in view" {
+  set_time_limit(3m)
+
+  // The notice has two forms, and a card's line is longer while a molt is due.
+  tab = open_crab_game(
+    each("", "{cases.tide_22}, P Rest, J Rest", "{cases.two_hauls}, P Molt, J Molt")
+  )
+
+  tab.resize(1366, 620)
+  for part in [".crab-notice", ".forecast strong", ".shortfall"] {
+    box = tab.bounding_box(css(part))
+    expect box.y > 0.0 and box.y + box.height < 620.0
+  }
+}
+
+test "with the crab, no button covers another and each door's name fits its year, on any screen" {
+  set_time_limit(3m)
+  tab = open_crab_game()
+  for (width, height) in [(1920, 1080), (1366, 620), (1000, 740), (844, 390), (360, 740)] {
+    tab.resize(width, height)
+    expect not tab.overflows_horizontally(css("html"))
+    boxes = tab.bounding_boxes(css(".order, header button, hgroup"))
+    expect boxes.size == 22 + 15 + 1
+    for i, box in boxes { expect not boxes[..i].any(other => other.overlaps(box)) }
+
+    years = tab.bounding_boxes(css(".crab-year"))
+    for i, name in tab.bounding_boxes(css(".crab-year small")) {
+      expect years[i].x <= name.x and name.x + name.width <= years[i].x + years[i].width
+    }
+  }
+}
+
+// Gives each order to the shrimp that it's for.
+fn play_through(tab: BrowserTab, script: Str) {
+  for step in script.split_text(", ") {
+    tab.click(css(if step[0] == 'P' { ".shrimp.pip" } else { ".shrimp.juno" }))
+    order(tab, [step[2..]])
+  }
+}
+
+test "the record's save ends as before, and a game with the crab then has a best of its own" {
+  set_time_limit(10m)
+  tab = open_game()
+  tab.store(:local, "diary", record_in_sea_1)
+  tab.reload()
+  expect becomes_true(10s, () => tab.is_visible("Skip to the end"))
+  tab.click("Skip to the end")
+  expect text_of(tab, "hgroup p, .forecast strong, .plugs") == "Sea 1 | 1,809"
+
+  tab.click("Try this sea with the crab")
+  play_through(tab, cases.year_4)
+  for _ in 0..2 {
+    expect figures(tab) == "Year 4 of 12 tide 8 of 24 | 29 food | 18 | 710 young"
+    tab.reload()
+    expect becomes_true(30s, () => tab.count(css(".prompt h2")) == 1)
+  }
+
+  expect words_for(tab, "Shoo").starts_with("At 10 mm, Pip still fits the Front Door.")
+  expect words_for(tab, "Sunken log")
+    .ends_with("It takes 15 tides, round the outside by the Back Door.")
+
+  play_through(tab, cases.from_year_4)
+  tab.click("Skip to the end")
+  expect text_of(tab, ".plugs") == "The crab plugged the Front Door."
+  expect text_of(tab, ".chronicle li b") == "255 | 231 | 231 | 343 | 231 | 186 | 141"
+  expect tab.is_visible("Your best in sea 1 with the crab is 1,618.")
+  expect tab.stored(:local, "best") == `{"by_sea":[[1,1809]]}`
+  tab.click("On to sea 2")
+  expect text_of(tab, "hgroup p") == "Sea 2 with the crab"
 }

@@ -7,7 +7,7 @@ import ./rules/years { appetite, full_health, total_young }
 import ./wording
 
 pub view Panel() {
-  <aside>
+  <aside class.with-crab={play.game.has_crab()}>
     <div class="pair">
       for who in Who.all { <Card who={who}/> }
     </div>
