@@ -48,7 +48,8 @@ pub view Help(on.close) {
       "but leaves fewer broods."
     </p>
     <p>
-      <b>"The crab"</b>" comes if you choose it under New game. In each of years 1 to 4 it takes the "
+      <b>"The crab"</b>
+      " comes if you choose it under New game. In each of years 1 to 4 it takes the "
       "door that's named on the bar, and no shrimp or current gets through. Trips go by another door, "
       "or round the outside. When the year ends, or the pair settles, its shell plugs that door for good."
     </p>

@@ -48,7 +48,9 @@ view YearButton(number: Int, weather: Weather) {
     on.click={toasts.show(tip, duration: 8s)}
   >
     if crab_door is none or weather != :calm { <WeatherIcon weather={weather}/> }
-    if crab_door is some(door) { <small class={play.game.visit_to(door).name}>{door.label}</small> }
+    if crab_door is some(door) {
+      <small class={play.game.visit_to(door).name}>{door.label}</small>
+    }
   </button>
 }
 

@@ -43,7 +43,11 @@ fn draw_half(pen: Pen, beat: F64) {
 
   y = beat.sin() * 12.0 - 6.0
   stroke(pen, "M 50 36 L 94 34 L 100 {y}", "#c93420", 15.0)
-  fill(pen, "M 100 {y + 10.0} c -42 -8 -38 -56 -12 -72 l 12 40 l 16 -38 c 26 22 20 64 -16 70", "#ff6a3d")
+  fill(
+    pen,
+    "M 100 {y + 10.0} c -42 -8 -38 -56 -12 -72 l 12 40 l 16 -38 c 26 22 20 64 -16 70",
+    "#ff6a3d",
+  )
   stroke(pen, "M 20 10 L 26 -28", "#c93420", 11.0)
   dot(pen, point(26.0, -36.0), 19.0, "white")
   dot(pen, point(24.0, -34.0), 10.0, "#1a1230")

@@ -2,6 +2,7 @@
 // start of the game, so year 1 has tides 0 to 23.
 import ./doors { Door, Stage, exits_lost }
 import ./sea { Sea, tides_per_year }
+import ./years { Home }
 
 pub const shooing_tides = 3
 
@@ -15,8 +16,14 @@ type Stay = spares | keeps | leaves(tide: Int)
 pub type Visit = spared | coming | sitting | being_shooed | shooed | plugged
 
 pub type Crab { stays: [Stay; 8] = [:spares; 8] }
-  // It never takes both of the widest doors, so a shrimp that fits any door has one that's open.
-  claim @stays[6] == :spares or @stays[7] == :spares
+  // It never takes both doors of a molt, so a shrimp that fits any door has one that's open.
+  claim every molt in 0..4 {
+    @stays[2 * molt] == :spares or @stays[2 * molt + 1] == :spares
+  }
+  // A shoo ends within the year that it was ordered in.
+  claim every door: Door {
+    if @stays[Int(door)] is :leaves(tide) { arrival_at(door) < tide <= arrival_at(door) + 24 }
+  }
 
 // What a game without the crab has in its place.
 pub fn Crab.absent() -> Crab {
@@ -34,6 +41,13 @@ pub fn Crab.new(sea: Sea) -> Crab {
         sea.current(door) > sea.current(other)
           or (sea.current(door) == sea.current(other) and door.width < other.width)
       }
+    }
+  }
+
+  // Until it's shooed, each of those doors is shut from the start of its year, for good.
+  claim every door: Door {
+    every tide: Int {
+      result.shuts(door, tide, 1) == (result.wants(door) and tide >= 24 * (year_of(door) - 1))
     }
   }
 
@@ -66,10 +80,25 @@ pub fn Crab.door_in(self, year: Int) -> Door? {
 pub fn Crab.shuts(self, door: Door, from: Int, tides: Int) -> Bool {
   match @stays[Int(door)] {
     :spares => false
-    :keeps => from + tides > arrival_at(door)
-    :leaves(tide) => from + tides > arrival_at(door) and from < tide
+    :keeps => from > arrival_at(door) - tides
+    :leaves(tide) => from > arrival_at(door) - tides and from < tide
   }
 }
+
+pub proof fn shuts_looks_at_every_tide(crab: Crab, door: Door, from: Size, tides: Size) {
+  require tides >= 1
+
+  claim crab.shuts(door, from, tides)
+    == any tide in from..from + tides { crab.shuts(door, tide, 1) }
+
+  first = max(from, arrival_at(door))
+  prove if crab.shuts(door, from, tides) {
+    from <= first < from + tides and crab.shuts(door, first, 1)
+  }
+}
+
+// Whether a door would still be shut at the end of their lives, if no more shoos were ordered.
+pub spec fn Crab.will_keep(self, door: Door) -> Bool { @shuts(door, 12 * 24, 1) }
 
 // The tides stop when the pair settles, so that decides at once what becomes of each door.
 pub fn Crab.visit_to(self, door: Door, tide: Int, is_settled: Bool) -> Visit {
@@ -82,8 +111,18 @@ pub fn Crab.visit_to(self, door: Door, tide: Int, is_settled: Bool) -> Visit {
   }
 }
 
+// A home without the doors that the crab has taken by this year, and that no shoo has been ordered
+// for.
+pub fn Crab.spoil(self, home: Home, year: Int) -> Home {
+  Home {
+    ..home,
+    cleared: home.cleared.filter(door => @stays[Int(door)] != :keeps or year_of(door) > year),
+  }
+}
+
 pub fn Crab.shoo(edit self, door: Door, tide: Int) {
   proved require @visit_to(door, tide, false) == :sitting
+  proved require tide % tides_per_year < last_shooing_tide
 
   @stays[Int(door)] = :leaves(tide + shooing_tides)
 }

@@ -88,6 +88,9 @@ fn food_once_grown(larder: Int, pair: [Shrimp; 2]) -> Int {
 }
 
 pub fn Game.new(number: SeaNumber, has_crab: Bool = false) -> Game {
+  claim result.has_crab() == has_crab
+  claim if has_crab { result.crab == Crab(result.sea) }
+
   sea = Sea(number)
   Game { sea, crab: if has_crab { Crab(sea) } else { Crab.absent() }, patches: sea.food }
 }
@@ -126,10 +129,15 @@ pub fn Game.exits_lost(self, who: Who) -> List<Door> {
 
 // Their home as it counts toward the broods, without the doors that the crab has stopped.
 pub fn Game.working_home(self) -> Home {
-  Home {
-    ..@home,
-    cleared: @home.cleared.filter(door => @visit_to(door) is not :sitting | :plugged),
+  claim result.health == @home.health and result.furnishings == @home.furnishings
+
+  // A cleared door counts unless it's shut with no end in sight.
+  claim every door: Door {
+    result.cleared.has(door)
+      == (@home.cleared.has(door) and not (@is_shut(door) and @crab.will_keep(door)))
   }
+
+  @crab.spoil(@home, @year())
 }
 
 // The years that they'd live if they finished their errands and their molts, did nothing else, and
@@ -271,6 +279,26 @@ pub fn Game.give(edit self, who: Who, order: Order) -> Bool {
     if not (old self).shrimp(anyone).is_idle() { @shrimp(anyone) == (old self).shrimp(anyone) }
   }
 
+  // Only a shoo moves the crab. It takes 3 tides, and opens the crab's own door just as it ends.
+  claim if result and order == :shoo {
+    (old self).crab_door() is some(taken)
+      and @shrimp(who).activity == :shooing(taken)
+      and @shrimp(who).tides_to_go() == 3
+      and every door: Door {
+        every tide: Int {
+          @crab.shuts(door, tide, 1)
+            == ((old @crab).shuts(door, tide, 1) and not (door == taken and tide >= @tide + 3))
+        }
+      }
+  } else {
+    @crab == old @crab
+  }
+
+  claim @has_crab() == (old self).has_crab()
+  claim every door: Door {
+    (@visit_to(door) == :plugged) == ((old self).visit_to(door) == :plugged)
+  }
+
   // The forecast has already allowed for molts and rests.
   claim if order is :molt | :rest {
     @future() == (old self).future() and @shortfall() == (old self).shortfall()
@@ -362,6 +390,16 @@ pub fn Game.pass_tide(edit self) {
   // Time alone buys nothing, and takes nothing from the sea.
   claim @home == old @home and @patches == old @patches and @sea == old @sea
 
+  // A door is plugged just when the crab is still sitting in it as its year or their youth ends,
+  // and then it stays plugged.
+  claim @crab == old @crab
+  claim every door: Door {
+    (@visit_to(door) == :plugged)
+      == ((old self).visit_to(door) == :plugged
+        or ((old self).visit_to(door) == :sitting and @year() > (old self).year())
+        or (@is_settled() and @is_shut(door) and @crab.will_keep(door)))
+  }
+
   // The forecast holds all year, as errands end and shells come off.
   claim if @year() == (old self).year() { @future() == (old self).future() }
   claim @shortfall() == (old self).shortfall()
@@ -414,6 +452,26 @@ spec fn orders_left(shrimp: Shrimp) -> Int {
 // A shrimp that's swimming through a door, or clearing it, never finds it shut.
 pub proof fn never_uses_a_shut_door(game: Game, who: Who) {
   claim if game.shrimp(who).activity.door() is some(door) { not game.is_shut(door) }
+}
+
+pub proof fn plugs_are_for_good(game: Game, door: Door) {
+  require game.visit_to(door) == :plugged
+
+  claim every tide: Int {
+    if tide >= game.tide { game.crab.shuts(door, tide, 1) }
+  }
+
+  // It gives no current, now or to any brood, and no storm is spent on it.
+  claim not game.working_home().cleared.has(door)
+  claim every year in game.future() { not year.home.cleared.has(door) and year.silted != door }
+}
+
+pub proof fn is_harmless_when_absent(game: Game, door: Door, from: Int, tides: Int) {
+  require not game.has_crab()
+
+  claim not game.crab.shuts(door, from, tides) and game.visit_to(door) == :spared
+  claim game.working_home() == game.home
+  claim every who: Who { not game.accepts(who, :shoo) }
 }
 
 pub proof fn never_stalls(game: Game) {
@@ -474,6 +532,15 @@ pub proof fn accepts_fair_orders(game: Game, who: Who) {
   }
 
   claim game.accepts(who, :tend) == (game.home.health < 10 and budget >= game.cost(who, :tend))
+
+  // This holds of an adult too, so one that can shoo is asked for orders.
+  claim game.accepts(who, :shoo) == any door: Door {
+    crab.year_of(door) == game.year()
+      and game.crab.will_keep(door)
+      and shrimp.stage.width >= door.width
+      and game.tide % 24 + 1 <= 22
+  }
+
   claim game.accepts(who, :molt)
     == (can_leave and not shrimp.is_molt_due and game.larder >= shrimp.stage.molt_cost)
 }

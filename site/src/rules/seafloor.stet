@@ -7,6 +7,7 @@ import ./point { Point, point }
 pub const hearth = point(502.0, 470.0)
 
 const units_per_tide = 135.0
+const longest_swim = 99
 const detour_tides = 2
 
 // `usual_food` is what the patch holds in an average sea.
@@ -49,7 +50,7 @@ fn distance(door: Door, site: Site) -> F64 {
 
 // How long it takes to swim one way between the hearth and a site, through this door.
 pub fn swim_tides(door: Door, site: Site) -> Int {
-  (distance(door, site) / units_per_tide).round().to_int_clamped(1, 99)
+  (distance(door, site) / units_per_tide).round().to_int_clamped(1, longest_swim)
 }
 
 // The shortest way to a site for a shrimp of this size if no door is shut, or none if it fits none.
@@ -62,7 +63,7 @@ pub fn best_door(stage: Stage, site: Site) -> Door? {
 }
 
 // One way of a trip, out or back.
-pub data Way { door: Door, tides: Int } where tides >= 1
+pub data Way { door: Door, tides: Int } where 1 <= tides <= longest_swim + detour_tides
 
 // The best of the ways that stay open for the whole of a swim that begins on this tide.
 pub fn best_way(stage: Stage, site: Site, crab: Crab, tide: Int) -> Way? {
@@ -72,6 +73,27 @@ pub fn best_way(stage: Stage, site: Site, crab: Crab, tide: Int) -> Way? {
 
   // The crab never leaves a shrimp without a way.
   claim (result is none) == (stage == :adult)
+
+  // It's never slowed more than it has to be: it goes round only if no door on the site's side will
+  // do, and otherwise takes the quickest that will.
+  claim if result is some(way) {
+    every door: Door {
+      if door.width > stage.width
+          and not is_round(door, site)
+          and not crab.shuts(door, tide, swim_tides(door, site)) {
+        not is_round(way.door, site) and way.tides <= swim_tides(door, site)
+      }
+    }
+  }
+
+  claim if result is some(way) and best_door(stage, site) is some(usual) {
+    way.tides
+      == if is_round(way.door, site) {
+        swim_tides(usual, site) + 2
+      } else {
+        swim_tides(way.door, site)
+      }
+  }
 
   tides_round = swim_tides(try best_door(stage, site), site) + detour_tides
   ways = exits(stage).map(door => Way {

@@ -41,6 +41,13 @@ pub fn Activity.site(self) -> Site? {
   }
 }
 
+pub spec fn Activity.trip(self) -> Trip? {
+  match self {
+    :leaving(trip) | :gathering(trip) | :returning(trip) => trip
+    else => none
+  }
+}
+
 pub fn Activity.tides(self) -> Int {
   match self {
     :idle | :resting => 1
@@ -159,6 +166,9 @@ pub fn Shrimp.pass_tide(edit self) -> Int {
   claim result >= 0 and result + @food == old @food
   claim result == if @activity.site() is none { old @food } else { 0 }
 
+  // A trip keeps the doors and tides that it was ordered with.
+  claim @is_idle() or @activity.trip() == (old @activity).trip()
+
   // Every tide brings it one nearer to being home and free.
   claim @tides_to_go() == max((old self).tides_to_go() - 1, 0)
 
@@ -217,7 +227,7 @@ pub fn Shrimp.trip_to(self, site: Site, crab: Crab, tide: Int) -> Trip? {
 }
 
 // Whether each door that it has yet to use on this errand is open for as long as it's needed.
-pub spec fn Shrimp.is_clear_of(self, crab: Crab, tide: Int) -> Bool {
+pub spec fn Shrimp.is_clear_of(self, crab: Crab, tide: Size) -> Bool {
   left = @activity.tides() - @tides_spent
   match @activity {
     :clearing(door) => not crab.shuts(door, tide, left)
