@@ -137,6 +137,8 @@ pub fn Game.working_home(self) -> Home {
       == (@home.cleared.has(door) and not (@is_shut(door) and @crab.will_keep(door)))
   }
 
+  claim every door: Door { result.cleared.count(other => other == door) <= 1 }
+
   @crab.spoil(@home, @year())
 }
 

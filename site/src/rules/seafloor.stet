@@ -74,8 +74,8 @@ pub fn best_way(stage: Stage, site: Site, crab: Crab, tide: Int) -> Way? {
   // The crab never leaves a shrimp without a way.
   claim (result is none) == (stage == :adult)
 
-  // It's never slowed more than it has to be: it goes round only if no door on the site's side will
-  // do, and otherwise takes the quickest that will.
+  // It goes round only if no door on the site's side will do, and otherwise takes the quickest that
+  // will.
   claim if result is some(way) {
     every door: Door {
       if door.width > stage.width
@@ -95,15 +95,17 @@ pub fn best_way(stage: Stage, site: Site, crab: Crab, tide: Int) -> Way? {
       }
   }
 
-  tides_round = swim_tides(try best_door(stage, site), site) + detour_tides
-  ways = exits(stage).map(door => Way {
-    door,
-    tides: if is_round(door, site) { tides_round } else { swim_tides(door, site) },
-  })
+  usual = try best_door(stage, site)
+  best = try exits(stage)
+    .filter(door => not crab.shuts(door, tide, tides_by(door, site, usual)))
+    .min_by(door => (is_round(door, site), tides_by(door, site, usual), door.width))
 
-  ways
-    .filter(way => not crab.shuts(way.door, tide, way.tides))
-    .min_by(way => (is_round(way.door, site), way.tides, way.door.width))
+  Way { door: best, tides: tides_by(best, site, usual) }
+}
+
+// `usual` is the door that the shrimp would take without the crab.
+fn tides_by(door: Door, site: Site, usual: Door) -> Int {
+  if is_round(door, site) { swim_tides(usual, site) + detour_tides } else { swim_tides(door, site) }
 }
 
 // Whether a door is on the far side from a site, so that a shrimp has to swim round the sponge.
