@@ -55,7 +55,11 @@ test "one shrimp grows and shoos, and then the other can clear the door" {
   ]
 
   order(tab, ["Molt", "Rest", "Rest"])
-  tab.press("c")
+  tab.key_down("c")
+  after = tab.screen()
+  tab.key_repeat("c")
+  tab.key_up("c")
+  expect tab.screen() == after
   expect text_of(tab, ".shrimp > span") == "Pip Shooing the crab | Juno Ready"
   expect text_of(tab, ".shrimp.juno small") == "4 mm · carries 3 · 8 exits"
   expect text_of(tab, ".crab-notice") == "The crab is in the Pinhole until the shoo ends."
@@ -214,4 +218,9 @@ test "the record's save ends as before, and a game with the crab then has a best
   expect tab.stored(:local, "best") == `{"by_sea":[[1,1809]]}`
   tab.click("On to sea 2")
   expect text_of(tab, "hgroup p") == "Sea 2 with the crab"
+}
+
+test "random presses break nothing in a game with the crab" {
+  set_time_limit(3m)
+  open_crab_game(cases.tide_22).run_random_steps(60)
 }

@@ -311,3 +311,10 @@ test "an adult with no food to tend with is asked for orders just while it can s
   game.order(:juno, :rest)
   expect game.shrimp(:pip).is_idle() and not game.needs_orders(:pip)
 }
+
+test "a pair that's shut in just as a year begins loses that year's door too" {
+  (tide, year, plugs) = each((19, 1, 1), (20, 2, 2))
+  var game = Game { ..Game(1, has_crab: true), larder: 56, tide }
+  game.grow_up()
+  expect (game.tide, game.year(), game.plugged().size) == (tide + 4, year, plugs)
+}
