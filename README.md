@@ -40,8 +40,8 @@ A reload and the ending's buttons keep the choice, and best scores with the crab
 
 - **Its doors.** As year 1 begins, it takes one of the two doors that the first molt closes: the one
   with the stronger current, or the narrower on a tie. Years 2 to 4 go likewise with the later molts.
-  Unless it's shooed, it leaves its shell as the year ends, which plugs the door for good. If the pair
-  settles, it plugs its door unless a shoo has been ordered, and takes no more.
+  Unless it's shooed, it leaves its shell as the year ends, which plugs the door for good. If the
+  pair settles, it plugs its door unless a shoo has been ordered, and takes no more.
 - **Shoo** (the key C) takes a shrimp that's already too big for that door. It costs no food and takes
   3 tides, so it can be ordered up to tide 22. The door is then as it was before the crab came. An
   adult that can shoo is asked for orders.
@@ -61,11 +61,11 @@ These are **proved** of the game's rules, for every sea and every run of orders:
 
 - A shrimp goes through, or clears, only a door that's wider than its body. An equal width won't do.
 - A shrimp never shrinks, and molts only after it's been told to.
-- A molt closes exactly the exits on the list that's worked out for it.
+- A molt closes exactly the exits on the list that's worked out for it. A plugged door isn't one.
 - A shrimp that's outside always fits some door. A molt that would lock it out is put off until it's
   home, and any other happens at its next stop.
-- A shrimp that sets out is home after just the tides that were worked out for its trip, unless year
-  12 begins first.
+- A shrimp that sets out keeps the doors that were worked out for its trip, and is home after just
+  those tides, unless year 12 begins first.
 - The game can't stall. Until both are shut in or year 12 begins, either the tides are running or an
   order can be given, and no game goes on forever. No order, tide or replay of a save can panic or
   hang.
@@ -73,7 +73,7 @@ These are **proved** of the game's rules, for every sea and every run of orders:
   some.
 - A free shrimp may forage, clear, tend, furnish or molt exactly when that's still to be done, and it
   has the size, the strength, the room and the food for it. Clearing and tending can't use the last
-  food that their molts will need.
+  food that their molts will need, and a door has to be open for all of its clearing.
 - An order adds to the sponge just what it was for, and no door or furnishing counts twice.
 - Each molt raises the load that a shrimp can carry. It takes a full load from its patch, or all
   that's left there.
@@ -96,6 +96,19 @@ These are **proved** of the game's rules, for every sea and every run of orders:
   clear door with the strongest current. Nothing else changes a settled home.
 - Recording a score never lowers a best score, or touches another sea's.
 
+These are **proved of the crab**, as well as all of those:
+
+- It takes the doors given above, and each is shut from the start of its year until a shoo ends.
+- No shrimp is ever swimming through, or clearing, a door that's shut.
+- A shrimp that isn't an adult always has an open way out and back. It goes round only if no door on
+  the site's side will do, and that takes just 2 tides more than by its usual door.
+- A free shrimp, adult or not, may shoo exactly when it's too big for this year's door, no shoo has
+  been ordered, and it's tide 22 or earlier. The shoo opens that door, and no other, after 3 tides.
+- A door is plugged just when its year or their youth ends with no shoo ordered. It never opens
+  again, gives no current, draws no storm and isn't counted as an exit.
+- A cleared door counts toward the forecast and the broods unless it's shut with no shoo ordered.
+- Without the crab, no door is ever shut, every cleared door counts, and a shoo is refused.
+
 This is **proved of the page**, for every handler, including any that's added later:
 
 - Only the yes button of the molt's dialog can order a molt, and only once the dialog has worked out
@@ -111,17 +124,19 @@ These are **only tested**:
   molts. Time waits while it's open, and its yes takes a press.
 - The page runs the tides, and whenever time waits, its buttons are for a shrimp that's free.
 - A shrimp's drawn path crosses the wall at the doors that the rules chose, out and back, with or
-  without a molt between. One that works at home stays inside. Its legs, tail and load can overlap
-  the lattice as it goes.
+  without a molt between, and keeps outside when it goes round. One that works at home stays inside.
+  Its legs, tail and load can overlap the lattice as it goes.
 - Which door each trip takes, the length of each trip and job, and the figures for widths, loads and
-  weights.
-- Old saves and best scores keep their meaning. The tests pin what all 9,999 seas deal, and how two
-  whole saved games end.
-- The page's figures and lists, and the silt, doors, shrimp, furnishings and young on the canvas.
-- Saving, that no tab saves over another's orders, and which score is recorded and when.
+  weights. With the crab, 400 whole games are played against a slow model.
+- Old saves and best scores keep their meaning. The tests pin what all 9,999 seas deal, how two whole
+  saved games end, and how 300 random games went before there was a crab.
+- The page's figures and lists, and the silt, doors, shrimp, crab, shells, furnishings and young on
+  the canvas.
+- Saving, that no tab saves over another's orders, which score is recorded and when, and that scores
+  with the crab are kept apart.
 - The warning of a trip that's too late, the advice, and the saved game that raises 1,809 in sea 1.
-- The keys, that a held one acts once, that the focus stays in sight, and the layout on small
-  screens.
+- The keys, that a held one acts once, that the focus stays in sight, the layout on small
+  screens, and that the forecast's figure and the shortfall are in view at 1366×620.
 
 The sound's switch is tested, but nobody has listened to the chimes. Two things were tried only by
 hand: that the picture comes back after the browser resets its graphics, and that a tab that was
@@ -137,6 +152,10 @@ frozen catches up with the save.
 - Weather does nothing until the year after they settle, and leftover food goes to the first brood.
 - A pair that hasn't settled before year 12 has no young. The game ends there, and a shrimp that's
   out stays there. A trip that wouldn't be home in time is marked "too late", but isn't refused.
+- A pair that's shut in just as a year begins has settled in that new year. So the crab takes that
+  year's door too, and plugs it at once.
+- The width that the page asks for, to shoo the crab, is the first that a shrimp can grow to: 6 mm
+  for the 5 mm Pinhole.
 - There's no undo. The game and each sea's best score are kept in the browser, and a reload goes on
   from the latest order. There's one save, and every open tab follows it.
 
@@ -145,8 +164,9 @@ frozen catches up with the save.
 In site/src, rules/ has the game and its claims, and art/ has the drawings. play.stet has the state,
 picture.stet paints a frame, and app.stet puts the views together and has the page's claims.
 
-A save is only a sea's number and its orders. So a change to the dealing, a price or a time changes
-players' old games, and so can moving a door or a site in the scene. Tests then fail, on purpose.
+A save is only a sea's number, whether it has the crab, and its orders. So a change to the dealing, a
+price or a time changes players' old games, and so can moving a door or a site in the scene. Tests
+then fail, on purpose.
 
 It uses Stet's look, icons, dialog, toasts, tooltips and shortcuts. The list of broods doesn't use
 extra/data_table, since it's a bar chart that grows as the years pass, with nothing to sort or filter.
