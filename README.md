@@ -11,6 +11,12 @@ It's written in Stet, whose pages are experimental, and has been tried only in C
     stet prove
     stet release        # writes the site to site/dist
 
+## An open question
+
+**Should Take back be able to undo a molt that has happened, or a plug?** It was asked to undo any
+tides since the latest order. But the brief says that a shrimp never shrinks, and the crab's rules
+say that a plugged door never opens, and neither was lifted. So for now it stops at both, and says why.
+
 ## Playing
 
 Time waits whenever a shrimp needs an errand. Point at a place to see what would happen there, and
@@ -33,6 +39,21 @@ are the larder, plus the haul of any trip under way, less the price of every mol
 for. If that's below zero, it counts no leftovers, and says how much more food they need to finish
 growing. It doesn't judge whether enough tides are left in the year.
 
+## Taking back an order
+
+**Take back** (the key U) returns the game to just before the latest order, with any tides that have
+run since, and asks that shrimp again. The game then plays on as if the order had never been given.
+It's free, works while the tides run, and can be pressed again for the order before. There's no redo.
+
+- Pointing at it, or focusing it, names the order. A refused press, a declined molt and switching
+  shrimp aren't orders.
+- It's dimmed before the first order, and when a shell has come off or a door has been plugged since
+  the latest one. Pressing it then says why. A molt that's only been paid for can be taken back.
+- It's gone once the pair has settled or year 12 has begun, and never reaches into an earlier game.
+- It's saved at once. A reload or another tab shows the same tide, and asks the same shrimp.
+- A tab that was reloaded or hidden, or that follows another, may be showing tides that have already
+  been seen. So there it's dimmed as soon as those tides are bound to bring a molt, a plug or the end.
+
 ## The crab
 
 New game offers **With the crab**, a rival that puts deadlines on growing. It's off for a first game.
@@ -41,7 +62,8 @@ A reload and the ending's buttons keep the choice, and best scores with the crab
 - **Its doors.** As year 1 begins, it takes one of the two doors that the first molt closes: the one
   with the stronger current, or the narrower on a tie. Years 2 to 4 go likewise with the later molts.
   Unless it's shooed, it leaves its shell as the year ends, which plugs the door for good. If the
-  pair settles, it plugs its door unless a shoo has been ordered, and takes no more.
+  pair settles, it plugs its door unless a shoo has been ordered, and takes no more. A pair that's
+  shut in just as a year begins has settled in that new year, and so loses that year's door too.
 - **Shoo** (the key C) takes a shrimp that's already too big for that door. It costs no food and takes
   3 tides, so it can be ordered up to tide 22. The door is then as it was before the crab came. An
   adult that can shoo is asked for orders.
@@ -152,12 +174,10 @@ frozen catches up with the save.
 - Weather does nothing until the year after they settle, and leftover food goes to the first brood.
 - A pair that hasn't settled before year 12 has no young. The game ends there, and a shrimp that's
   out stays there. A trip that wouldn't be home in time is marked "too late", but isn't refused.
-- A pair that's shut in just as a year begins has settled in that new year. So the crab takes that
-  year's door too, and plugs it at once.
 - The width that the page asks for, to shoo the crab, is the first that a shrimp can grow to: 6 mm
   for the 5 mm Pinhole.
-- There's no undo. The game and each sea's best score are kept in the browser, and a reload goes on
-  from the latest order. There's one save, and every open tab follows it.
+- The game and each sea's best score are kept in the browser, and a reload goes on from the latest
+  order or take-back. There's one save, and every open tab follows it.
 
 ## The code
 
