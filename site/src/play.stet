@@ -113,7 +113,7 @@ fn carry_out(who: Who, order: Order) {
   claim before Game.give(_, to, given) { to == who and given == order }
 
   if not @game.give(who, order) { return }
-  @diary.entries.push(Entry { who, order })
+  @diary.add(Entry { who, order })
   @saved_diary.set(@diary)
   chimes.wake()
   chimes.ring([if who == :pip { 3 } else { 0 }])

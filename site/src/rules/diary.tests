@@ -1,3 +1,7 @@
+import random
+import ./cases { entries_in }
+import ./seafloor { Furnishing, Patch }
+
 test "a saved game comes back as it was, whenever its orders were given" (
   sea: SeaNumber,
   has_crab: Bool,
@@ -49,4 +53,88 @@ test "the record that README.md gives for sea 1 can be reached" {
   diary = json.decode<Diary>(record_in_sea_1)
   (_, _, broods) = ending(record_in_sea_1)
   expect diary.sea == 1 and broods.sum() == 1809
+}
+
+fn barrier_after(script: Str) -> Barrier? {
+  diary = Diary { has_crab: true, entries: entries_in(script) }
+  given = diary.latest_order() else panic("the script has no order")
+  given.barrier(after_tides(diary.replay()))
+}
+
+test "a molt that's paid for can be taken back, but not a shell that's off, a plug or the end" {
+  expect barrier_after("{cases.two_hauls}, P Molt, P Rest") is none
+  expect barrier_after("{cases.two_hauls}, P Molt, P Rest, J Rest") == :molted(:pip)
+  expect barrier_after("{cases.tide_22}, P Shoo, J Rest") is none
+  expect barrier_after(cases.year_2) == :plugged(:pinhole)
+  expect barrier_after("{cases.year_2}, P Rest, J Rest") is none
+  expect barrier_after(cases.settled_in_year_2) == :ended
+}
+
+test "an entry that was refused isn't an order to take back" {
+  var diary = Diary { entries: entries_in("P Molt, J Rest, J Tend, P Tend") }
+  expect diary.take_back(diary.replay())
+  expect diary.replay() == Game(1) and diary.asked_again == :juno
+  expect not diary.take_back(diary.replay())
+}
+
+test "an old save can be taken back, and ends as it always did once the order is given again" {
+  save = each(old_save_in_sea_2, old_save_in_sea_9999, record_in_sea_1)
+  var diary = json.decode<Diary>(save)
+  last = diary.entries.last() else panic("the save has no order")
+  expect not diary.take_back(after_tides(diary.replay()))
+  expect diary.take_back(diary.replay())
+  diary.add(last)
+  expect diary == json.decode<Diary>(save) and ending(json.encode(diary)) == ending(save)
+}
+
+// The model keeps a copy of the game from before each order, and never replays anything.
+test "random games with orders taken back go as if those had never been given" {
+  set_time_limit(2m)
+  orders = Patch.all.map(patch => Order.visit(:patch(patch)))
+    + Furnishing.all.map(find => Order.visit(:find(find)))
+    + Door.all.map(door => Order.clear(door))
+    + [Order.tend, :rest, :shoo, :molt, :molt, :molt]
+
+  var rng = random.new(3), seen = Set<Text>()
+  for sea in 1..=100 {
+    has_crab = sea % 2 == 0
+    var game = Game(sea, has_crab), diary = Diary { sea, has_crab }, past = List<(Game, Who)>()
+    while not game.is_over() {
+      entry = Entry { who: Who.all[rng.below(2)], order: orders[rng.below(orders.size)] }
+      before = copy game
+      if game.give(entry.who, entry.order) {
+        diary.add(entry)
+        past.push((before, entry.who))
+        expect diary.replay() == game
+      }
+
+      game.pass_tide()
+      while rng.below(12) == 0 {
+        outcome = match past.last() {
+          none => "no order"
+          _ if game.is_over() => "over"
+          some((was, _)) if Who.all.any(who => was.shrimp(who).stage != game.shrimp(who).stage) =>
+            "molted"
+          some((was, _)) if was.plugged() != game.plugged() => "plugged"
+          else => if game.is_running() { "taken as the tides run" } else { "taken" }
+        }
+
+        seen.add(outcome)
+        kept = copy diary
+        expect diary.take_back(game) == outcome.starts_with("taken")
+        if not outcome.starts_with("taken") {
+          expect diary == kept
+          continue
+        }
+
+        (was, who) = past.pop() else panic("an order was taken back")
+        game = was
+        saved = json.decode<Diary>(json.encode(diary))
+        expect saved.replay() == game and saved.asked_again == who
+        expect saved.entries == kept.entries[..past.size]
+      }
+    }
+  }
+
+  expect seen.size == 6
 }
