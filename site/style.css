@@ -134,9 +134,12 @@ aside small, dialog small { color: var(--mist) }
 .gauge .lost { opacity: 0.3 }
 .gauge .closing .door { stroke: var(--lost); stroke-dasharray: 1 1 }
 .gauge path { stroke: var(--foam); stroke-width: 0.5 }
-.chores { --tint: var(--shell); display: grid; grid-auto-flow: column; grid-auto-columns: 1fr; gap: 0.4rem }
+.chores { --tint: var(--shell); display: grid; grid-template-columns: repeat(auto-fit, minmax(3rem, 1fr)); gap: 0.4rem }
 .chores .order { padding: 0 }
 .chores .order span { padding: 0.55rem 0; background: var(--slate); font-size: 0.95rem }
+.chores .take-back { --tint: var(--foam) }
+.chores .take-back span { place-content: center; height: 100%; min-height: 3rem; padding: 0; white-space: normal }
+.take-back b { width: min-content }
 .crab-notice { color: var(--crab); font-size: 0.8rem; line-height: 1.3; text-align: center; text-wrap: balance }
 .stores div { display: flex; justify-content: space-between; align-items: baseline; padding: 0.25rem; border-bottom: 1px solid #16304b }
 .stores dt { color: var(--mist) }

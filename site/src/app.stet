@@ -25,13 +25,13 @@ claim before play.carry_out(who, order) {
 
 // No handler goes round carry_out, and only the button that says yes can accept a molt. The other
 // way to carry_out is play.give, which claims that it never orders one.
-claim never uses Game.give except [play.carry_out, Diary.replay]
+claim never uses Game.give except [play.carry_out, Diary.replay, Diary.latest_order]
 claim never uses play.carry_out except [play.give, molt.YesButton]
 
 view Page() {
-  // A save's molts are played again without asking, but only as the page loads or as another tab
-  // saves.
-  claim never uses Diary.replay except [play.game, play.take_up_save]
+  // A save's molts are played again without asking, but only as the page loads, as another tab
+  // saves or as a later order is taken back.
+  claim never uses Diary.replay except [play.game, play.take_up_save, play.take_back]
   claim never uses play.take_up_save except [play.saved_diary]
 
   var is_choosing_sea = false
@@ -41,10 +41,11 @@ view Page() {
   fn press(key: KeyEvent) {
     shortcut = @listener.press(key, help.commands(play.game.has_crab())) else return
 
-    // There's no undo, so a key that's held mustn't go on giving orders.
+    // A key that's held mustn't go on giving orders, or taking them back.
     if key.repeat { return }
     match shortcut {
       :give(order) => play.give(order)
+      :take_back => play.take_back()
       :switch => play.choose(play.chosen.partner())
       :help => @shows_help = true
     }
@@ -96,13 +97,16 @@ view Prompt() {
       <Caption/>
     } else if play.game.needs_orders(play.chosen) {
       <h2>"What should " <em>{play.chosen.label}</em> " do?"</h2>
-      if play.considered is some(order) {
-        <p>{wording.explain(play.game, play.chosen, order)}</p>
-      } else {
-        <p>{advice(play.game, play.chosen)}</p>
+      match play.considered {
+        some(:give(order)) => <p>{wording.explain(play.game, play.chosen, order)}</p>
+        some(:take_back) => <p>{wording.explain_take_back(play.latest_order, play.barrier)}</p>
+        none => <p>{advice(play.game, play.chosen)}</p>
       }
     } else {
       <p class="meanwhile" aria-hidden="true">"The tides pass…"</p>
+      if play.considered == :take_back {
+        <p>{wording.explain_take_back(play.latest_order, play.barrier)}</p>
+      }
     }
   </div>
 }

@@ -65,7 +65,7 @@ test "no button covers another or leaves the window, on any screen" {
   tab.resize(width, height)
   expect not tab.overflows_horizontally(css("html"))
   boxes = tab.bounding_boxes(css(".order"))
-  expect boxes.size == 21
+  expect boxes.size == 22
   for i, box in boxes { expect not boxes[..i].any(other => other.overlaps(box)) }
 }
 

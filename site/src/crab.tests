@@ -1,15 +1,10 @@
 // The crab on the page, by the cases that it was specified with.
 import test_tabs { BrowserTab, becomes_true, css }
-import ./helpers { open_crab_game, open_game, order, text_of }
+import ./helpers { open_crab_game, open_game, order, text_of, words_for }
 import ./rules/cases
 import ./rules/diary { record_in_sea_1 }
 
 with test_tabs
-
-fn words_for(tab: BrowserTab, button: Str) -> Text {
-  tab.hover(button)
-  text_of(tab, ".prompt p")
-}
 
 // The bar's year and tide, the larder, the current and the forecast.
 fn figures(tab: BrowserTab) -> Text {
@@ -29,7 +24,7 @@ test "a game without the crab has no Shoo, by button or by key" {
   before = tab.screen()
   tab.press("c")
   expect tab.screen() == before and not before.contains("crab")
-  expect text_of(tab, ".chores b") == "Molt | Tend | Rest"
+  expect text_of(tab, ".chores b") == "Molt | Tend | Rest | Take back"
 }
 
 test "the first screen says where the crab is, and what it takes to shoo it" {
@@ -171,7 +166,7 @@ test "with the crab, no button covers another and each door's name fits its year
     tab.resize(width, height)
     expect not tab.overflows_horizontally(css("html"))
     boxes = tab.bounding_boxes(css(".order, header button, hgroup"))
-    expect boxes.size == 22 + 15 + 1
+    expect boxes.size == 23 + 15 + 1
     for i, box in boxes { expect not boxes[..i].any(other => other.overlaps(box)) }
 
     years = tab.bounding_boxes(css(".crab-year"))

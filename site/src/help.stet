@@ -5,13 +5,14 @@ import ./rules/crab { last_shooing_tide, shooing_tides }
 import ./rules/game { Order, max_furnishings }
 import ./rules/years { appetite }
 
-pub type Shortcut = give(Order) | switch | help
+pub type Shortcut = give(Order) | take_back | switch | help
 
 const all_commands: List<Command<Shortcut>> = [
   Command { id: :give(:molt), label: "Molt", keys: "m" },
   Command { id: :give(:tend), label: "Tend the sponge", keys: "t" },
   Command { id: :give(:rest), label: "Rest", keys: "r" },
   Command { id: :give(:shoo), label: "Shoo the crab", keys: "c" },
+  Command { id: :take_back, label: "Take back the latest order", keys: "u" },
   Command { id: :switch, label: "Switch shrimp, if both are free", keys: "s" },
   Command { id: :help, label: "Show this help", keys: "?" },
 ]
@@ -40,6 +41,10 @@ pub view Help(on.close) {
       <li>
         <b>"Molt"</b>" to carry more. A door has to be wider than the shrimp, so each molt closes "
         "two for good. A shrimp puts off any molt that would lock it outside."
+      </li>
+      <li>
+        <b>"Take back"</b>" your latest order, and any tides since, for free. Press it again for "
+        "the order before. It can't go back past a shell that's come off or a door that's plugged."
       </li>
     </ul>
     <p>

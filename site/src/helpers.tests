@@ -13,6 +13,11 @@ pub fn open_game() -> BrowserTab {
 
 pub fn text_of(tab: BrowserTab, selector: Str) -> Text { tab.texts(css(selector)).join(" | ") }
 
+pub fn words_for(tab: BrowserTab, button: Str) -> Text {
+  tab.hover(button)
+  text_of(tab, ".prompt p")
+}
+
 // Presses each button in turn, and lets the tides run until someone needs an order again.
 pub fn order(tab: BrowserTab, buttons: [Str]) {
   for button in buttons {
@@ -22,10 +27,12 @@ pub fn order(tab: BrowserTab, buttons: [Str]) {
   }
 }
 
-// Opens a save of sea 1 with the crab, made of these orders, and waits for the tides to stop.
-pub fn open_crab_game(script: Str = "") -> BrowserTab {
+pub fn open_crab_game(script: Str = "") -> BrowserTab { open_save(script, has_crab: true) }
+
+// Opens a save of sea 1, made of these orders, and waits for the tides to stop.
+pub fn open_save(script: Str, has_crab: Bool = false) -> BrowserTab {
   tab = open_game()
-  tab.store(:local, "diary", json.encode(Diary { has_crab: true, entries: entries_in(script) }))
+  tab.store(:local, "diary", json.encode(Diary { has_crab, entries: entries_in(script) }))
   tab.reload()
   expect becomes_true(30s, () => tab.count(css(".prompt h2")) == 1)
   tab

@@ -18,12 +18,30 @@ pub view OrderButton(order: Order, label: Str, tag: Str) {
     aria-label={label}
     aria-description={tag}
     on.click={play.give(order)}
-    on.pointermove={play.consider(order)}
-    on.focus={play.consider(order)}
+    on.pointermove={play.consider(:give(order))}
+    on.focus={play.consider(:give(order))}
     on.pointerleave={play.consider(none)}
     on.blur={play.consider(none)}
   >
     <span><b>{label}</b>" "<small>{tag}</small></span>
+  </button>
+}
+
+pub view TakeBackButton() {
+  <button
+    class="plain order take-back"
+    class.refused={play.latest_order is none or play.barrier is not none}
+    on.click={
+      // A finger doesn't go on pointing, and words about the next order would invite another tap.
+      if event.touch { play.consider(none) }
+      play.take_back()
+    }
+    on.pointermove={play.consider(:take_back)}
+    on.focus={play.consider(:take_back)}
+    on.pointerleave={play.consider(none)}
+    on.blur={play.consider(none)}
+  >
+    <span><b>"Take back"</b></span>
   </button>
 }
 

@@ -1,6 +1,6 @@
 // Beside the scene while they're young: the two shrimp, their chores and what they've arranged.
 import ./gauge { Gauge }
-import ./orders { OrderButton }
+import ./orders { OrderButton, TakeBackButton }
 import ./play
 import ./rules/game { Order, Who, max_furnishings }
 import ./rules/years { appetite, full_health, total_young }
@@ -18,6 +18,7 @@ pub view Panel() {
       if play.game.has_crab() {
         <OrderButton order={:shoo} label="Shoo" tag={shoo_tag()}/>
       }
+      <TakeBackButton/>
     </div>
     if wording.crab_notice(play.game) is some(notice) { <p class="crab-notice">{notice}</p> }
     <Stores/>

@@ -3,7 +3,7 @@ import storage
 import widgets/toasts
 import ./chimes
 import ./passage { Passage }
-import ./rules/diary { Diary, Entry, Scores }
+import ./rules/diary { Barrier, Diary, Entry, Given, Scores, after_tides }
 import ./rules/game { Game, Order, Who }
 import ./rules/sea { SeaNumber }
 import ./rules/years { Year, total_young }
@@ -28,8 +28,10 @@ pub live best: Int? = @scores_to_beat.by_sea.get(@game.sea.number)
 // How far the picture is ahead of the rules, in tides.
 pub var tide_share = 0.0
 
-// The order whose button has the pointer or the focus.
-pub var considered: Order? = none
+pub type Button = give(Order) | take_back
+
+// The button that has the pointer or the focus.
+pub var considered: Button? = none
 
 // The shrimp whose molt is waiting for a yes, while the exits that it would lose are listed.
 pub var molt_offer: Who? = none
@@ -37,7 +39,7 @@ pub var molt_offer: Who? = none
 // This counts up whenever the game is replaced, so that the scene starts over with its pair.
 pub var games_started = 0
 
-var preferred = Who.pip
+var preferred = @diary.asked_again else Who.pip
 var years_clock = -hush
 
 pub live settled_years: List<Year> = if @game.is_settled() { @game.future() } else { [] }
@@ -51,7 +53,10 @@ pub live chosen = if not @game.needs_orders(@preferred)
   @preferred
 }
 
-// The game on show is the one that's saved, so an order only ever adds to the save.
+pub live latest_order: Given? = @diary.latest_order()
+pub live barrier: Barrier? = if @latest_order is some(given) { given.barrier(@game) } else { none }
+
+// The game on show is the one that's saved, so no order is lost unless it's taken back.
 tested claim if @saved_diary.found is some(saved) and not @saved_diary.has_failed {
   @diary == saved
 }
@@ -81,13 +86,13 @@ fn show(take game: Game) {
   @games_started += 1
   @tide_share = 0.0
   @years_clock = -hush
-  @preferred = :pip
+  @preferred = @diary.asked_again else :pip
   @considered = none
   @molt_offer = none
 }
 
 pub fn choose(who: Who) { @preferred = who }
-pub fn consider(order: Order?) { @considered = order }
+pub fn consider(button: Button?) { @considered = button }
 
 pub fn give(order: Order) {
   // A molt is only offered here, and has to wait for a yes.
@@ -96,7 +101,7 @@ pub fn give(order: Order) {
   who = @chosen
 
   // A refused order stays on show, so that a finger, which can't hover, also learns why.
-  @considered = order
+  @considered = :give(order)
   if @game.refusal(who, order) is not none { return }
   @considered = none
   @preferred = who
@@ -117,6 +122,18 @@ fn carry_out(who: Who, order: Order) {
   @saved_diary.set(@diary)
   chimes.wake()
   chimes.ring([if who == :pip { 3 } else { 0 }])
+}
+
+pub fn take_back() {
+  was_considered = @considered == :take_back
+  is_taken = @diary.take_back(@game)
+  if is_taken {
+    @saved_diary.set(@diary)
+    show(@diary.replay())
+  }
+
+  // The button goes on to tell of the order before, or else says why it was refused.
+  if was_considered or not is_taken { @considered = :take_back }
 }
 
 // The extra years give the last brood time to spread out.

@@ -55,7 +55,7 @@ fn frame_at(seconds: F64, actors: [Actor; 2], crab: CrabActor) -> Frame {
     actors,
     crab,
     chosen: play.chosen,
-    considered: play.considered,
+    considered: if play.considered is some(:give(order)) { order } else { none },
     tide_share: play.tide_share,
     seconds,
   }

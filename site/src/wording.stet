@@ -1,5 +1,6 @@
 // What the page says about each order.
 import ./rules/crab { last_shooing_tide, shooing_tides, year_of }
+import ./rules/diary { Barrier, Given }
 import ./rules/doors { Door, Stage, fits }
 import ./rules/game { Game, Order, Refusal, Who, max_furnishings }
 import ./rules/sea { life_years, tides_per_year }
@@ -112,6 +113,32 @@ fn excuse(game: Game, who: Who, order: Order, refusal: Refusal) -> Text {
       "{who.label} has eaten for a molt. Now pick the errand to molt on."
     (:molt, _) => "{who.label} is fully grown."
     else => "The sponge is in perfect health."
+  }
+}
+
+// Which order would be taken back, or why none can be.
+pub fn explain_take_back(latest: Given?, barrier: Barrier?) -> Text {
+  given = latest else return "There's no order to take back."
+  order = "{given.entry.who.label}'s order to {errand(given.entry.order)}"
+  match barrier {
+    none => "Take back {order}."
+    some(:molted(who)) =>
+      "It's too late to take back {order}, since that would undo {who.label}'s molt."
+    some(:plugged(door)) =>
+      "It's too late to take back {order}, since that would unplug the {door.label}."
+    some(:ended) => "It's too late to take back {order}, since their youth ends with it."
+  }
+}
+
+fn errand(order: Order) -> Text {
+  match order {
+    :visit(:patch(patch)) => "forage at the {patch.label.lower_ascii()}"
+    :visit(:find(find)) => "fetch the {find.label.lower_ascii()}"
+    :clear(door) => "clear the {door.label}"
+    :tend => "tend the sponge"
+    :molt => "molt"
+    :rest => "rest"
+    :shoo => "shoo the crab"
   }
 }
 
