@@ -53,8 +53,20 @@ pub live chosen = if not @game.needs_orders(@preferred)
   @preferred
 }
 
+// A save doesn't say how many tides have run since its latest order. So unless this tab gave that
+// order and has been in view since, they may all have been seen, before a reload or in another tab.
+var may_be_behind = true
+live furthest_seen = if @may_be_behind { after_tides(@game) } else { @game }
+
+task fall_behind_when_hidden {
+  loop {
+    await Window.wait_for(["visibilitychange"])
+    @may_be_behind = true
+  }
+}
+
 pub live latest_order: Given? = @diary.latest_order()
-pub live barrier: Barrier? = if @latest_order is some(given) { given.barrier(@game) } else { none }
+pub live barrier: Barrier? = if @latest_order is some(given) { given.barrier(@furthest_seen) } else { none }
 
 // The game on show is the one that's saved, so no order is lost unless it's taken back.
 tested claim if @saved_diary.found is some(saved) and not @saved_diary.has_failed {
@@ -84,6 +96,7 @@ fn take_up_save() {
 fn show(take game: Game) {
   @game = game
   @games_started += 1
+  @may_be_behind = true
   @tide_share = 0.0
   @years_clock = -hush
   @preferred = @diary.asked_again else :pip
@@ -119,6 +132,7 @@ fn carry_out(who: Who, order: Order) {
 
   if not @game.give(who, order) { return }
   @diary.add(Entry { who, order })
+  @may_be_behind = false
   @saved_diary.set(@diary)
   chimes.wake()
   chimes.ring([if who == :pip { 3 } else { 0 }])
@@ -126,7 +140,7 @@ fn carry_out(who: Who, order: Order) {
 
 pub fn take_back() {
   was_considered = @considered == :take_back
-  is_taken = @diary.take_back(@game)
+  is_taken = @diary.take_back(@furthest_seen)
   if is_taken {
     @saved_diary.set(@diary)
     show(@diary.replay())

@@ -1,8 +1,9 @@
 // Take back on the page, by the cases that it was specified with.
+import json
 import test_tabs { BrowserTab, becomes_true, css, wait }
 import ./helpers { open_crab_game, open_game, open_save, order, text_of, words_for }
 import ./rules/cases
-import ./rules/diary { record_in_sea_1 }
+import ./rules/diary { Diary, record_in_sea_1 }
 
 with test_tabs
 
@@ -219,4 +220,74 @@ test "it shares the chores' row, and no chore's words are cut off, on a short sc
   tab.resize(1366, 620)
   shortfall = tab.bounding_box(css(".shortfall"))
   expect shortfall.y + shortfall.height < 620.0
+}
+
+// In each of these games, a rest for Juno brings on something that can't be undone.
+const points_of_no_return: List<(Text, Text)> = [
+  ("{cases.two_hauls}, P Molt, P Whale bone", "that would undo Pip's molt"),
+  ("{cases.tide_20}, P Snow drift", "that would unplug the Pinhole"),
+  ("{cases.one_molt_left}, P Whale bone", "their youth ends with it"),
+]
+
+test "it works until the shell is off, the door is plugged or the pair has settled" {
+  set_time_limit(3m)
+  tab = open_crab_game(each(points_of_no_return).0)
+  before = (figures(tab), errands(tab))
+  tab.click("Rest")
+  wait(500ms)
+  expect text_of(tab, ".prompt") == "The tides pass…" and not is_dimmed(tab)
+  tab.press("u")
+  expect (figures(tab), errands(tab)) == before
+}
+
+test "neither a reload nor a tab that's behind can undo what has happened" {
+  set_time_limit(5m)
+  (script, why) = each(points_of_no_return)
+  (tab, follower) = (open_crab_game(script), open_game())
+  follower.hide()
+  tab.click("Rest")
+  saved = tab.stored(:local, "diary")
+
+  // Only the third tab sees the tides run.
+  tab.hide()
+  watcher = open_game()
+  expect becomes_true(30s, () => watcher.count(css(".prompt h2")) == 1)
+  watcher.reload()
+  for behind in [tab, follower, watcher] {
+    behind.show()
+    behind.press("u")
+    expect text_of(behind, ".prompt p")
+      == "The tides pass… | It's too late to take back Juno's order to rest, since {why}."
+    expect is_dimmed(behind) and behind.stored(:local, "diary") == saved
+  }
+}
+
+test "after a reload, it works as the tides run" {
+  tab = open_save("P Worm bed")
+  tab.click("Moss garden")
+  tab.reload()
+  tab.press("u")
+  expect errands(tab) == "Pip Off to the worm bed | Juno Ready"
+}
+
+test "it's gone once year 12 has begun" {
+  tab = open_save(List.filled(11 * 24, Text("P Rest, J Rest")).join(", "))
+  tab.press("u")
+  expect text_of(tab, ".prompt h2") == "They left it too late" and tab.count(css(".take-back")) == 0
+}
+
+test "two tabs can take back each other's orders, and neither brings one back" {
+  set_time_limit(3m)
+  (first, second) = (open_save(cases.two_hauls), open_game())
+  wait(2s)
+  first.click("Moss garden")
+  second.click("Molt")
+  first.press("u")
+  expect second.count(css("dialog")) == 0
+  second.press("u")
+  order(first, ["Snow drift"])
+
+  // Nothing is left in the save of the orders that were taken back.
+  entries = cases.entries_in("P Worm bed, J Snow drift")
+  expect second.stored(:local, "diary") == json.encode(Diary { entries })
 }
