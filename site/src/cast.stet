@@ -21,12 +21,11 @@ pub data Husk { pose: Pose, age: F64 = 0.0 }
 pub data Actor { pose: Pose, shell_width: Int, husk: Husk? = none }
 
 pub fn Actor.new(game: Game, who: Who) -> Actor {
-  width = game.shrimp(who).stage.width
+  shrimp = game.shrimp(who)
+  width = shrimp.stage.width
+  at = position(shrimp.activity, perch(who, F64(width)), progress(shrimp, 0.0))
   facing = if who == :pip { 1.0 } else { -1.0 }
-  Actor {
-    pose: Pose { at: perch(who, F64(width)), width_mm: F64(width), facing },
-    shell_width: width,
-  }
+  Actor { pose: Pose { at, width_mm: F64(width), facing }, shell_width: width }
 }
 
 // How far a shrimp is through what it's doing, from 0 to 1.

@@ -168,3 +168,11 @@ test "the crab is seen leaving, with its shell only if it was shooed" {
 }
 
 expect CrabActor(Game(1)).opacity() == 0.0
+
+test "a shrimp that's on an errand is drawn there from the first frame" {
+  game = played(each("P Whale bone, J Snow drift", "{cases.two_hauls}, P Whale bone, J Tend"))
+  var actor = Actor(game, :pip)
+  first = actor.pose.at
+  actor.follow(:pip, game.shrimp(:pip), 0.0, 1.0)
+  expect first == actor.pose.at and not is_inside(first)
+}

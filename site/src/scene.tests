@@ -1,6 +1,6 @@
 import test_tabs { BrowserTab, TestColor, css, wait }
 import ./art/seasons
-import ./helpers { open_crab_game, open_game, order, raise_both, text_of }
+import ./helpers { open_crab_game, open_game, open_save, order, raise_both, text_of }
 import ./rules/cases
 import ./rules/doors { Door }
 import ./rules/point { Point }
@@ -10,6 +10,10 @@ with test_tabs
 
 fn color(tab: BrowserTab, at: Point) -> TestColor {
   wait(1s)
+  color_now(tab, at)
+}
+
+fn color_now(tab: BrowserTab, at: Point) -> TestColor {
   box = tab.bounding_box(css("canvas"))
   scale = box.width / 1000.0
   tab.color_at(css("canvas"), at.x * scale, box.height - (720.0 - at.y) * scale)
@@ -122,11 +126,10 @@ test "the picture is the same however the canvas came by its size" {
   expect strip(tab) == resized
 }
 
+fn is_crab(seen: TestColor) -> Bool { seen.r > 190 and seen.g < 110 and seen.b < 90 }
+
 // The middle of the crab's body, which is a little below where it is.
-fn is_crab_at(tab: BrowserTab, at: Point) -> Bool {
-  seen = color(tab, at + point(6.0, 6.0))
-  seen.r > 190 and seen.g < 110 and seen.b < 90
-}
+fn is_crab_at(tab: BrowserTab, at: Point) -> Bool { is_crab(color(tab, at + point(6.0, 6.0))) }
 
 fn doors_with_crab(tab: BrowserTab) -> List<Door> {
   Door.all.filter(door => is_crab_at(tab, door.at))
@@ -158,4 +161,29 @@ test "a crab that's shooed takes its shell, and leaves the door as it was" {
   wait(2s)
   expect doors_with_crab(tab).is_empty() and doors_with_shell(tab).is_empty()
   expect is_silted(tab, :pinhole)
+}
+
+test "a furnishing that's taken back is on the seafloor again at once" {
+  tab = open_save("P Rest, J Moss garden")
+  (outside, inside) = (Furnishing.garden.at + point(0.0, 6.0), point(506.0, 542.0))
+  expect is_green(color(tab, inside))
+  tab.click("Take back")
+  expect is_green(color_now(tab, outside)) and not is_green(color_now(tab, inside))
+}
+
+test "after a take-back, a shrimp that was out is drawn there at once" {
+  tab = open_save("P Snow drift, J Snow drift, P Whale bone, J Tend, J Rest")
+  (patch, perch) = (Patch.whale_bone.at + point(0.0, -34.0), point(480.0, 480.0))
+  expect is_pink_near(tab, perch)
+  tab.click("Take back")
+  expect is_pink(color_now(tab, patch - point(7.0, 0.0)))
+    or is_pink(color_now(tab, patch + point(7.0, 0.0)))
+}
+
+test "a crab whose shoo is taken back is in its door at once" {
+  tab = open_crab_game("{cases.shoo_ordered}, J Rest")
+  wait(2s)
+  expect not is_crab_at(tab, Door.pinhole.at)
+  tab.click("Take back")
+  expect is_crab(color_now(tab, Door.pinhole.at + point(6.0, 6.0)))
 }
