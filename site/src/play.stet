@@ -66,7 +66,12 @@ task fall_behind_when_hidden {
 }
 
 pub live latest_order: Given? = @diary.latest_order()
-pub live barrier: Barrier? = if @latest_order is some(given) { given.barrier(@furthest_seen) } else { none }
+
+pub live barrier: Barrier? = if @latest_order is some(given) {
+  given.barrier(@furthest_seen)
+} else {
+  none
+}
 
 // The game on show is the one that's saved, so no order is lost unless it's taken back.
 tested claim if @saved_diary.found is some(saved) and not @saved_diary.has_failed {
@@ -139,6 +144,9 @@ fn carry_out(who: Who, order: Order) {
 }
 
 pub fn take_back() {
+  // The game is replaced only when the rules have allowed it.
+  claim before show { Diary.take_back returned true }
+
   was_considered = @considered == :take_back
   is_taken = @diary.take_back(@furthest_seen)
   if is_taken {
