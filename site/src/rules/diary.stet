@@ -35,12 +35,7 @@ pub fn Diary.replay(self) -> Game {
   claim terminates
 
   var game = Game(@sea, @has_crab)
-  for position, entry in @entries {
-    invariant game == game_after(@sea, @has_crab, @entries[..position])
-
-    game = after_entry(after_tides(game), entry)
-    prove @entries[..position + 1][..position] == @entries[..position]
-  }
+  for entry in @entries { game = after_entry(after_tides(game), entry) }
 
   if @asked_again is none { game } else { after_tides(game) }
 }
@@ -84,13 +79,13 @@ pub fn Diary.latest_order(self) -> Given? {
 
   var game = Game(@sea, @has_crab), latest: Given? = none
   for position, entry in @entries {
+    // Both follow the entries that have been played so far.
     invariant game == game_after(@sea, @has_crab, @entries[..position])
     invariant @is_latest(latest, position)
 
     before = after_tides(game)
     game = after_entry(before, entry)
     if before.refusal(entry.who, entry.order) is none { latest = Given { entry, position, before } }
-    prove @entries[..position + 1][..position] == @entries[..position]
   }
 
   latest
@@ -173,9 +168,7 @@ pub proof fn leaves_no_trace(diary: Diary, mistake: Entry, with_mistake: Diary) 
     and with_mistake.entries[..given.position] == diary.entries
     and given.before == after_tides(diary.replay())
 
-  prove with_mistake.entries[..diary.entries.size] == diary.entries
   prove with_mistake.game_before(diary.entries.size) == after_tides(diary.replay())
-  prove with_mistake.is_order(diary.entries.size)
 }
 
 // The most young that have been raised in each sea.
