@@ -16,6 +16,7 @@ It's written in Stet, whose pages are experimental, and has been tried only in C
 **Should Take back be able to undo a molt that has happened, or a plug?** It was asked to undo any
 tides since the latest order. But the brief says that a shrimp never shrinks, and the crab's rules
 say that a plugged door never opens, and neither was lifted. So for now it stops at both, and says why.
+That's decided by `Given.barrier`, in site/src/rules/diary.stet.
 
 ## Playing
 
@@ -131,11 +132,20 @@ These are **proved of the crab**, as well as all of those:
 - A cleared door counts toward the forecast and the broods unless it's shut with no shoo ordered.
 - Without the crab, no door is ever shut, every cleared door counts, and a shoo is refused.
 
+Those rules are about a game as it goes forward. These are **proved of taking back**, for every save:
+
+- The save loses its latest order, and then loads as the very game that that order was given in, with
+  that shrimp free. An order that's given and taken back leaves the same list of orders as before.
+- Judged against the game that it's told has been reached, it changes neither shrimp's size and opens
+  no plugged door. It's refused just when it would, or youth is over, or there's no order. A refusal
+  changes nothing. That the page tells it how far the game has got is only tested.
+
 This is **proved of the page**, for every handler, including any that's added later:
 
 - Only the yes button of the molt's dialog can order a molt, and only once the dialog has worked out
   a list of lost exits for that same shrimp. The one exception is a saved game, whose molts are
-  played again without asking as the page loads, or when another tab saves.
+  played again without asking as the page loads, when another tab saves, or to find or take back
+  the latest order.
 
 The proofs stop at the rules' answers and the handlers' calls. None says what's drawn, or that the
 page keeps the tides coming. The page's proof relies on Stet's experimental model of pages.
@@ -156,6 +166,9 @@ These are **only tested**:
   the canvas.
 - Saving, that no tab saves over another's orders, which score is recorded and when, and that scores
   with the crab are kept apart.
+- Take back's button, key and words, which shrimp it asks, and the picture after it. So is that it's
+  saved at once, and that neither a reload nor another tab gets it past a molt, a plug or the end.
+  Its rules are also played in 100 random games, against copies kept from before each order.
 - The warning of a trip that's too late, the advice, and the saved game that raises 1,809 in sea 1.
 - The keys, that a held one acts once, that the focus stays in sight, the layout on small
   screens, and that the forecast's figure and the shortfall are in view at 1366×620.
@@ -184,9 +197,11 @@ frozen catches up with the save.
 In site/src, rules/ has the game and its claims, and art/ has the drawings. play.stet has the state,
 picture.stet paints a frame, and app.stet puts the views together and has the page's claims.
 
-A save is only a sea's number, whether it has the crab, and its orders. So a change to the dealing, a
-price or a time changes players' old games, and so can moving a door or a site in the scene. Tests
-then fail, on purpose.
+A save is only a sea's number, whether it has the crab, its orders and, just after a take-back, who's
+asked. So a change to the dealing, a price or a time changes players' old games, and so can moving a
+door or a site in the scene. Tests then fail, on purpose.
 
 It uses Stet's look, icons, dialog, toasts, tooltips and shortcuts. The list of broods doesn't use
 extra/data_table, since it's a bar chart that grows as the years pass, with nothing to sort or filter.
+Take back doesn't use extra/undo, whose history is in one tab's memory, since it has to work on a
+reloaded game and an old save.

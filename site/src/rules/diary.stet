@@ -1,5 +1,5 @@
 // A saved game is just its sea, whether it has the crab, and its orders. Loading plays them again,
-// so even a save that's been edited by hand can't break a rule.
+// so even a save that's been edited by hand can't break a rule. So does taking one back.
 import json { Json }
 import ./doors { Door }
 import ./game { Game, Order, Who }
