@@ -123,32 +123,36 @@ These are **proved of the crab**, as well as all of those:
 
 - It takes the doors given above, and each is shut from the start of its year until a shoo ends.
 - No shrimp is ever swimming through, or clearing, a door that's shut.
-- A shrimp that isn't an adult always has an open way out and back. It goes round only if no door on
-  the site's side will do, and that takes just 2 tides more than by its usual door.
+- A shrimp that isn't an adult always has an open way out and back.
+- It goes round only if no door on the site's side will do, and that takes just 2 tides more than by
+  its usual door. That's proved of choosing one way. Putting a trip together from its two ways is
+  only tested.
 - A free shrimp, adult or not, may shoo exactly when it's too big for this year's door, no shoo has
   been ordered, and it's tide 22 or earlier. The shoo opens that door, and no other, after 3 tides.
-- A door is plugged just when its year or their youth ends with no shoo ordered. It never opens
-  again, gives no current, draws no storm and isn't counted as an exit.
+- Only the door that the crab is in gets plugged, and just when the year or their youth ends with no
+  shoo ordered. It never opens again, gives no current, draws no storm and isn't counted as an exit.
 - A cleared door counts toward the forecast and the broods unless it's shut with no shoo ordered.
 - Without the crab, no door is ever shut, every cleared door counts, and a shoo is refused.
 
 Those rules are about a game as it goes forward. These are **proved of taking back**, for every save:
 
-- The save loses its latest order, and then loads as the very game that that order was given in, with
-  that shrimp free. An order that's given and taken back leaves the same list of orders as before.
-- Judged against the game that it's told has been reached, it changes neither shrimp's size and opens
-  no plugged door. It's refused just when it would, or youth is over, or there's no order. A refusal
-  changes nothing. That the page tells it how far the game has got is only tested.
+- It removes the save's latest order, and keeps all the earlier ones. The save then loads as the game
+  that those lead to, with that order's shrimp free.
+- It never changes a shrimp's size or opens a plugged door.
+- It's refused just when it would do either, when youth is over, or when there's no order. A refusal
+  changes nothing.
 
-This is **proved of the page**, for every handler, including any that's added later:
+They rest on three things that are only tested: that each order goes into the save as it was given,
+that a save loads as the game that was played, and that the page knows how far the tides have got.
+
+This is **proved of the page**, for every button and key, including any that's added later:
 
 - Only the yes button of the molt's dialog can order a molt, and only once the dialog has worked out
-  a list of lost exits for that same shrimp. The one exception is a saved game, whose molts are
-  played again without asking as the page loads, when another tab saves, or to find or take back
-  the latest order.
+  a list of lost exits for that same shrimp. Molts that are already in the save are played again
+  without asking: on a reload, when another tab saves, and for Take back.
 
-The proofs stop at the rules' answers and the handlers' calls. None says what's drawn, or that the
-page keeps the tides coming. The page's proof relies on Stet's experimental model of pages.
+No proof says what's drawn, or that the page keeps the tides coming. The page's proof relies on
+Stet's experimental model of pages.
 
 These are **only tested**:
 
