@@ -1,5 +1,50 @@
 # Reviews
 
+## 2027-01-08, at 3a5189a: one small bug, on short screens
+
+This looked where the review below didn't. Tried in Chromium, on the site that `stet release` builds:
+
+- 200 whole random games in many seas, with and without the crab, with the sound on, and most with
+  reduced motion. Every forecast, shortfall, brood, list of plugs and best score matched a model
+  written separately from README's rules, and the console showed no error.
+- 21 odd sea numbers; Ctrl, Alt, Meta and Caps Lock with a shortcut; Enter and Space held on an
+  order; and keys after the focused button has gone.
+- A double press on Molt, Start, Cancel, Skip and the help's button, at 19 window sizes. None gave a
+  second order, even where the molt's yes opens under the finger.
+- A save of 526 orders, 300 take-backs in a row, a restart of the browser, and best scores with a
+  frozen tab.
+- Which button a press reaches, in windows from 280 to 3,840 pixels wide, and taps on the picture.
+
+All the cases are in sea 1. P is Pip and J is Juno.
+
+### The bug
+
+**On a phone held sideways, the molt's dialog opens already scrolled past an exit that will be lost.**
+
+- **Input.** A touch screen of 800×280, which is about what a 360×800 phone has left under the
+  browser's bars. With the crab: P Worm bed, J Worm bed, then tap Molt.
+- **Right answer.** The dialog opens at its start, or at least shows the whole list before its yes.
+  SPEC.md says, "Before a molt, the game lists exactly which exits will be lost", and here those are
+  the Pinhole and the Buttonhole.
+- **What it did.** It opened at its very end, with "Eat 3 food and molt" in full view. The only door
+  named on screen was the Buttonhole. The Pinhole, the title and "These exits will close to Pip for
+  good" were above the top edge, so nothing in view said that any door would close. A yes, P Rest and
+  J Rest took Pip from 8 exits to 6, past taking back. The list is right if you think to scroll up.
+- **Other sizes.** The Pinhole is also out of sight at 640×280, and without the crab at 568×260. At
+  844×390 both exits show, but the record game's final molt opens past "Juno's last molt" and "never
+  leave the sponge again". At 360×560, upright, the first molt's dialog shows its title and list.
+
+### For the owner to decide
+
+1. **Tend isn't marked "too late", though a trip is.** Send both to the whale bone eleven times, then
+   P Pinhole, J Keyhole. Molt and rest three times each, and rest until year 11, tide 22. Then P Molt,
+   P Rest, J Molt. The advice has dropped its deadline for "Pick an errand", and Tend gives no
+   warning. J Tend raises the forecast from 5 to 10, and then the game ends with 0. J Rest gives 5.
+   README promises the mark only for trips.
+2. **On a phone, a tap on a shrimp can clear a door.** At 390×844: P Worm bed, J Worm bed, then tap
+   Juno's back in the picture, as if to choose Juno. Pip spends 2 food on the Mousehole. A tap on Pip's
+   tail clears the Keyhole. Take back undoes either.
+
 ## 2027-01-08, at b912542: no bug found
 
 Tried in Chromium, on the page as it's served:
