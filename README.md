@@ -11,13 +11,6 @@ It's written in Stet, whose pages are experimental, and has been tried only in C
     stet prove
     stet release        # writes the site to site/dist
 
-## An open question
-
-**Should Take back be able to undo a molt that has happened, or a plug?** It was asked to undo any
-tides since the latest order. But the brief says that a shrimp never shrinks, and the crab's rules
-say that a plugged door never opens, and neither was lifted. So for now it stops at both, and says why.
-That's decided by `Given.barrier`, in site/src/rules/diary.stet.
-
 ## Playing
 
 Time waits whenever a shrimp needs an errand. Point at a place to see what would happen there, and
