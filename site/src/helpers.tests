@@ -4,8 +4,9 @@ import ./rules/cases { entries_in }
 import ./rules/diary { Diary }
 
 // Frames are slow to paint without a GPU, so tests ask for few of them.
-pub fn open_game() -> BrowserTab {
+pub fn open_game(has_touch: Bool = false) -> BrowserTab {
   tab = open_blank_tab()
+  if has_touch { tab.add_touch_screen() }
   tab.set_frame_rate(2)
   tab.visit("/")
   tab
@@ -23,7 +24,7 @@ pub fn order(tab: BrowserTab, buttons: [Str]) {
   for button in buttons {
     tab.click(button)
     if button == "Molt" { tab.click(css("dialog .primary")) }
-    expect becomes_true(30s, () => tab.count(css(".prompt h2")) == 1)
+    wait_for_tides(tab)
   }
 }
 
@@ -32,10 +33,25 @@ pub fn open_crab_game(script: Str = "") -> BrowserTab { open_save(script, has_cr
 // Opens a save of sea 1, made of these orders, and waits for the tides to stop.
 pub fn open_save(script: Str, has_crab: Bool = false) -> BrowserTab {
   tab = open_game()
-  tab.store(:local, "diary", json.encode(Diary { has_crab, entries: entries_in(script) }))
-  tab.reload()
-  expect becomes_true(30s, () => tab.count(css(".prompt h2")) == 1)
+  load(tab, Diary { has_crab, entries: entries_in(script) })
   tab
+}
+
+pub fn open_phone(width: Int, height: Int, script: Str, has_crab: Bool = false) -> BrowserTab {
+  tab = open_game(has_touch: true)
+  tab.resize(width, height)
+  load(tab, Diary { has_crab, entries: entries_in(script) })
+  tab
+}
+
+pub fn load(tab: BrowserTab, diary: Diary) {
+  tab.store(:local, "diary", json.encode(diary))
+  tab.reload()
+  wait_for_tides(tab)
+}
+
+pub fn wait_for_tides(tab: BrowserTab) {
+  expect becomes_true(30s, () => tab.count(css(".prompt h2")) == 1)
 }
 
 // A whole youth in sea 1, of 47 tides. They gather 82 food, and spend 56 on molts and 4 on doors.
