@@ -49,3 +49,52 @@ test "on a phone held sideways, the last molt opens by saying that it's the last
   expect text_of(tab, "dialog h2 + p").ends_with("never leave the sponge again.")
   expect shows(tab, "h2 + p")
 }
+
+const windows: List<(Int, Int)> = [
+  (1366, 620), (390, 844), (360, 560), (280, 653), (844, 390), (800, 280), (568, 260), (320, 200),
+]
+
+test "every dialog opens at its start, with the focus in sight, in any window" {
+  set_time_limit(3m)
+  opener = each("Molt", "New game", "How to play")
+  tab = open_phone(390, 844, cases.two_hauls, has_crab: true)
+  for (width, height) in windows {
+    tab.resize(width, height)
+    tab.tap(opener)
+    expect shows(tab, "h2") and shows(tab, ":focus")
+    tab.press("escape")
+  }
+}
+
+test "in any window, Tab reaches both of a molt's answers, and shows each exit by the time of its yes" {
+  set_time_limit(5m)
+
+  // A first molt, one with a single exit to lose, and a last one.
+  tab = open_phone(
+    390,
+    844,
+    each(cases.two_hauls, cases.year_2, cases.one_molt_left.strip_suffix(", P Molt") else ""),
+    has_crab: true,
+  )
+
+  for (width, height) in windows {
+    tab.resize(width, height)
+    tab.press("m")
+    exits = tab.count(css(".losses li"))
+    var seen = Set<Int>(), answers = List<Text>()
+    for _ in 0..6 {
+      for exit in 1..=exits {
+        if shows(tab, "li:nth-child({exit})") { seen.add(exit) }
+      }
+
+      if shows_yes_at_all(tab) { expect seen.size == exits }
+      expect shows(tab, ":focus")
+      answers.append(tab.texts(css("dialog button:focus")))
+      if tab.is_focused(css("dialog .primary")) { break }
+      tab.press("tab")
+    }
+
+    expect answers.size == 2 and answers[0] == "Not yet"
+    tab.press("escape")
+  }
+}
