@@ -151,6 +151,8 @@ These are **only tested**:
 
 - The dialog works that list out from the game that's being played, and shows it, for all eight
   molts. Time waits while it's open, and its yes takes a press.
+- Every dialog opens at its start, in eight windows down to 320×200. Scrolling or Tab shows each of
+  a molt's exits before, or together with, its yes, and reaches both answers.
 - The page runs the tides, and whenever time waits, its buttons are for a shrimp that's free.
 - A shrimp's drawn path crosses the wall at the doors that the rules chose, out and back, with or
   without a molt between, and keeps outside when it goes round. One that works at home stays inside.
@@ -178,6 +180,8 @@ frozen catches up with the save.
 
 - A molt is paid for at home, and the shell comes off at the next stop: the far end of a trip, or the
   end of a job or a rest. So a shrimp can leave by one door and need a wider one to get back.
+- The molt's dialog opens with the focus on Not yet. If the window is too short to show that, the
+  focus is on the title, and Tab goes through the exits first.
 - Silt stops a door's current, but doesn't stop a shrimp.
 - Only the shrimp has to fit a door, and not what it carries.
 - A job counts from when it's ordered, but food counts only once it's home.

@@ -200,7 +200,7 @@ aside small, dialog small { color: var(--mist) }
 
 /* Dialogs */
 dialog, .toast { border: 1px solid var(--edge); background: var(--slate); color: var(--foam) }
-dialog h2 { font-size: 1.6rem }
+dialog h2 { font-size: 1.6rem; outline: none }
 dialog p { color: inherit }
 dialog::backdrop { background: rgb(3 10 22 / 0.55) }
 dialog footer { display: flex; flex-wrap: wrap; justify-content: end; gap: 0.5rem; margin-top: 1rem }
@@ -209,7 +209,6 @@ dialog footer { display: flex; flex-wrap: wrap; justify-content: end; gap: 0.5re
 .losses .crab { color: var(--crab) }
 .losses .last-chance { color: var(--lost) }
 dialog.help { width: 38rem }
-.help h2 { outline: none }
 .help b { color: var(--young) }
 
 /* In a short window, these make room for the crab's notice and for the ending's buttons. */

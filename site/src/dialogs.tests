@@ -1,7 +1,7 @@
 // What's in view in a dialog that's too tall for its window.
 import json
 import test_tabs { BrowserTab, css }
-import ./helpers { load, open_phone, text_of }
+import ./helpers { load, open_phone, open_save, text_of }
 import ./rules/cases
 import ./rules/diary { Diary, record_in_sea_1 }
 
@@ -97,4 +97,14 @@ test "in any window, Tab reaches both of a molt's answers, and shows each exit b
     expect answers.size == 2 and answers[0] == "Not yet"
     tab.press("escape")
   }
+}
+
+test "where a dialog fits, the keys start at its first answer or its field" {
+  tab = open_save(cases.two_hauls)
+  tab.click("New game")
+  expect tab.is_focused("Sea number")
+  for key in ["escape", "m"] { tab.press(key) }
+  expect tab.is_focused("Not yet")
+  for key in ["tab", "enter"] { tab.press(key) }
+  expect text_of(tab, ".larder dd") == "3 food"
 }

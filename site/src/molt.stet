@@ -1,7 +1,7 @@
 // The question that comes before every molt.
-import widgets/dialog
 import ./gauge { Gauge }
 import ./play
+import ./question { Question }
 import ./rules/crab { year_of }
 import ./rules/doors { Door, fits, next_stage }
 import ./rules/game { Game, Who }
@@ -11,11 +11,9 @@ pub view MoltOffer(who: Who) {
   live grown = next_stage(@stage)
 
   losses = exits_to_list(play.game, who)
+  title = if @grown == :adult { "{who.label}'s last molt" } else { "Let {who.label} molt?" }
 
-  <dialog.Dialog class={who.name} aria-labelledby="molt-title" on.close={play.decline_molt()}>
-    <h2 id="molt-title">
-      if @grown == :adult { "{who.label}'s last molt" } else { "Let {who.label} molt?" }
-    </h2>
+  <Question title={title} class={who.name} on.close={play.decline_molt()}>
     <p>
       "{who.label} will grow from {@stage.width} mm to {@grown.width} mm, and "
       if @grown == :adult {
@@ -40,10 +38,10 @@ pub view MoltOffer(who: Who) {
       }
     </small>
     <footer>
-      <button type="button" on.click={play.decline_molt()}>"Not yet"</button>
+      <button type="button" autofocus on.click={play.decline_molt()}>"Not yet"</button>
       <YesButton who={who}>"Eat {@stage.molt_cost} food and molt"</YesButton>
     </footer>
-  </dialog.Dialog>
+  </Question>
 }
 
 // This and YesButton stand alone so that the claims in app.stet can name them.
@@ -61,11 +59,12 @@ view YesButton(who: Who, children: view()) {
   <button type="button" class="primary" on.click={play.accept_molt(who)}>children()</button>
 }
 
+// Tab stops at each exit, so that in a short window it can't jump past them to the yes.
 view Loss(door: Door, partner: Who) {
   live other = play.game.shrimp(partner)
   live visit = play.game.visit_to(door)
 
-  <li>
+  <li tabindex="0">
     <b>"{door.label}, {door.width} mm"</b>
     match @visit {
       :coming => <small class="crab">"The crab takes it in year {year_of(door)}."</small>

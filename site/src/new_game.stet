@@ -1,5 +1,5 @@
-import widgets/dialog
 import ./play
+import ./question { Question }
 import ./rules/sea { SeaNumber }
 
 pub view NewGame(on.close) {
@@ -12,14 +12,13 @@ pub view NewGame(on.close) {
     on.close()
   }
 
-  <dialog.Dialog aria-labelledby="new-title" on.close={on.close()}>
-    <h2 id="new-title">"Raise a new pair"</h2>
+  <Question title="Raise a new pair" on.close={on.close()}>
     <p>
       "Each sea has its own currents, food and weather, and is the same for everyone. "
       if not play.game.is_over() { "Starting one ends the game that you're in." }
     </p>
     <form on.submit={start()}>
-      <label>"Sea number" <input inputmode="numeric" value={edit @sea}/></label>
+      <label>"Sea number" <input inputmode="numeric" autofocus value={edit @sea}/></label>
       <label>
         <input type="checkbox" aria-describedby="crab-hint" checked={edit @has_crab}/>
         "With the crab"
@@ -32,5 +31,5 @@ pub view NewGame(on.close) {
         <button class="primary" disabled={@sea is none}>"Start"</button>
       </footer>
     </form>
-  </dialog.Dialog>
+  </Question>
 }
