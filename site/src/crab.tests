@@ -1,6 +1,6 @@
 // The crab on the page, by the cases that it was specified with.
 import test_tabs { BrowserTab, becomes_true, css }
-import ./helpers { open_crab_game, open_game, order, text_of, words_for }
+import ./helpers { open_crab_game, open_game, order, text_of, wait_for_tides, words_for }
 import ./rules/cases
 import ./rules/diary { record_in_sea_1 }
 
@@ -218,4 +218,27 @@ test "the record's save ends as before, and a game with the crab then has a best
 test "random presses break nothing in a game with the crab" {
   set_time_limit(3m)
   open_crab_game(cases.tide_22).run_random_steps(60)
+}
+
+test "a save that ended without asking a resting adult reopens at the question, and keeps its best" {
+  set_time_limit(3m)
+  (answer, young, plugs) =
+    each(("Shoo", 43, "the Pinhole"), ("Rest", 30, "the Pinhole and the Porthole"))
+
+  tab = open_crab_game(cases.on_last_errand)
+  tab.store(:local, "best_with_crab", `{"by_sea":[[1,30]]}`)
+  order(tab, ["Rest"])
+  for _ in 0..2 {
+    expect text_of(tab, ".timeline p, .prompt h2, .larder dd")
+      == "Year 3 of 12 tide 1 of 24 | What should Juno do? | 15 food"
+    expect text_of(tab, "[aria-label=Porthole] small") == "10 mm · crab"
+    tab.reload()
+    wait_for_tides(tab)
+  }
+
+  expect tab.stored(:local, "best_with_crab") == `{"by_sea":[[1,30]]}`
+  order(tab, [answer])
+  tab.click("Skip to the end")
+  expect text_of(tab, ".forecast strong, .plugs") == "{young} | The crab plugged {plugs}."
+  expect tab.is_visible("Your best in sea 1 with the crab is {young}.")
 }

@@ -109,3 +109,28 @@ test "both shrimp can't be sent to shoo" {
 test "there's nothing to shoo in a game without the crab" {
   expect Game(1).refusal(:pip, :shoo) == :no_crab
 }
+
+// Juno is an adult with nothing to do, late in year 2, and Pip is off to the sunken log. The crab's
+// next door is the Porthole, which is clear.
+const almost_grown = "{two_hauls}, P Porthole, J Molt, J Whale bone, P Whale bone, J Molt, J Whale bone, P Molt, P Whale bone, J Molt, J Whale bone, P Molt, P Whale bone, J Molt, J Whale bone, P Molt, P Rest, P Rest"
+pub const on_last_errand = "{almost_grown}, P Molt, P Sunken log, J Shoo"
+const on_other_errand = "{almost_grown}, P Sunken log, J Shoo"
+
+test "a resting adult is asked when the crab takes a door during its partner's last errand" {
+  expect played(on_last_errand).tide == 24 + 17
+  game = played("{on_last_errand}, J Rest")
+  expect (game.tide, game.larder) == (2 * 24, 15)
+  expect game.crab_door() == :porthole and game.needs_orders(:juno)
+
+  shooed = played("{on_last_errand}, J Rest, J Shoo")
+  expect shooed.is_settled() and broods(shooed).sum() == 43 and shooed.plugged() == [:pinhole]
+  rested = played("{on_last_errand}, J Rest, J Rest")
+  expect rested.is_settled() and broods(rested).sum() == 30
+  expect rested.plugged() == [:pinhole, :porthole]
+}
+
+test "a rest goes on past the crab's arrival if the partner's errand isn't its last" {
+  game = played("{on_other_errand}, J Rest")
+  expect (game.tide, game.larder) == (2 * 24 + 1, 43)
+  expect game.needs_orders(:pip) and game.needs_orders(:juno)
+}
