@@ -419,6 +419,34 @@ pub fn Game.pass_tide(edit self) {
     }
   }
 
+  // When the crab takes a door, an adult that was resting can shoo it at once, unless its partner
+  // has a molt yet to pay for. Then they'll both be asked before they can settle.
+  claim every who: Who {
+    spec before = (old self).shrimp(who)
+    every door: Door {
+      if before.stage == :adult
+          and before.activity == :resting
+          and (old self).visit_to(door) == :coming
+          and @visit_to(door) == :sitting {
+        @accepts(who, :shoo) or @shrimp(who.partner()).coming_stage() != :adult
+      }
+    }
+  }
+
+  // Nothing else but a molt cuts a rest short. Old saves have their orders at the tides that this
+  // gives.
+  claim every who: Who {
+    spec before = (old self).shrimp(who)
+    spec partner = @shrimp(who.partner())
+    if before.activity == :resting and @shrimp(who).activity != :resting {
+      before.is_molt_due
+        or partner.is_idle()
+        or (before.stage == :adult
+          and partner.coming_stage() == :adult
+          and any door: Door { (old self).visit_to(door) == :coming and @visit_to(door) == :sitting })
+    }
+  }
+
   claim never panics
   claim terminates
 

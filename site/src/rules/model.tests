@@ -132,3 +132,72 @@ test "whole games of random orders go as the model says" {
 
   expect seen.size == 3
 }
+
+// Juno hurries to grow up and then mostly rests, while Pip mostly makes trips.
+fn likely_order(edit rng: random.Rng, game: Game, who: Who) -> Order {
+  if rng.below(if who == :juno { 2 } else { 4 }) == 0 { return :molt }
+  if game.shrimp(who).stage == :adult or rng.below(8) == 0 {
+    return [Order.rest, :rest, :rest, :tend, :shoo][rng.below(5)]
+  }
+
+  :visit(:patch(Patch.all[rng.below(5)]))
+}
+
+test "a resting adult gets to shoo each door that the crab takes before the pair settles" {
+  set_time_limit(2m)
+  var rng = random.new(4), last_errands = 0
+  for number in 1..=1000 {
+    var game = Game(number, has_crab: true), owed = Set<(Who, Door)>()
+    doors = Model(game.sea).doors
+    while not game.is_over() {
+      who = Who.all[rng.below(2)]
+      _ = game.give(who, likely_order(edit rng, game, who))
+      while game.is_running() {
+        sleeper = Who.all.first_where(
+          anyone => game.shrimp(anyone).stage == :adult and game.shrimp(anyone).activity == :resting
+        )
+
+        game.pass_tide()
+        if game.tide % 24 != 0 or game.is_settled() { continue }
+        if sleeper is some(adult) and doors.get(game.tide / 24) is some(door) {
+          owed.add((adult, door))
+          if game.shrimp(adult.partner()).coming_stage() == :adult { last_errands += 1 }
+        }
+      }
+
+      for anyone in Who.all {
+        if game.refusal(anyone, :shoo) is none {
+          _ = owed.swap_remove((anyone, doors[game.tide / 24]))
+        }
+      }
+    }
+
+    expect owed.is_empty()
+  }
+
+  expect last_errands >= 20
+}
+
+// The figure was taken when the crab ended no rest. A save then had no order after an adult had
+// begun to rest through its partner's last errand.
+test "every order in a game with the crab is given at the tide that it always was" {
+  set_time_limit(2m)
+  var rng = random.new(5), digest = 0
+  for number in 1..=1000 {
+    var game = Game(number, has_crab: true)
+    while not game.is_over() {
+      who = Who.all[rng.below(2)]
+      if not game.give(who, likely_order(edit rng, game, who)) { continue }
+      digest = (digest * 31 + game.tide) % 1_000_000_007
+      if game.is_running()
+          and game.pair.all(shrimp => shrimp.coming_stage() == :adult)
+          and game.pair.any(shrimp => shrimp.stage == :adult and shrimp.activity == :resting) {
+        break
+      }
+
+      while game.is_running() { game.pass_tide() }
+    }
+  }
+
+  expect digest == 106_314_626
+}
