@@ -61,6 +61,9 @@ A reload and the ending's buttons keep the choice, and best scores with the crab
 - **Shoo** (the key C) takes a shrimp that's already too big for that door. It costs no food and takes
   3 tides, so it can be ordered up to tide 22. The door is then as it was before the crab came. An
   adult that can shoo is asked for orders.
+- **A rest** lasts until the partner is free. But if the crab takes a door while an adult rests and
+  its partner is on the errand that will end in its last molt, the rest ends and the adult is asked.
+  An older save that ended without that question reopens at it.
 - **A door is shut** from the crab's arrival until a shoo ends, or else for good. It can't be cleared
   if it would be shut during any of the job's tides.
 - **Each way of a trip** takes the best door that's open for that whole swim, counting only the shoos
@@ -122,6 +125,9 @@ These are **proved of the crab**, as well as all of those:
   only tested.
 - A free shrimp, adult or not, may shoo exactly when it's too big for this year's door, no shoo has
   been ordered, and it's tide 22 or earlier. The shoo opens that door, and no other, after 3 tides.
+- When it takes a door, an adult that was resting may shoo it at once, unless its partner has a molt
+  yet to pay for. Nothing else but a molt ends a rest before the partner is free. That the adult is
+  asked in time when its rest goes on is only tested, in 1,000 random games.
 - Only the door that the crab is in gets plugged, and just when the year or their youth ends with no
   shoo ordered. It never opens again, gives no current, draws no storm and isn't counted as an exit.
 - A cleared door counts toward the forecast and the broods unless it's shut with no shoo ordered.
@@ -160,7 +166,8 @@ These are **only tested**:
 - Which door each trip takes, the length of each trip and job, and the figures for widths, loads and
   weights. With the crab, 400 whole games are played against a slow model.
 - Old saves and best scores keep their meaning. The tests pin what all 9,999 seas deal, how two whole
-  saved games end, and how 300 random games went before there was a crab.
+  saved games end, how 300 random games went before there was a crab, and the tide of each order in
+  1,000 with it.
 - The page's figures and lists, and the silt, doors, shrimp, crab, shells, furnishings and young on
   the canvas.
 - Saving, that no tab saves over another's orders, which score is recorded and when, and that scores

@@ -76,6 +76,11 @@ pub fn Crab.door_in(self, year: Int) -> Door? {
   Door.all.first_where(door => @wants(door) and year_of(door) == year)
 }
 
+// Whether it takes a door just as this tide begins.
+pub fn Crab.arrives_at(self, tide: Int) -> Bool {
+  Door.all.any(door => @stays[Int(door)] == :keeps and arrival_at(door) == tide)
+}
+
 // Whether a door is shut during any of this many tides, starting with `from`.
 pub fn Crab.shuts(self, door: Door, from: Int, tides: Int) -> Bool {
   match @stays[Int(door)] {

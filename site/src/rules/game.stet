@@ -441,9 +441,9 @@ pub fn Game.pass_tide(edit self) {
     if before.activity == :resting and @shrimp(who).activity != :resting {
       before.is_molt_due
         or partner.is_idle()
-        or (before.stage == :adult
-          and partner.coming_stage() == :adult
-          and any door: Door { (old self).visit_to(door) == :coming and @visit_to(door) == :sitting })
+        or (before.stage == :adult and partner.coming_stage() == :adult and any door: Door {
+          (old self).visit_to(door) == :coming and @visit_to(door) == :sitting
+        })
     }
   }
 
@@ -459,12 +459,23 @@ pub fn Game.pass_tide(edit self) {
   @keep_resting(:juno, juno)
 }
 
-// A rest goes on until the partner is free, unless it has just ended in a molt.
+// A rest goes on until the partner is free, unless it has just ended in a molt or the crab ends it.
 fn Game.keep_resting(edit self, who: Who, before: Shrimp) {
   was_resting = before.activity == :resting and not before.is_molt_due
-  if was_resting and @shrimp(who).is_idle() and not @shrimp(who.partner()).is_idle() {
+  if was_resting
+      and @shrimp(who).is_idle()
+      and not @shrimp(who.partner()).is_idle()
+      and not @is_woken_by_crab(who) {
     @pair[Int(who)].rest()
   }
+}
+
+// If an adult rested through its partner's last errand, they'd settle before it could shoo a crab
+// that has just come.
+fn Game.is_woken_by_crab(self, who: Who) -> Bool {
+  @shrimp(who).stage == :adult
+    and @shrimp(who.partner()).coming_stage() == :adult
+    and @crab.arrives_at(@tide)
 }
 
 // Every tide, and every order that's accepted, lowers this. So no game goes on forever.
