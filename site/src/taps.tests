@@ -1,9 +1,11 @@
 // Taps and clicks on the picture.
-import test_tabs { BrowserTab, css, wait }
+import test_tabs { BrowserTab, TestColor, css, wait }
 import ./helpers { open_phone, open_save, text_of }
 import ./rules/cases
 import ./rules/doors { Door }
+import ./rules/game { Who }
 import ./rules/point { Point, point }
+import ./rules/seafloor { Furnishing, Patch }
 
 with test_tabs
 
@@ -18,7 +20,6 @@ fn tap_at(tab: BrowserTab, at: Point) {
   pixel = pixel_of(tab, at)
   tab.finger_down(css("canvas"), pixel.x, pixel.y)
   tab.finger_up()
-  wait(1s)
 }
 
 // In a wide window, the buttons lie over the canvas.
@@ -53,4 +54,71 @@ test "in a wide window, a click on a shrimp chooses it" {
   expect figures(tab) == "Juno | 6 food | 2"
   click_at(tab, pips_tail)
   expect figures(tab) == "Pip | 6 food | 2"
+}
+
+// Who's painted here, going by color alone. It looks at two pixels, so as to pass over a feeler.
+fn painted_at(tab: BrowserTab, pixel: Point) -> Who? {
+  who = try owner_of(tab.color_at(css("canvas"), pixel.x, pixel.y))
+  if owner_of(tab.color_at(css("canvas"), pixel.x + 2.0, pixel.y + 2.0)) == who {
+    who
+  } else {
+    none
+  }
+}
+
+fn owner_of(seen: TestColor) -> Who? {
+  if seen.r < 230 or seen.g > 210 { return none }
+  if seen.b >= seen.g - 10 { :pip } else { :juno }
+}
+
+// Pip's claw and tail reach the doors beside it.
+const adult_pip = "P Snow drift, J Rest, P Molt, P Whale bone, J Rest, P Molt, P Whale bone, J Rest, P Molt, P Whale bone, J Rest, P Whale bone, J Rest, P Molt, P Rest, J Rest"
+
+// Each has the box in the scene to search, and how far apart to look.
+const sittings: List<(Text, Point, Point, F64)> = [
+  (cases.two_hauls, point(450.0, 424.0), point(554.0, 508.0), 6.0),
+  (adult_pip, point(426.0, 366.0), point(600.0, 470.0), 10.0),
+  ("{cases.two_hauls}, P Molt, P Rest, J Tend", point(450.0, 376.0), point(580.0, 490.0), 8.0),
+]
+
+test "a press wherever a shrimp is painted gives no order, and chooses it just if it's free" {
+  set_time_limit(5m)
+  (script, from, to, gap) = each(sittings)
+  is_wide = each(false, true)
+  tab = open_phone(if is_wide { 1366 } else { 600 }, 900, script)
+  wait(5s)
+  saved = tab.stored(:local, "diary")
+  (corner, step) =
+    (pixel_of(tab, from), pixel_of(tab, from + point(gap, 0.0)).x - pixel_of(tab, from).x)
+  var pressed = Set<Who>()
+  for row in 0..((to.y - from.y) / gap).to_int_clamped(0, 99) {
+    for column in 0..((to.x - from.x) / gap).to_int_clamped(0, 99) {
+      offset = point(F64(column), F64(row))
+      who = painted_at(tab, corner + offset * step) else continue
+      if text_of(tab, ".prompt em") == who.label { tab.press("s") }
+      if is_wide { click_at(tab, from + offset * gap) } else { tap_at(tab, from + offset * gap) }
+      expect tab.stored(:local, "diary") == saved
+      expect (text_of(tab, ".prompt em") == who.label) == tab.is_enabled(css(".shrimp.{who.name}"))
+      pressed.add(who)
+    }
+  }
+
+  expect pressed.size == 2
+}
+
+test "every door, patch and find can be pressed in the picture, even beside an adult" {
+  set_time_limit(3m)
+  is_wide = each(false, true)
+  tab = open_phone(if is_wide { 1366 } else { 390 }, 844, adult_pip)
+  wait(2s)
+  places = Door.all.map(door => (door.at, "At 12 mm, Pip no longer fits the {door.label}."))
+    + (Patch.all.map(patch => patch.at) + Furnishing.all.map(find => find.at)).map(
+      at => (at, Text("Pip is too big for every door."))
+    )
+
+  for (at, words) in places {
+    tab.press("m")
+    if is_wide { click_at(tab, at) } else { tap_at(tab, at) }
+    expect text_of(tab, ".prompt p") == words and text_of(tab, ".prompt em") == "Pip"
+  }
 }
