@@ -17,6 +17,10 @@ Time waits whenever a shrimp needs an errand. Point at a place to see what would
 press it to send the shrimp. Point at or press a year on the bar for its weather. `?` shows the help
 and the keys.
 
+Press a shrimp that's inside the sponge, or its card, to choose it if it's free. That never gives an
+order. A press that just misses its body counts too, unless it's nearer to a door. The far ends of
+its feelers don't count, since they sweep across the doors.
+
 - **Forage** at a patch to fill the larder.
 - **Clear** a silted door to let its current in, while a shrimp still fits it.
 - **Tend** the sponge to raise its health.
@@ -163,6 +167,8 @@ These are **only tested**:
 - A shrimp's drawn path crosses the wall at the doors that the rules chose, out and back, with or
   without a molt between, and keeps outside when it goes round. One that works at home stays inside.
   Its legs, tail and load can overlap the lattice as it goes.
+- A press on a shrimp in the sponge gives no order, and chooses it if it's free. Every door, patch
+  and find can be pressed in the picture, by finger or by mouse.
 - Which door each trip takes, the length of each trip and job, and the figures for widths, loads and
   weights. With the crab, 400 whole games are played against a slow model.
 - Old saves and best scores keep their meaning. The tests pin what all 9,999 seas deal, how two whole

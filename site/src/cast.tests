@@ -176,3 +176,40 @@ test "a shrimp that's on an errand is drawn there from the first frame" {
   actor.follow(:pip, game.shrimp(:pip), 0.0, 1.0)
   expect first == actor.pose.at and not is_inside(first)
 }
+
+fn posed(who: Who, stage: Stage, facing: F64, tilt: F64) -> Actor {
+  width_mm = F64(stage.width)
+  Actor {
+    pose: Pose { at: perch(who, width_mm), width_mm, facing, tilt },
+    shell_width: stage.width,
+  }
+}
+
+test "a shrimp at home can be pressed, and leaves the middle of every door to be pressed" {
+  (pip, juno) = (each(Stage.all), each(Stage.all))
+  (facing, tilt) = (each(1.0, -1.0), each(-0.06, 0.06))
+  actors = [posed(:pip, pip, facing, tilt), posed(:juno, juno, facing, tilt)]
+  expect shrimp_at(actors, actors[1].pose.at) == :juno
+
+  // Juno may be painted over Pip's middle or its tail, but not both.
+  middle = actors[0].pose.at
+  tail = middle + point(-4.4 * facing, 2.2) * F64(pip.width)
+  expect [middle, tail].any(at => shrimp_at(actors, at) == :pip)
+  for door in Door.all { expect shrimp_at(actors, door.at) is none }
+}
+
+test "a shrimp on a trip takes a press while it's inside, and not while it's over its site" {
+  (stage, patch) = (each(Stage.all[..4]), each(Patch.all))
+  var shrimp = grown_to(stage, false)
+  shrimp.set_out(shrimp.trip_to(:patch(patch), Crab.absent(), 0) else panic("it fits a door"), 0)
+  for pose in film(:pip, shrimp) {
+    swimmer = Actor { pose, shell_width: stage.width }
+    if is_inside(pose.at) {
+      for at in [pose.at, pose.grip().toward(pose.at, 0.2)] {
+        expect shrimp_at([swimmer, swimmer], at) is not none
+      }
+    }
+
+    expect shrimp_at([swimmer, swimmer], patch.at) is none
+  }
+}
