@@ -84,3 +84,21 @@ test "hatchlings aren't told to clear a door when only the crab's are left" {
   expect game.home.cleared.size == 7 and game.refusal(:pip, :molt) is none
   expect not advice(game, :pip).contains("clear")
 }
+
+test "from year 5 on, a shrimp that has yet to grow is always told the year's deadline" {
+  worms = Order.visit(:patch(:worm_bed))
+  (has_eaten, partner_has_eaten) = (each(false, true), each(false, true))
+  var game = after([(:pip, worms), (:juno, worms)])
+  while not game.is_over() {
+    var asked = copy game
+    if has_eaten { expect asked.give(:pip, :molt) }
+    if partner_has_eaten { expect asked.give(:juno, :molt) }
+    (words, left) = (advice(asked, :pip), game.year() * 24 - 1 - game.tide)
+    deadline = if left == 0 { "This year is ending" } else { "within {left} tide" }
+    expect words.contains(deadline) == (game.year() >= 5)
+    expect words.contains("lose the Pinhole and the Buttonhole") == has_eaten
+
+    for who in Who.all { expect game.give(who, :rest) }
+    game.pass_tide()
+  }
+}

@@ -54,3 +54,28 @@ test "a trip is offered just when it gets home with time left, and otherwise lea
     }
   }
 }
+
+test "any errand warns of no young just when the years would run out on a shrimp that has to grow" {
+  (width, is_molting) = (each(4, 6, 8, 10, 12), each(false, true))
+  errands = Patch.all.map(patch => Order.visit(:patch(patch)))
+    + Furnishing.all.map(find => Order.visit(:find(find)))
+    + Door.all.map(door => Order.clear(door))
+    + [Order.tend]
+
+  for tides_left in 1..=6 {
+    var late = late_game(width, 11 * 24 - tides_left)
+    if is_molting { _ = late.give(:pip, :molt) }
+    expect late.refusal(:pip, :tend) is none
+    for errand in errands.filter(errand => late.refusal(:pip, errand) is none) {
+      var game = copy late
+      carry_out(edit game, :pip, errand)
+      carry_out(edit game, :juno, :rest)
+
+      is_ruin = game.is_over() and width < 12
+      expect explain(late, :pip, errand).contains("no young") == is_ruin
+      if errand is :clear(door) {
+        expect door_tag(late, :pip, door).contains("too late") == is_ruin
+      }
+    }
+  }
+}
