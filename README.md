@@ -89,6 +89,8 @@ These are **proved** of the game's rules, for every sea and every run of orders:
   home, and any other happens at its next stop.
 - A shrimp that sets out keeps the doors that were worked out for its trip, and is home after just
   those tides, unless year 12 begins first.
+- A trip, a tending or a clearing counts as too late just when its shrimp isn't an adult and
+  wouldn't be free before year 12 begins.
 - The game can't stall. Until both are shut in or year 12 begins, either the tides are running or an
   order can be given, and no game goes on forever. No order, tide or replay of a save can panic or
   hang.
@@ -181,7 +183,7 @@ These are **only tested**:
 - Take back's button, key and words, which shrimp it asks, and the picture after it. So is that it's
   saved at once, and that neither a reload nor another tab gets it past a molt, a plug or the end.
   Its rules are also played in 100 random games, against copies kept from before each order.
-- The warning of a trip that's too late, the advice, and the saved game that raises 1,809 in sea 1.
+- The marks and words for an errand that's too late, the advice, and the saved game that raises 1,809 in sea 1.
 - The keys, that a held one acts once, that the focus stays in sight, the layout on small
   screens, and that the forecast's figure and the shortfall are in view at 1366×620.
 
@@ -200,7 +202,10 @@ frozen catches up with the save.
 - A job counts from when it's ordered, but food counts only once it's home.
 - Weather does nothing until the year after they settle, and leftover food goes to the first brood.
 - A pair that hasn't settled before year 12 has no young. The game ends there, and a shrimp that's
-  out stays there. A trip that wouldn't be home in time is marked "too late", but isn't refused.
+  out stays there. A trip, a tending or a clearing that wouldn't end in time is marked "too late",
+  but isn't refused. An adult's job holds nobody up, so it isn't marked.
+- From year 5 on, the advice tells a shrimp that has yet to grow up how many tides the year has left.
+  Once a molt is paid for, it names the exits too.
 - The width that the page asks for, to shoo the crab, is the first that a shrimp can grow to: 6 mm
   for the 5 mm Pinhole.
 - The game and each sea's best score are kept in the browser, and a reload goes on from the latest

@@ -52,6 +52,8 @@ main { display: grid; grid-template: minmax(0, 1fr) / minmax(0, 1fr) 19.5rem }
   inset: 0.7rem 1rem auto;
   text-align: center;
   text-shadow: 0 1px 8px var(--abyss);
+  /* In a short window its last line can lie over the top doors. */
+  pointer-events: none;
 }
 .prompt h2 { margin: 0; font-size: clamp(1.15rem, 3.6cqh, 1.9rem) }
 .prompt em { color: var(--shell) }

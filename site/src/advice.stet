@@ -24,19 +24,21 @@ pub fn advice(game: Game, who: Who) -> Text {
   }
 
   if shrimp.is_molt_due {
-    return "Pick an errand. {who.label} will molt on it, and lose {wording.name_doors(game.exits_lost(who))}."
+    exits_note = "Pick an errand. {who.label} will molt on it, and lose {wording.name_doors(game.exits_lost(who))}."
+    return if deadline(game) is some(warning) { "{exits_note} {warning}" } else { exits_note }
   }
 
-  if game.year() >= late_year {
-    left = tides_per_year - 1 - game.tide % tides_per_year
-    if left == 0 {
-      return "This year is ending. Broods begin only once both have made their last molt."
-    }
+  deadline(game) else spending_advice(game, who)
+}
 
-    return "Shut both in within {left.with_noun("tide", "tides")}, or they'll miss the brood of year {game.year() + 1}."
+fn deadline(game: Game) -> Text? {
+  if game.year() < late_year { return none }
+  left = tides_per_year - 1 - game.tide % tides_per_year
+  if left == 0 {
+    return "This year is ending. Broods begin only once both have made their last molt."
   }
 
-  spending_advice(game, who)
+  "Shut both in within {left.with_noun("tide", "tides")}, or they'll miss the brood of year {game.year() + 1}."
 }
 
 fn spending_advice(game: Game, who: Who) -> Text {

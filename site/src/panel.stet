@@ -29,6 +29,7 @@ pub view Panel() {
 fn price(order: Order) -> Text {
   if order == :molt and play.game.shrimp(play.chosen).is_molt_due { return "due" }
   if play.game.obstacle(play.chosen, order) == :already_done { return "done" }
+  if play.game.is_too_late_for(play.chosen, order) { return "too late" }
   "{play.game.cost(play.chosen, order)} food"
 }
 

@@ -30,7 +30,7 @@ table benefit_in_brief(furnishing: Furnishing) -> Str {
 pub fn site_tag(game: Game, who: Who, site: Site) -> Text {
   tides = game.trip_to(who, site)?.tides() else 0
   match (site, game.obstacle(who, :visit(site))) {
-    (_, none) if game.is_too_late_for(who, site) => "too late"
+    _ if game.is_too_late_for(who, :visit(site)) => "too late"
     (:patch(patch), none) => "+{game.haul(who, patch)} food · {tides} tides"
     (:find(find), none) => benefit_in_brief(find)
     (:patch(_), some(:already_done)) => "picked clean"
@@ -45,6 +45,7 @@ pub fn door_tag(game: Game, who: Who, door: Door) -> Text {
   state = match game.obstacle(who, :clear(door)) {
     _ if game.visit_to(door) == :plugged => "plugged"
     _ if game.is_shut(door) => "crab"
+    _ if game.is_too_late_for(who, :clear(door)) => "too late"
     some(:already_done) => "flowing"
     some(:too_big) | some(:shut) => "silted"
     else => "+{game.sea.current(door)} current"
@@ -56,10 +57,13 @@ pub fn door_tag(game: Game, who: Who, door: Door) -> Text {
 // What an order would do, or why it can't be given.
 pub fn explain(game: Game, who: Who, order: Order) -> Text {
   if game.obstacle(who, order) is some(refusal) { return excuse(game, who, order, refusal) }
+  if game.is_too_late_for(who, order) {
+    ending = if order is :visit(_) { "be home" } else { "finish" }
+    return "{who.label} wouldn't {ending} before year {life_years} begins, so they'd have no young."
+  }
+
   (shrimp, cost) = (game.shrimp(who), game.cost(who, order))
   match order {
-    :visit(site) if game.is_too_late_for(who, site) =>
-      "{who.label} wouldn't be home before year {life_years} begins, so they'd have no young."
     :visit(:patch(patch)) => "Bring home {game.haul(who, patch)} of the {game.food_at(patch)} food here. {route(game, who, :patch(patch))}"
     :visit(:find(find)) =>
       "The {find.label.lower_ascii()} {benefit(find)}. {route(game, who, :find(find))}"

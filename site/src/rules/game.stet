@@ -3,7 +3,7 @@ import ./crab { Crab, Visit, last_shooing_tide }
 import ./doors { Door, fits, food_to_grow_up }
 import ./sea { Sea, SeaNumber, life_years, tides_per_year, total_food }
 import ./seafloor { Furnishing, Patch, Site }
-import ./shrimp { Shrimp, Trip, clearing_tides }
+import ./shrimp { Shrimp, Trip, clearing_tides, tending_tides }
 import ./years { Home, Year, full_health, live_out }
 
 pub const clearing_cost = 2
@@ -187,10 +187,18 @@ pub fn Game.trip_to(self, who: Who, site: Site) -> Trip? {
   @shrimp(who).trip_to(site, @crab, @tide)
 }
 
-// Whether their last year would have begun by the time that this shrimp was back from a site.
-pub fn Game.is_too_late_for(self, who: Who, site: Site) -> Bool {
-  trip = @trip_to(who, site) else return false
-  @tide + trip.tides() >= (life_years - 1) * tides_per_year
+// Whether this trip or job can be ordered, but would keep them from settling before their last
+// year. An adult's job holds nobody up.
+pub fn Game.is_too_late_for(self, who: Who, order: Order) -> Bool {
+  if @obstacle(who, order) is not none or @shrimp(who).stage == :adult { return false }
+  tides = match order {
+    :visit(site) => @trip_to(who, site)?.tides() else return false
+    :clear(_) => clearing_tides
+    :tend => tending_tides
+    :molt | :rest | :shoo => return false
+  }
+
+  @tide + tides >= (life_years - 1) * tides_per_year
 }
 
 // Why this order can't be given now, or none if it can.
@@ -279,6 +287,13 @@ pub fn Game.give(edit self, who: Who, order: Order) -> Bool {
 
   claim every anyone: Who {
     if not (old self).shrimp(anyone).is_idle() { @shrimp(anyone) == (old self).shrimp(anyone) }
+  }
+
+  // A trip or a job was called too late just if a shrimp that has yet to grow up won't be free
+  // before year 12.
+  claim if result and order is :visit(_) | :clear(_) | :tend {
+    (old self).is_too_late_for(who, order)
+      == (@shrimp(who).stage != :adult and @tide + @shrimp(who).tides_to_go() >= 11 * 24)
   }
 
   // Only a shoo moves the crab. It takes 3 tides, and opens the crab's own door just as it ends.
