@@ -21,6 +21,10 @@ Press a shrimp that's inside the sponge, or its card, to choose it if it's free.
 order. A press that just misses its body counts too, unless it's nearer to a door. The far ends of
 its feelers don't count, since they sweep across the doors.
 
+A press that's refused while time waits says why. One that's made as the tides run leaves no trace.
+Once they stop, the prompt gives its usual advice, unless the mouse is on a button or the keyboard's
+focus has been moved to one. The focus that a tap or a click leaves behind doesn't count.
+
 - **Forage** at a patch to fill the larder.
 - **Clear** a silted door to let its current in, while a shrimp still fits it.
 - **Tend** the sponge to raise its health.
@@ -184,6 +188,7 @@ These are **only tested**:
   saved at once, and that neither a reload nor another tab gets it past a molt, a plug or the end.
   Its rules are also played in 100 random games, against copies kept from before each order.
 - The marks and words for an errand that's too late, the advice, and the saved game that raises 1,809 in sea 1.
+- That no key, tap or click as the tides run replaces the next advice.
 - The keys, that a held one acts once, that the focus stays in sight, the layout on small
   screens, and that the forecast's figure and the shortfall are in view at 1366×620.
 

@@ -39,6 +39,7 @@ view Page() {
   var listener = shortcuts.Listener()
 
   fn press(key: KeyEvent) {
+    if key.key == "Tab" { orders.forget_last_pressed() }
     shortcut = @listener.press(key, help.commands(play.game.has_crab())) else return
 
     // A key that's held mustn't go on giving orders, or taking them back.

@@ -1,6 +1,6 @@
 // The buttons that give orders.
 import ./art/easel { scene_height, scene_width }
-import ./play
+import ./play { Button }
 import ./rules/doors { Door }
 import ./rules/game { Order }
 import ./rules/point { Point }
@@ -11,10 +11,35 @@ import ./wording
 // A press counts if it's within this many of the scene's units.
 const reach = 55.0
 
-// A refused order's button isn't disabled, since pressing it is how to find out why.
-pub view OrderButton(order: Order, label: Str, tag: Str) {
+// A press leaves the focus on its button, and a dialog that closes hands it back. Neither is the
+// player moving it there, so the button keeps quiet about its focus until Tab is next pressed.
+var last_pressed: Button? = none
+
+pub fn forget_last_pressed() { @last_pressed = none }
+
+// A button that the prompt tells of while it's pointed at. One that would be refused isn't
+// disabled, since pressing it is how to find out why.
+view PlayButton(kind: Button, children: view(), ...button) {
   <button
     class="plain order"
+    on.pointerdown={
+      @last_pressed = kind
+      play.consider(kind)
+    }
+    on.click={@last_pressed = kind}
+    on.pointermove={play.consider(kind)}
+    on.focus={if @last_pressed != kind { play.consider(kind) }}
+    on.pointerleave={play.leave(kind)}
+    on.blur={play.leave(kind)}
+    ...
+  >
+    <span>children()</span>
+  </button>
+}
+
+pub view OrderButton(order: Order, label: Str, tag: Str) {
+  <PlayButton
+    kind={:give(order)}
     class.refused={play.game.refusal(play.chosen, order) is not none}
     aria-label={label}
     aria-description={tag}
@@ -22,31 +47,20 @@ pub view OrderButton(order: Order, label: Str, tag: Str) {
       // The picture shows through all of the button but its label.
       if event.target_is_self { press(event, order) } else { play.give(order) }
     }
-    on.pointermove={play.consider(:give(order))}
-    on.focus={play.consider(:give(order))}
-    on.pointerleave={play.consider(none)}
-    on.blur={play.consider(none)}
   >
-    <span><b>{label}</b>" "<small>{tag}</small></span>
-  </button>
+    <b>{label}</b>" "<small>{tag}</small>
+  </PlayButton>
 }
 
 pub view TakeBackButton() {
-  <button
-    class="plain order take-back"
+  <PlayButton
+    kind={:take_back}
+    class="take-back"
     class.refused={play.latest_order is none or play.barrier is not none}
-    on.click={
-      // A finger doesn't go on pointing, and words about the next order would invite another tap.
-      if event.touch { play.consider(none) }
-      play.take_back()
-    }
-    on.pointermove={play.consider(:take_back)}
-    on.focus={play.consider(:take_back)}
-    on.pointerleave={play.consider(none)}
-    on.blur={play.consider(none)}
+    on.click={play.take_back()}
   >
-    <span><b>"Take back"</b></span>
-  </button>
+    <b>"Take back"</b>
+  </PlayButton>
 }
 
 // These lie over the things in the scene. On a narrow screen they're listed under it instead.

@@ -30,8 +30,14 @@ pub var tide_share = 0.0
 
 pub type Button = give(Order) | take_back
 
-// The button that has the pointer or the focus.
-pub var considered: Button? = none
+// The button that the pointer is on, or that the focus has been moved to.
+var pointed_at: Button? = none
+
+// A refused press stays on show, so that a finger, which can't hover, also learns why.
+var refused: Button? = none
+
+// The button that the prompt tells of, in place of its advice.
+pub live considered = if @refused is none { @pointed_at } else { @refused }
 
 // The shrimp whose molt is waiting for a yes, while the exits that it would lose are listed.
 pub var molt_offer: Who? = none
@@ -105,23 +111,31 @@ fn show(take game: Game) {
   @tide_share = 0.0
   @years_clock = -hush
   @preferred = @diary.asked_again else :pip
-  @considered = none
+  consider(none)
   @molt_offer = none
 }
 
 pub fn choose(who: Who) { @preferred = who }
-pub fn consider(button: Button?) { @considered = button }
+
+pub fn consider(button: Button?) {
+  @pointed_at = button
+  @refused = none
+}
+
+// The focus can leave one button while the mouse is on another.
+pub fn leave(button: Button) { consider(if @pointed_at == button { none } else { @pointed_at }) }
 
 pub fn give(order: Order) {
   // A molt is only offered here, and has to wait for a yes.
   claim before carry_out(_, given) { given != :molt }
 
   who = @chosen
+  if @game.refusal(who, order) is not none {
+    @refused = :give(order)
+    return
+  }
 
-  // A refused order stays on show, so that a finger, which can't hover, also learns why.
-  @considered = :give(order)
-  if @game.refusal(who, order) is not none { return }
-  @considered = none
+  consider(none)
   @preferred = who
   if order == :molt { @molt_offer = who } else { carry_out(who, order) }
 }
@@ -147,15 +161,17 @@ pub fn take_back() {
   // The game is replaced only when the rules have allowed it.
   claim before show { Diary.take_back returned true }
 
-  was_considered = @considered == :take_back
-  is_taken = @diary.take_back(@furthest_seen)
-  if is_taken {
-    @saved_diary.set(@diary)
-    show(@diary.replay())
+  if not @diary.take_back(@furthest_seen) {
+    @refused = :take_back
+    return
   }
 
-  // The button goes on to tell of the order before, or else says why it was refused.
-  if was_considered or not is_taken { @considered = :take_back }
+  was_pointed_at = @pointed_at == :take_back
+  @saved_diary.set(@diary)
+  show(@diary.replay())
+
+  // The button goes on to tell of the order before.
+  if was_pointed_at { consider(:take_back) }
 }
 
 // The extra years give the last brood time to spread out.
@@ -189,6 +205,9 @@ fn pass_tide() {
   before = copy @game
   @game.pass_tide()
   if @game.is_settled() { record_score() }
+
+  // Why a press was refused as the tides ran is no news once they've stopped.
+  if not @game.is_running() { @refused = none }
 
   // When both come free at once, Pip is always asked first.
   if @game.needs_orders(:pip) { @preferred = :pip }
