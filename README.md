@@ -69,9 +69,9 @@ A reload and the ending's buttons keep the choice, and best scores with the crab
 - **Shoo** (the key C) takes a shrimp that's already too big for that door. It costs no food and takes
   3 tides, so it can be ordered up to tide 22. The door is then as it was before the crab came. An
   adult that can shoo is asked for orders.
-- **A rest** lasts until the partner is free. But if the crab takes a door while an adult rests and
-  its partner is on the errand that will end in its last molt, the rest ends and the adult is asked.
-  An older save that ended without that question reopens at it.
+- **A resting adult is asked** if the crab takes a door while its partner is on the errand that will
+  end in its last molt. That ends the rest, and the crab ends no other. An older save that ended
+  without this question reopens at it.
 - **A door is shut** from the crab's arrival until a shoo ends, or else for good. It can't be cleared
   if it would be shut during any of the job's tides.
 - **Each way of a trip** takes the best door that's open for that whole swim, counting only the shoos
@@ -93,8 +93,8 @@ These are **proved** of the game's rules, for every sea and every run of orders:
   home, and any other happens at its next stop.
 - A shrimp that sets out keeps the doors that were worked out for its trip, and is home after just
   those tides, unless year 12 begins first.
-- A trip, a tending or a clearing counts as too late just when its shrimp isn't an adult and
-  wouldn't be free before year 12 begins.
+- A trip, a tending or a clearing that's ordered counts as too late just when its shrimp isn't an
+  adult and won't be free before year 12 begins.
 - The game can't stall. Until both are shut in or year 12 begins, either the tides are running or an
   order can be given, and no game goes on forever. No order, tide or replay of a save can panic or
   hang.
@@ -135,9 +135,10 @@ These are **proved of the crab**, as well as all of those:
   only tested.
 - A free shrimp, adult or not, may shoo exactly when it's too big for this year's door, no shoo has
   been ordered, and it's tide 22 or earlier. The shoo opens that door, and no other, after 3 tides.
-- When it takes a door, an adult that was resting may shoo it at once, unless its partner has a molt
-  yet to pay for. Nothing else but a molt ends a rest before the partner is free. That the adult is
-  asked in time when its rest goes on is only tested, in 1,000 random games.
+- When it takes a door before the pair has settled, an adult that was resting may shoo it at once,
+  unless its partner has a molt yet to pay for. Nothing else but a molt ends a rest before the
+  partner is free. That the adult is asked in time when its rest goes on is only tested, in 1,000
+  random games.
 - Only the door that the crab is in gets plugged, and just when the year or their youth ends with no
   shoo ordered. It never opens again, gives no current, draws no storm and isn't counted as an exit.
 - A cleared door counts toward the forecast and the broods unless it's shut with no shoo ordered.
@@ -187,7 +188,8 @@ These are **only tested**:
 - Take back's button, key and words, which shrimp it asks, and the picture after it. So is that it's
   saved at once, and that neither a reload nor another tab gets it past a molt, a plug or the end.
   Its rules are also played in 100 random games, against copies kept from before each order.
-- The marks and words for an errand that's too late, the advice, and the saved game that raises 1,809 in sea 1.
+- The marks and words for an errand that's too late, the advice, and the saved game that raises
+  1,809 in sea 1.
 - That no key, tap or click as the tides run replaces the next advice.
 - The keys, that a held one acts once, that the focus stays in sight, the layout on small
   screens, and that the forecast's figure and the shortfall are in view at 1366×620.
@@ -209,8 +211,8 @@ frozen catches up with the save.
 - A pair that hasn't settled before year 12 has no young. The game ends there, and a shrimp that's
   out stays there. A trip, a tending or a clearing that wouldn't end in time is marked "too late",
   but isn't refused. An adult's job holds nobody up, so it isn't marked.
-- From year 5 on, the advice tells a shrimp that has yet to grow up how many tides the year has left.
-  Once a molt is paid for, it names the exits too.
+- From year 5 on, the advice gives the year's deadline to any shrimp that has yet to grow up. Once a
+  molt is paid for, it names the exits too.
 - The width that the page asks for, to shoo the crab, is the first that a shrimp can grow to: 6 mm
   for the 5 mm Pinhole.
 - The game and each sea's best score are kept in the browser, and a reload goes on from the latest
@@ -219,7 +221,8 @@ frozen catches up with the save.
 ## The code
 
 In site/src, rules/ has the game and its claims, and art/ has the drawings. play.stet has the state,
-picture.stet paints a frame, and app.stet puts the views together and has the page's claims.
+picture.stet paints a frame, and app.stet puts the views together and has the page's claims. A press
+finds a shrimp by `outline`, in art/creature.stet, so change that if you redraw one.
 
 A save is only a sea's number, whether it has the crab, its orders and, just after a take-back, who's
 asked. So a change to the dealing, a price or a time changes players' old games, and so can moving a
