@@ -123,7 +123,9 @@ pub fn consider(button: Button?) {
 }
 
 // The focus can leave one button while the mouse is on another.
-pub fn leave(button: Button) { consider(if @pointed_at == button { none } else { @pointed_at }) }
+pub fn leave(button: Button) {
+  consider(if @pointed_at == button { none } else { @pointed_at })
+}
 
 pub fn give(order: Order) {
   // A molt is only offered here, and has to wait for a yes.

@@ -23,9 +23,10 @@ pub view Scene() {
   <div
     class="scene"
     role="presentation"
-    on.click={
-      press(event, order_near(to_scene(point(event.x, event.y), event.width, event.height)))
-    }
+    on.click={press(
+      event,
+      order_near(to_scene(point(event.x, event.y), event.width, event.height)),
+    )}
   >
     <canvas
       id="scene"
