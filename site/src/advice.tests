@@ -1,5 +1,6 @@
-import ./rules/cases { played }
 import ./rules/game { Order }
+import ./rules/playing { played_with_crab }
+import ./rules/scripts
 
 fn after(orders: [(Who, Order)]) -> Game {
   var game = Game(1)
@@ -46,24 +47,24 @@ test "a door is left to one shrimp just when the other won't fit it once it's fr
 }
 
 test "the advice names no door that the crab is in, or has plugged" {
-  expect advice(played("{cases.two_hauls}, P Molt, P Worm bed"), :juno)
+  expect advice(played_with_crab("{scripts.two_hauls}, P Molt, P Worm bed"), :juno)
     == "Only Juno is small enough to clear the Buttonhole."
-  expect advice(played("{cases.year_2}, P Molt"), :pip)
+  expect advice(played_with_crab("{scripts.year_2}, P Molt"), :pip)
     == "Pick an errand. Pip will molt on it, and lose the Buttonhole."
 }
 
 test "a shrimp is told to shoo only while it can" {
-  expect advice(played(cases.tide_22), :pip)
+  expect advice(played_with_crab(scripts.tide_22), :pip)
     == "Pip is big enough to shoo the crab from the Pinhole."
-  expect not advice(played(cases.tide_22), :juno).contains("shoo")
-  expect not advice(played("{cases.tide_22}, P Rest, J Rest"), :pip).contains("shoo")
-  expect advice(played("{cases.one_molt_left}, P Rest"), :juno)
+  expect not advice(played_with_crab(scripts.tide_22), :juno).contains("shoo")
+  expect not advice(played_with_crab("{scripts.tide_22}, P Rest, J Rest"), :pip).contains("shoo")
+  expect advice(played_with_crab("{scripts.one_molt_left}, P Rest"), :juno)
     == "Juno is big enough to shoo the crab from the Keyhole."
 }
 
 test "clearing isn't suggested once the crab has the only silted door that fits" {
-  grown = "{cases.two_hauls}, P Molt, P Whale bone, J Rest, P Molt, P Whale bone, J Rest, P Molt, P Whale bone, J Rest, P Back Door, J Rest"
-  var game = played(grown)
+  grown = "{scripts.two_hauls}, P Molt, P Whale bone, J Rest, P Molt, P Whale bone, J Rest, P Molt, P Whale bone, J Rest, P Back Door, J Rest"
+  var game = played_with_crab(grown)
   while game.tide < 3 * 24 {
     can_clear = game.refusal(:pip, :clear(:front_door)) is none
     if game.obstacle(:pip, :shoo) is not none {
@@ -78,8 +79,8 @@ test "clearing isn't suggested once the crab has the only silted door that fits"
 }
 
 test "hatchlings aren't told to clear a door when only the crab's are left" {
-  game = played(
-    "{cases.two_hauls}, P Keyhole, J Buttonhole, P Worm bed, J Worm bed, P Mousehole, J Porthole, P Sunken log, J Sunken log, P Cat Flap, J Back Door, P Sunken log, J Sunken log, P Front Door, J Rest"
+  game = played_with_crab(
+    "{scripts.two_hauls}, P Keyhole, J Buttonhole, P Worm bed, J Worm bed, P Mousehole, J Porthole, P Sunken log, J Sunken log, P Cat Flap, J Back Door, P Sunken log, J Sunken log, P Front Door, J Rest"
   )
   expect game.home.cleared.size == 7 and game.refusal(:pip, :molt) is none
   expect not advice(game, :pip).contains("clear")

@@ -1,6 +1,7 @@
-import ./rules/cases { played }
 import ./rules/crab { Crab }
 import ./rules/doors { Stage, exits }
+import ./rules/playing { played_with_crab }
+import ./rules/scripts
 import ./rules/sea { Sea }
 import ./rules/seafloor { Furnishing, Patch }
 import ./rules/shrimp { Trip }
@@ -145,32 +146,34 @@ test "a shrimp that works or molts at home is never drawn outside" {
 }
 
 test "the crab walks to its next door without its shell, though the tides are waiting" {
-  var crab = CrabActor(played(cases.tide_20))
+  var crab = CrabActor(played_with_crab(scripts.tide_20))
   expect crab == CrabActor { door: :pinhole, at: Door.pinhole.at }
-  crab.follow(played(cases.year_2), 0.4)
+  crab.follow(played_with_crab(scripts.year_2), 0.4)
   expect Door.keyhole.at.y < crab.at.y < Door.pinhole.at.y
   expect crab.opacity() == 1.0 and not crab.has_shell
-  crab.follow(played(cases.year_2), 9.0)
+  crab.follow(played_with_crab(scripts.year_2), 9.0)
   expect crab == CrabActor { door: :keyhole, at: Door.keyhole.at }
 }
 
 test "the crab is seen leaving, with its shell only if it was shooed" {
   (before, after, has_shell) = each(
-    (cases.shoo_ordered, "{cases.shoo_ordered}, J Rest", true),
-    (cases.one_molt_left, cases.settled_in_year_2, false),
+    (scripts.shoo_ordered, "{scripts.shoo_ordered}, J Rest", true),
+    (scripts.one_molt_left, scripts.settled_in_year_2, false),
   )
 
-  var crab = CrabActor(played(before))
-  crab.follow(played(after), 0.4)
+  var crab = CrabActor(played_with_crab(before))
+  crab.follow(played_with_crab(after), 0.4)
   expect crab.opacity() == 1.0 and crab.has_shell == has_shell and not is_inside(crab.at)
-  crab.follow(played(after), 9.0)
-  expect crab.opacity() == 0.0 and CrabActor(played(after)).opacity() == 0.0
+  crab.follow(played_with_crab(after), 9.0)
+  expect crab.opacity() == 0.0 and CrabActor(played_with_crab(after)).opacity() == 0.0
 }
 
 expect CrabActor(Game(1)).opacity() == 0.0
 
 test "a shrimp that's on an errand is drawn there from the first frame" {
-  game = played(each("P Whale bone, J Snow drift", "{cases.two_hauls}, P Whale bone, J Tend"))
+  game = played_with_crab(
+    each("P Whale bone, J Snow drift", "{scripts.two_hauls}, P Whale bone, J Tend")
+  )
   var actor = Actor(game, :pip)
   first = actor.pose.at
   actor.follow(:pip, game.shrimp(:pip), 0.0, 1.0)

@@ -1,8 +1,8 @@
 // The crab on the page, by the cases that it was specified with.
 import test_tabs { BrowserTab, becomes_true, css }
 import ./helpers { open_crab_game, open_game, order, text_of, wait_for_tides, words_for }
-import ./rules/cases
 import ./rules/diary { record_in_sea_1 }
+import ./rules/scripts
 
 with test_tabs
 
@@ -42,7 +42,7 @@ test "the first screen says where the crab is, and what it takes to shoo it" {
 
 test "one shrimp grows and shoos, and then the other can clear the door" {
   set_time_limit(2m)
-  tab = open_crab_game(cases.two_hauls)
+  tab = open_crab_game(scripts.two_hauls)
   expect words_for(tab, "Pinhole") == "The crab is in the Pinhole. That door can't be cleared."
   expect molt_list(tab) == [
     "Pinhole, 5 mm The crab is in it. Still silted, and can't be cleared while the crab is there.",
@@ -72,7 +72,7 @@ test "one shrimp grows and shoos, and then the other can clear the door" {
 
 test "a crab that isn't shooed plugs its door, and takes the next" {
   set_time_limit(2m)
-  tab = open_crab_game(cases.tide_20)
+  tab = open_crab_game(scripts.tide_20)
   expect figures(tab) == "Year 1 of 12 tide 20 of 24 | 10 food | 5 | 22 young"
   expect words_for(tab, "Snow drift").ends_with("It takes 5 tides, by the Keyhole.")
 
@@ -90,13 +90,13 @@ test "a crab that isn't shooed plugs its door, and takes the next" {
 }
 
 test "a trip that comes back by another door doesn't speak of a molt" {
-  tab = open_crab_game("{cases.tide_20}, P Rest, J Rest")
+  tab = open_crab_game("{scripts.tide_20}, P Rest, J Rest")
   expect words_for(tab, "Snow drift")
     .ends_with("It takes 7 tides: out by the Keyhole and back by the Cat Flap.")
 }
 
 test "a shoo on tide 22 is in time" {
-  tab = open_crab_game(cases.tide_22)
+  tab = open_crab_game(scripts.tide_22)
   expect molt_list(tab)[0]
     == "Keyhole, 7 mm The crab takes it in year 2. Cleared, but no current flows while the crab is there."
   order(tab, ["Shoo", "Rest"])
@@ -107,7 +107,7 @@ test "a shoo on tide 22 is in time" {
 }
 
 test "the page says when it's too late to shoo, or to clear the crab's next door" {
-  tab = open_crab_game("{cases.tide_22}, P Rest, J Rest")
+  tab = open_crab_game("{scripts.tide_22}, P Rest, J Rest")
   expect text_of(tab, ".chores small") == "5 food | 4 food | free | too late"
   expect words_for(tab, "Shoo")
     == "It's too late. Shooing takes 3 tides, so it has to be ordered by tide 22."
@@ -115,14 +115,14 @@ test "the page says when it's too late to shoo, or to clear the crab's next door
     == "The crab will plug the Pinhole. Shooing it needed a shrimp 6 mm wide by tide 22."
 
   tab.close()
-  late = open_crab_game(cases.two_hauls + ", P Rest, J Rest".repeat(16))
+  late = open_crab_game(scripts.two_hauls + ", P Rest, J Rest".repeat(16))
   expect text_of(late, "[aria-label=Keyhole] small") == "7 mm · silted"
   expect words_for(late, "Keyhole")
     == "The crab takes the Keyhole as year 2 begins. There's no time to clear it first."
 }
 
 test "years 1 to 4 on the bar name the crab's doors, and tell what became of each" {
-  tab = open_crab_game("{cases.shoo_ordered}, J Rest")
+  tab = open_crab_game("{scripts.shoo_ordered}, J Rest")
   expect text_of(tab, ".timeline li small") == "Pinhole | Keyhole | Porthole | Front Door"
   tab.tap("Year 1: Calm, crab's door: Pinhole")
   expect tab.has_text(css(".toast"), "Year 1: Calm. The crab was shooed from the Pinhole.")
@@ -149,7 +149,7 @@ test "at 1366 by 620, the forecast's figure and the shortfall are in view" {
 
   // The notice has two forms, and a card's line is longer while a molt is due.
   tab = open_crab_game(
-    each("", "{cases.tide_22}, P Rest, J Rest", "{cases.two_hauls}, P Molt, J Molt")
+    each("", "{scripts.tide_22}, P Rest, J Rest", "{scripts.two_hauls}, P Molt, J Molt")
   )
 
   tab.resize(1366, 620)
@@ -194,7 +194,7 @@ test "the record's save ends as before, and a game with the crab then has a best
   expect text_of(tab, "hgroup p, .forecast strong, .plugs") == "Sea 1 | 1,809"
 
   tab.click("Try this sea with the crab")
-  play_through(tab, cases.year_4)
+  play_through(tab, scripts.year_4)
   for _ in 0..2 {
     expect figures(tab) == "Year 4 of 12 tide 8 of 24 | 29 food | 18 | 710 young"
     tab.reload()
@@ -205,7 +205,7 @@ test "the record's save ends as before, and a game with the crab then has a best
   expect words_for(tab, "Sunken log")
     .ends_with("It takes 15 tides, round the outside by the Back Door.")
 
-  play_through(tab, cases.from_year_4)
+  play_through(tab, scripts.from_year_4)
   tab.click("Skip to the end")
   expect text_of(tab, ".plugs") == "The crab plugged the Front Door."
   expect text_of(tab, ".chronicle li b") == "255 | 231 | 231 | 343 | 231 | 186 | 141"
@@ -217,7 +217,7 @@ test "the record's save ends as before, and a game with the crab then has a best
 
 test "random presses break nothing in a game with the crab" {
   set_time_limit(3m)
-  open_crab_game(cases.tide_22).run_random_steps(60)
+  open_crab_game(scripts.tide_22).run_random_steps(60)
 }
 
 test "a save that ended without asking a resting adult reopens at the question, and keeps its best" {
@@ -225,7 +225,7 @@ test "a save that ended without asking a resting adult reopens at the question, 
   (answer, young, plugs) =
     each(("Shoo", 43, "the Pinhole"), ("Rest", 30, "the Pinhole and the Porthole"))
 
-  tab = open_crab_game(cases.on_last_errand)
+  tab = open_crab_game(scripts.on_last_errand)
   tab.store(:local, "best_with_crab", `{"by_sea":[[1,30]]}`)
   order(tab, ["Rest"])
   for _ in 0..2 {

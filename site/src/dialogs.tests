@@ -2,8 +2,8 @@
 import json
 import test_tabs { BrowserTab, css }
 import ./helpers { load, open_phone, open_save, text_of }
-import ./rules/cases
 import ./rules/diary { Diary, record_in_sea_1 }
+import ./rules/scripts
 
 with test_tabs
 
@@ -20,7 +20,7 @@ fn shows_yes_at_all(tab: BrowserTab) -> Bool {
 test "on a phone held sideways, a molt opens at its question, and scrolls past both exits to its yes" {
   set_time_limit(2m)
   (width, height, has_crab) = each((800, 280, true), (568, 260, false))
-  tab = open_phone(width, height, cases.two_hauls, has_crab: has_crab)
+  tab = open_phone(width, height, scripts.two_hauls, has_crab: has_crab)
   tab.tap("Molt")
   expect text_of(tab, "dialog h2") == "Let Pip molt?" and shows(tab, "h2")
 
@@ -57,7 +57,7 @@ const windows: List<(Int, Int)> = [
 test "every dialog opens at its start, with the focus in sight, in any window" {
   set_time_limit(3m)
   opener = each("Molt", "New game", "How to play")
-  tab = open_phone(390, 844, cases.two_hauls, has_crab: true)
+  tab = open_phone(390, 844, scripts.two_hauls, has_crab: true)
   for (width, height) in windows {
     tab.resize(width, height)
     tab.tap(opener)
@@ -73,7 +73,7 @@ test "in any window, Tab reaches both of a molt's answers, and shows each exit b
   tab = open_phone(
     390,
     844,
-    each(cases.two_hauls, cases.year_2, cases.one_molt_left.strip_suffix(", P Molt") else ""),
+    each(scripts.two_hauls, scripts.year_2, scripts.one_molt_left.strip_suffix(", P Molt") else ""),
     has_crab: true,
   )
 
@@ -100,7 +100,7 @@ test "in any window, Tab reaches both of a molt's answers, and shows each exit b
 }
 
 test "where a dialog fits, the keys start at its first answer or its field" {
-  tab = open_save(cases.two_hauls)
+  tab = open_save(scripts.two_hauls)
   tab.click("New game")
   expect tab.is_focused("Sea number")
   for key in ["escape", "m"] { tab.press(key) }

@@ -1,7 +1,7 @@
 import json
 import test_tabs { BrowserTab, becomes_true, css, open_blank_tab }
-import ./rules/cases { entries_in }
 import ./rules/diary { Diary }
+import ./rules/playing { entries_in }
 
 // Frames are slow to paint without a GPU, so tests ask for few of them.
 pub fn open_game(has_touch: Bool = false) -> BrowserTab {

@@ -1,8 +1,8 @@
 import json
 import test_tabs { becomes_true, css, wait }
 import ./helpers { open_crab_game, open_game, order, raise_both, text_of }
-import ./rules/cases
 import ./rules/diary { old_save_in_sea_2, old_save_in_sea_9999 }
+import ./rules/scripts
 
 with test_tabs
 
@@ -183,7 +183,7 @@ test "the crab is off for a first game, and a reload and the next New game keep 
 
 test "an ending with the crab names the plugged doors, and its buttons keep the crab" {
   (button, sea) = each(("Try this sea again", 1), ("On to sea 2", 2))
-  tab = open_crab_game(cases.settled_in_year_2)
+  tab = open_crab_game(scripts.settled_in_year_2)
   tab.click("Skip to the end")
   expect text_of(tab, "hgroup p") == "Sea 1 with the crab"
   expect text_of(tab, ".plugs") == "The crab plugged the Pinhole and the Keyhole."

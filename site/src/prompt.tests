@@ -1,8 +1,8 @@
 // What the prompt says once the tides have stopped.
 import test_tabs { BrowserTab, css }
-import ./helpers { open_game, open_phone, text_of, wait_for_tides, words_for }
-import ./rules/cases
 import ./help
+import ./helpers { open_game, open_phone, text_of, wait_for_tides, words_for }
+import ./rules/scripts
 
 with test_tabs
 
@@ -24,7 +24,7 @@ test "a press while the tides run doesn't replace the next advice, but one while
 }
 
 // A reload runs these last tides again. A shell comes off in them, so Take back is refused too.
-const long_errand = "{cases.two_hauls}, P Molt, P Snow drift, J Rest"
+const long_errand = "{scripts.two_hauls}, P Molt, P Snow drift, J Rest"
 
 fn prompt_after(tab: BrowserTab, presses: fn()) -> Text {
   tab.hover(css("h1"))
@@ -78,7 +78,7 @@ test "once the tides stop, a button has its say if the mouse is on it or Tab has
 
 test "the advice follows a molt's yes, however Molt was pressed" {
   way = each("tap", "click", "enter")
-  tab = open_phone(390, 844, cases.two_hauls)
+  tab = open_phone(390, 844, scripts.two_hauls)
   for button in ["Molt", "Eat 3 food and molt"] {
     match way {
       "tap" => tab.tap(button)

@@ -1,9 +1,9 @@
 import test_tabs { BrowserTab, TestColor, css, wait }
 import ./art/seasons
 import ./helpers { open_crab_game, open_game, open_save, order, raise_both, text_of }
-import ./rules/cases
 import ./rules/doors { Door }
 import ./rules/point { Point }
+import ./rules/scripts
 import ./rules/seafloor { Furnishing, Patch }
 
 with test_tabs
@@ -145,7 +145,7 @@ fn doors_with_shell(tab: BrowserTab) -> List<Door> {
 
 test "the crab is drawn in its door, and leaves its shell there as it moves on" {
   set_time_limit(3m)
-  tab = open_crab_game(cases.tide_20)
+  tab = open_crab_game(scripts.tide_20)
   expect doors_with_crab(tab) == [:pinhole]
   order(tab, ["Snow drift", "Rest"])
   wait(2s)
@@ -155,7 +155,7 @@ test "the crab is drawn in its door, and leaves its shell there as it moves on" 
 
 test "a crab that's shooed takes its shell, and leaves the door as it was" {
   set_time_limit(3m)
-  tab = open_crab_game(cases.shoo_ordered)
+  tab = open_crab_game(scripts.shoo_ordered)
   expect doors_with_crab(tab) == [:pinhole]
   order(tab, ["Rest"])
   wait(2s)
@@ -181,7 +181,7 @@ test "after a take-back, a shrimp that was out is drawn there at once" {
 }
 
 test "a crab whose shoo is taken back is in its door at once" {
-  tab = open_crab_game("{cases.shoo_ordered}, J Rest")
+  tab = open_crab_game("{scripts.shoo_ordered}, J Rest")
   wait(2s)
   expect not is_crab_at(tab, Door.pinhole.at)
   tab.click("Take back")

@@ -2,8 +2,9 @@
 import json
 import test_tabs { BrowserTab, becomes_true, css, wait }
 import ./helpers { open_crab_game, open_game, open_save, order, text_of, words_for }
-import ./rules/cases
 import ./rules/diary { Diary, record_in_sea_1 }
+import ./rules/playing { entries_in }
+import ./rules/scripts
 
 with test_tabs
 
@@ -86,7 +87,7 @@ test "a refused press isn't an order, and a reload and a second tab agree at onc
 test "a held key takes back one order, and its shrimp is asked again in every tab" {
   set_time_limit(3m)
   key = each("u", "enter")
-  (tab, second) = (open_save(cases.two_hauls), open_game())
+  (tab, second) = (open_save(scripts.two_hauls), open_game())
   tab.click(css(".shrimp.juno"))
   order(tab, ["Moss garden"])
   expect text_of(tab, ".prompt em") == "Pip"
@@ -106,7 +107,7 @@ test "a held key takes back one order, and its shrimp is asked again in every ta
 }
 
 test "a molt that's taken back needs a new yes, and U does nothing in a dialog" {
-  tab = open_save(cases.two_hauls)
+  tab = open_save(scripts.two_hauls)
   order(tab, ["Molt"])
   expect text_of(tab, ".larder dd") == "3 food"
   expect words_for(tab, "Take back") == "Take back Pip's order to molt."
@@ -128,7 +129,7 @@ test "a molt that's taken back needs a new yes, and U does nothing in a dialog" 
 
 test "a new year is taken back with the order that it followed" {
   tab = open_save(
-    "{cases.two_hauls}, P Pinhole, J Keyhole, {cases.two_hauls}, P Snow drift, J Snow drift, P Kelp fall, J Kelp fall"
+    "{scripts.two_hauls}, P Pinhole, J Keyhole, {scripts.two_hauls}, P Snow drift, J Snow drift, P Kelp fall, J Kelp fall"
   )
 
   shown = ".timeline p, .larder dd, .forecast strong"
@@ -140,7 +141,7 @@ test "a new year is taken back with the order that it followed" {
 }
 
 test "a shoo that's taken back leaves the crab in its door" {
-  tab = open_crab_game("{cases.shoo_ordered}, J Rest, J Pinhole")
+  tab = open_crab_game("{scripts.shoo_ordered}, J Rest, J Pinhole")
   expect figures(tab).starts_with("Year 1 of 12 tide 10 of 24 | Pip | 1 food | 6 |")
   for named in [
     "Juno's order to clear the Pinhole",
@@ -176,8 +177,8 @@ test "an ending has no Take back, and the next game's doesn't reach into it" {
 
 test "no shrimp is shrunk and no plug is pulled, and a press says why" {
   (script, why) = each(
-    ("{cases.two_hauls}, P Molt, P Rest, J Rest", "undo Pip's molt"),
-    (cases.year_2, "unplug the Pinhole"),
+    ("{scripts.two_hauls}, P Molt, P Rest, J Rest", "undo Pip's molt"),
+    (scripts.year_2, "unplug the Pinhole"),
   )
 
   tab = open_crab_game(script)
@@ -190,7 +191,7 @@ test "no shrimp is shrunk and no plug is pulled, and a press says why" {
 }
 
 test "a tap that takes an order back doesn't go on to offer the one before" {
-  tab = open_save(cases.two_hauls)
+  tab = open_save(scripts.two_hauls)
   tab.tap("Take back")
   expect errands(tab) == "Pip Off to the worm bed | Juno Ready"
   expect text_of(tab, ".prompt p").starts_with("Ready the sponge")
@@ -208,7 +209,7 @@ test "it shares the chores' row, and no chore's words are cut off, on a short sc
 
   // With the crab, Shoo has its longest tag here.
   has_crab = each(false, true)
-  tab = open_save("{cases.tide_22}, P Rest, J Rest", has_crab: has_crab)
+  tab = open_save("{scripts.tide_22}, P Rest, J Rest", has_crab: has_crab)
   for (width, height) in [(1366, 620), (390, 844), (320, 640), (844, 390)] {
     tab.resize(width, height)
     expect not tab.overflows_horizontally(css("html, .chores, .chores .order, .chores span"))
@@ -224,9 +225,9 @@ test "it shares the chores' row, and no chore's words are cut off, on a short sc
 
 // In each of these games, a rest for Juno brings on something that can't be undone.
 const points_of_no_return: List<(Text, Text)> = [
-  ("{cases.two_hauls}, P Molt, P Whale bone", "that would undo Pip's molt"),
-  ("{cases.tide_20}, P Snow drift", "that would unplug the Pinhole"),
-  ("{cases.one_molt_left}, P Whale bone", "their youth ends with it"),
+  ("{scripts.two_hauls}, P Molt, P Whale bone", "that would undo Pip's molt"),
+  ("{scripts.tide_20}, P Snow drift", "that would unplug the Pinhole"),
+  ("{scripts.one_molt_left}, P Whale bone", "their youth ends with it"),
 ]
 
 test "it works until the shell is off, the door is plugged or the pair has settled" {
@@ -278,7 +279,7 @@ test "it's gone once year 12 has begun" {
 
 test "two tabs can take back each other's orders, and neither brings one back" {
   set_time_limit(3m)
-  (first, second) = (open_save(cases.two_hauls), open_game())
+  (first, second) = (open_save(scripts.two_hauls), open_game())
   wait(2s)
   first.click("Moss garden")
   second.click("Molt")
@@ -288,6 +289,6 @@ test "two tabs can take back each other's orders, and neither brings one back" {
   order(first, ["Snow drift"])
 
   // Nothing is left in the save of the orders that were taken back.
-  entries = cases.entries_in("P Worm bed, J Snow drift")
+  entries = entries_in("P Worm bed, J Snow drift")
   expect second.stored(:local, "diary") == json.encode(Diary { entries })
 }

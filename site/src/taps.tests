@@ -1,10 +1,10 @@
 // Taps and clicks on the picture.
 import test_tabs { BrowserTab, TestColor, css, wait }
 import ./helpers { open_phone, open_save, text_of }
-import ./rules/cases
 import ./rules/doors { Door }
 import ./rules/game { Who }
 import ./rules/point { Point, point }
+import ./rules/scripts
 import ./rules/seafloor { Furnishing, Patch }
 
 with test_tabs
@@ -37,7 +37,7 @@ const junos_back = point(540.0, 437.0)
 const pips_tail = point(461.0, 490.0)
 
 test "on a phone, a tap on a shrimp chooses it, and a tap on the door beside it clears that" {
-  tab = open_phone(390, 844, cases.two_hauls)
+  tab = open_phone(390, 844, scripts.two_hauls)
   tap_at(tab, junos_back)
   expect figures(tab) == "Juno | 6 food | 2"
   tap_at(tab, pips_tail)
@@ -48,7 +48,7 @@ test "on a phone, a tap on a shrimp chooses it, and a tap on the door beside it 
 }
 
 test "in a wide window, a click on a shrimp chooses it" {
-  tab = open_save(cases.two_hauls)
+  tab = open_save(scripts.two_hauls)
   tab.resize(1366, 768)
   click_at(tab, junos_back)
   expect figures(tab) == "Juno | 6 food | 2"
@@ -76,9 +76,9 @@ const adult_pip = "P Snow drift, J Rest, P Molt, P Whale bone, J Rest, P Molt, P
 
 // Each has the box in the scene to search, and how far apart to look.
 const sittings: List<(Text, Point, Point, F64)> = [
-  (cases.two_hauls, point(450.0, 424.0), point(554.0, 508.0), 6.0),
+  (scripts.two_hauls, point(450.0, 424.0), point(554.0, 508.0), 6.0),
   (adult_pip, point(426.0, 366.0), point(600.0, 470.0), 10.0),
-  ("{cases.two_hauls}, P Molt, P Rest, J Tend", point(450.0, 376.0), point(580.0, 490.0), 8.0),
+  ("{scripts.two_hauls}, P Molt, P Rest, J Tend", point(450.0, 376.0), point(580.0, 490.0), 8.0),
 ]
 
 test "a press wherever a shrimp is painted gives no order, and chooses it just if it's free" {
@@ -124,7 +124,7 @@ test "every door, patch and find can be pressed in the picture, even beside an a
 }
 
 test "a door can be tapped through the advice that lies over it" {
-  tab = open_phone(800, 280, "{cases.two_hauls}{", P Rest, J Rest".repeat(4 * 24)}, P Molt")
+  tab = open_phone(800, 280, "{scripts.two_hauls}{", P Rest, J Rest".repeat(4 * 24)}, P Molt")
   words = tab.bounding_box(css(".prompt p"))
   expect pixel_of(tab, Door.front_door.at).y < words.y + words.height
   tap_at(tab, Door.front_door.at)

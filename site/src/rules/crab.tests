@@ -1,3 +1,6 @@
+import ./game { Game }
+import ./playing { played_with_crab }
+import ./scripts
 import ./sea { SeaNumber }
 
 fn doors_in(number: SeaNumber) -> List<Door> {
@@ -16,4 +19,94 @@ test "a door is shut from the first tide of its year" {
   expect crab.shuts(:pinhole, 0, 1)
   expect not crab.shuts(:keyhole, 20, 4) and crab.shuts(:keyhole, 21, 4)
   expect crab.shuts(:keyhole, 200, 1) and not crab.shuts(:mousehole, 0, 264)
+}
+
+// The year and the tide as the bar shows them, the current and the forecast.
+fn figures(game: Game) -> (Int, Int, Int, Int) {
+  (game.year(), game.tide % 24 + 1, game.working_home().flow(game.sea), broods(game).sum())
+}
+
+fn broods(game: Game) -> List<Int> { game.future().map(year => year.young) }
+
+test "a door opens when the shoo ends, and not before" {
+  expect played_with_crab("").refusal(:pip, :shoo) == :too_small
+  expect played_with_crab("{scripts.two_hauls}, P Molt").refusal(:pip, :shoo) == :too_small
+  expect played_with_crab(scripts.shoo_ordered).refusal(:juno, :clear(:pinhole)) == :shut
+
+  var game = played_with_crab("{scripts.shoo_ordered}, J Rest")
+  expect game.refusal(:pip, :shoo) == :no_crab
+  expect game.give(:juno, :clear(:pinhole))
+  expect (game.larder, figures(game)) == (1, (1, 10, 6, 33))
+}
+
+test "the crab stops a cleared door's current as it moves in" {
+  expect figures(played_with_crab(scripts.tide_20)) == (1, 20, 5, 22)
+  game = played_with_crab(scripts.year_2)
+  expect figures(game) == (2, 1, 2, 0)
+  expect game.plugged() == [:pinhole] and game.crab_door() == :keyhole
+}
+
+test "a shoo can be ordered on tide 22, but not on tide 23" {
+  expect figures(played_with_crab(scripts.tide_22)).1 == 22
+  game = played_with_crab("{scripts.tide_22}, P Shoo, J Rest")
+  expect game.tide == 24 and game.plugged().is_empty()
+  expect game.refusal(:juno, :clear(:pinhole)) is none
+  expect played_with_crab("{scripts.tide_22}, P Rest, J Rest").refusal(:pip, :shoo) == :too_late
+}
+
+test "a pair that settles has the crab's door plugged, and loses no more" {
+  game = played_with_crab(scripts.settled_in_year_2)
+  expect game.is_settled() and game.year() == 2
+  expect game.plugged() == [:pinhole, :keyhole]
+  expect broods(game) == [11, 0, 0, 0, 0, 0, 0, 0, 0, 0]
+}
+
+test "with the Front Door taken, the sunken log is round by the Back Door" {
+  game = played_with_crab(scripts.year_4)
+  expect (game.larder, figures(game)) == (29, (4, 8, 18, 710))
+  expect game.refusal(:pip, :shoo) == :too_small
+  trip = game.trip_to(:pip, :patch(:sunken_log)) else panic("Pip fits the Back Door")
+  expect (trip.out.door, trip.back.door, trip.tides()) == (:back_door, :back_door, 15)
+  expect played_with_crab("{scripts.year_4}, P Molt, P Rest").refusal(:pip, :shoo) is none
+}
+
+test "a whole game with three shoos ends with one door plugged" {
+  game = played_with_crab("{scripts.year_4}, {scripts.from_year_4}")
+  expect game.is_settled() and game.plugged() == [:front_door]
+  expect broods(game) == [255, 231, 231, 343, 231, 186, 141]
+}
+
+test "a pair that settles in the middle of a shoo keeps that door" {
+  game = played_with_crab("{scripts.one_molt_left}, P Rest, J Shoo")
+  expect game.is_settled() and game.shrimp(:juno).activity == :shooing(:keyhole)
+  expect game.plugged() == [:pinhole] and figures(game).2 == 5
+}
+
+test "both shrimp can't be sent to shoo" {
+  var game = played_with_crab(scripts.one_molt_left)
+  expect game.give(:pip, :shoo)
+  expect game.obstacle(:juno, :shoo) == :already_done
+}
+
+test "there's nothing to shoo in a game without the crab" {
+  expect Game(1).refusal(:pip, :shoo) == :no_crab
+}
+
+test "a resting adult is asked when the crab takes a door during its partner's last errand" {
+  expect played_with_crab(scripts.on_last_errand).tide == 24 + 17
+  game = played_with_crab("{scripts.on_last_errand}, J Rest")
+  expect (game.tide, game.larder) == (2 * 24, 15)
+  expect game.crab_door() == :porthole and game.needs_orders(:juno)
+
+  shooed = played_with_crab("{scripts.on_last_errand}, J Rest, J Shoo")
+  expect shooed.is_settled() and broods(shooed).sum() == 43 and shooed.plugged() == [:pinhole]
+  rested = played_with_crab("{scripts.on_last_errand}, J Rest, J Rest")
+  expect rested.is_settled() and broods(rested).sum() == 30
+  expect rested.plugged() == [:pinhole, :porthole]
+}
+
+test "a rest goes on past the crab's arrival if the partner's errand isn't its last" {
+  game = played_with_crab("{scripts.on_other_errand}, J Rest")
+  expect (game.tide, game.larder) == (2 * 24 + 1, 43)
+  expect game.needs_orders(:pip) and game.needs_orders(:juno)
 }

@@ -1,5 +1,6 @@
 import random
-import ./cases { entries_in }
+import ./playing { entries_in }
+import ./scripts
 import ./seafloor { Furnishing, Patch }
 
 test "a saved game comes back as it was, whenever its orders were given" (
@@ -62,12 +63,12 @@ fn barrier_after(script: Str) -> Barrier? {
 }
 
 test "a molt that's paid for can be taken back, but not a shell that's off, a plug or the end" {
-  expect barrier_after("{cases.two_hauls}, P Molt, P Rest") is none
-  expect barrier_after("{cases.two_hauls}, P Molt, P Rest, J Rest") == :molted(:pip)
-  expect barrier_after("{cases.tide_22}, P Shoo, J Rest") is none
-  expect barrier_after(cases.year_2) == :plugged(:pinhole)
-  expect barrier_after("{cases.year_2}, P Rest, J Rest") is none
-  expect barrier_after(cases.settled_in_year_2) == :ended
+  expect barrier_after("{scripts.two_hauls}, P Molt, P Rest") is none
+  expect barrier_after("{scripts.two_hauls}, P Molt, P Rest, J Rest") == :molted(:pip)
+  expect barrier_after("{scripts.tide_22}, P Shoo, J Rest") is none
+  expect barrier_after(scripts.year_2) == :plugged(:pinhole)
+  expect barrier_after("{scripts.year_2}, P Rest, J Rest") is none
+  expect barrier_after(scripts.settled_in_year_2) == :ended
 }
 
 test "an entry that was refused isn't an order to take back" {
