@@ -1,32 +1,21 @@
+import ./rules/diary { after_tides }
 import ./rules/game { Order }
-import ./rules/playing { played_with_crab }
+import ./rules/playing { played, played_with_crab }
 import ./rules/scripts
 
-fn after(orders: [(Who, Order)]) -> Game {
-  var game = Game(1)
-  for (who, order) in orders {
-    expect game.give(who, order)
-    while game.is_running() { game.pass_tide() }
-  }
-
-  game
-}
-
 test "the last shrimp to fit a silted door is told so" {
-  worms = Order.visit(:patch(:worm_bed))
-  game = after([(:pip, worms), (:juno, worms), (:pip, :molt), (:pip, worms)])
+  game = played("{scripts.two_hauls}, P Molt, P Worm bed")
   expect advice(game, :juno) == "Only Juno is small enough to clear the Pinhole and the Buttonhole."
 }
 
 test "a pair that dawdles is told how long it has" {
   // A hundred tides pass, and the last on which they can settle in year 5 is the 119th.
-  game = after(List.filled_by(200, i => (Who.all[i % 2], Order.rest)))
+  game = played(scripts.rests(100))
   expect advice(game, :pip) == "Shut both in within 19 tides, or they'll miss the brood of year 6."
 }
 
 test "a shrimp isn't called the last to fit a door that its partner can still clear" {
-  worms = Order.visit(:patch(:worm_bed))
-  game = after([(:pip, worms), (:juno, worms), (:pip, :molt)])
+  game = played("{scripts.two_hauls}, P Molt")
   expect game.refusal(:pip, :clear(:pinhole)) is none
   expect not advice(game, :juno).starts_with("Only Juno")
 }
@@ -35,13 +24,13 @@ test "a door is left to one shrimp just when the other won't fit it once it's fr
   worms = Order.visit(:patch(:worm_bed))
   (who, has_eaten) = (each(Who.all), each(false, true))
   errand: Order? = each([none, some(worms), some(:rest), some(:tend), some(:clear(:keyhole))])
-  var game = after(List.filled_by(4, i => (Who.all[i % 2], worms)))
+  var game = played("{scripts.two_hauls}, {scripts.two_hauls}")
   if has_eaten { expect game.give(who.partner(), :molt) }
   if errand is some(order) { expect game.give(who.partner(), order) }
   words = advice(game, who)
 
   if errand is not none { expect game.give(who, :rest) }
-  while game.is_running() { game.pass_tide() }
+  game = after_tides(game)
   expect (words == "Only {who.label} is small enough to clear the Pinhole and the Buttonhole.")
     == (game.refusal(who.partner(), :clear(:pinhole)) == :too_big)
 }
@@ -87,9 +76,8 @@ test "hatchlings aren't told to clear a door when only the crab's are left" {
 }
 
 test "from year 5 on, a shrimp that has yet to grow is always told the year's deadline" {
-  worms = Order.visit(:patch(:worm_bed))
   (has_eaten, partner_has_eaten) = (each(false, true), each(false, true))
-  var game = after([(:pip, worms), (:juno, worms)])
+  var game = played(scripts.two_hauls)
   while not game.is_over() {
     var asked = copy game
     if has_eaten { expect asked.give(:pip, :molt) }

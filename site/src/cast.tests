@@ -1,9 +1,9 @@
 import ./rules/crab { Crab }
 import ./rules/doors { Stage, exits }
-import ./rules/playing { played_with_crab }
+import ./rules/playing { all_sites, played_with_crab }
 import ./rules/scripts
 import ./rules/sea { Sea }
-import ./rules/seafloor { Furnishing, Patch }
+import ./rules/seafloor { Patch }
 import ./rules/shrimp { Trip }
 
 // The lid rises 36 above the rim, and the widest shrimp that can be out is 18 from back to middle.
@@ -73,8 +73,7 @@ fn crossings_in(poses: [Pose]) -> List<Pose> {
 test "every trip is drawn out by one door and back by the other, even with a molt between" {
   (who, has_eaten) = (each(Who.all), each(false, true))
   stage = each(Stage.hatchling, :youngster, :juvenile, :adolescent)
-  for site in Patch.all.map(patch => Site.patch(patch))
-      + Furnishing.all.map(find => Site.find(find)) {
+  for site in all_sites {
     shrimp = grown_to(stage, has_eaten)
     check_film(
       who,
@@ -110,8 +109,7 @@ test "a trip that the crab has changed is drawn by its doors too, and round the 
   var trips = Set<Trip>()
   for number in 1..=80 {
     crab = Crab(Sea(number))
-    for site in Patch.all.map(patch => Site.patch(patch))
-        + Furnishing.all.map(find => Site.find(find)) {
+    for site in all_sites {
       for tide in 0..=72 by 4 {
         trips.add(shrimp.trip_to(site, crab, tide) else panic("only an adult has no trip"))
       }

@@ -115,7 +115,7 @@ test "the page says when it's too late to shoo, or to clear the crab's next door
     == "The crab will plug the Pinhole. Shooing it needed a shrimp 6 mm wide by tide 22."
 
   tab.close()
-  late = open_crab_game(scripts.two_hauls + ", P Rest, J Rest".repeat(16))
+  late = open_crab_game("{scripts.two_hauls}, {scripts.rests(16)}")
   expect text_of(late, "[aria-label=Keyhole] small") == "7 mm · silted"
   expect words_for(late, "Keyhole")
     == "The crab takes the Keyhole as year 2 begins. There's no time to clear it first."

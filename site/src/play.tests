@@ -196,7 +196,7 @@ test "an ending with the crab names the plugged doors, and its buttons keep the 
 }
 
 test "a pair that only rests has all four of the crab's doors plugged" {
-  tab = open_crab_game(List.filled(11 * 24, Text("P Rest, J Rest")).join(", "))
+  tab = open_crab_game(scripts.rests(11 * 24))
   expect text_of(tab, ".plugs")
     == "The crab plugged the Pinhole, the Keyhole, the Porthole and the Front Door."
 }

@@ -272,7 +272,7 @@ test "after a reload, it works as the tides run" {
 }
 
 test "it's gone once year 12 has begun" {
-  tab = open_save(List.filled(11 * 24, Text("P Rest, J Rest")).join(", "))
+  tab = open_save(scripts.rests(11 * 24))
   tab.press("u")
   expect text_of(tab, ".prompt h2") == "They left it too late" and tab.count(css(".take-back")) == 0
 }

@@ -124,7 +124,7 @@ test "every door, patch and find can be pressed in the picture, even beside an a
 }
 
 test "a door can be tapped through the advice that lies over it" {
-  tab = open_phone(800, 280, "{scripts.two_hauls}{", P Rest, J Rest".repeat(4 * 24)}, P Molt")
+  tab = open_phone(800, 280, "{scripts.two_hauls}, {scripts.rests(4 * 24)}, P Molt")
   words = tab.bounding_box(css(".prompt p"))
   expect pixel_of(tab, Door.front_door.at).y < words.y + words.height
   tap_at(tab, Door.front_door.at)

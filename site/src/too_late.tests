@@ -1,6 +1,7 @@
 // The warnings at the end of year 11, by the cases that they were specified with.
 import test_tabs { BrowserTab, css }
 import ./helpers { open_save, order, text_of, words_for }
+import ./rules/scripts
 
 with test_tabs
 
@@ -8,8 +9,8 @@ with test_tabs
 fn open_year_11(tide: Int, then: Str) -> BrowserTab {
   hauls = "P Whale bone, J Whale bone, ".repeat(11)
   molts = "P Molt, P Rest, J Molt, J Rest, ".repeat(3)
-  rests = "P Rest, J Rest, ".repeat(10 * 24 + tide - 1 - 84)
-  open_save("{hauls}P Pinhole, J Keyhole, {molts}{rests}{then}")
+  rests = scripts.rests(10 * 24 + tide - 1 - 84)
+  open_save("{hauls}P Pinhole, J Keyhole, {molts}{rests}, {then}")
 }
 
 fn marked(tab: BrowserTab) -> Text {

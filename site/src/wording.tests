@@ -1,11 +1,6 @@
-import ./rules/seafloor { Patch }
+import ./rules/playing { all_sites, carry_out, place_orders }
 
 const whale = Order.visit(:patch(:whale_bone))
-
-fn carry_out(edit game: Game, who: Who, order: Order) {
-  expect game.give(who, order)
-  while game.is_running() { game.pass_tide() }
-}
 
 // Juno only rests. Pip grows to this width, fills the larder, and rests until this tide.
 fn late_game(width: Int, tide: Int) -> Game {
@@ -37,11 +32,10 @@ test "a trip that the years would cut short doesn't promise food" {
 
 test "a trip is offered just when it gets home with time left, and otherwise leaves no young" {
   (width, is_molting) = (each(4, 6, 8, 10), each(false, true))
-  sites = Patch.all.map(patch => Site.patch(patch)) + Furnishing.all.map(find => Site.find(find))
   for tides_left in 1..=15 {
     var late = late_game(width, 11 * 24 - tides_left)
     if is_molting { carry_out(edit late, :pip, :molt) }
-    for site in sites.filter(site => late.refusal(:pip, :visit(site)) is none) {
+    for site in all_sites.filter(site => late.refusal(:pip, :visit(site)) is none) {
       var game = copy late
       carry_out(edit game, :pip, :visit(site))
       carry_out(edit game, :juno, :rest)
@@ -57,10 +51,7 @@ test "a trip is offered just when it gets home with time left, and otherwise lea
 
 test "any errand warns of no young just when the years would run out on a shrimp that has to grow" {
   (width, is_molting) = (each(4, 6, 8, 10, 12), each(false, true))
-  errands = Patch.all.map(patch => Order.visit(:patch(patch)))
-    + Furnishing.all.map(find => Order.visit(:find(find)))
-    + Door.all.map(door => Order.clear(door))
-    + [Order.tend]
+  errands = place_orders + [Order.tend]
 
   for tides_left in 1..=6 {
     var late = late_game(width, 11 * 24 - tides_left)

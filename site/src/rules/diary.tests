@@ -1,7 +1,6 @@
 import random
-import ./playing { entries_in }
+import ./playing { entries_in, place_orders }
 import ./scripts
-import ./seafloor { Furnishing, Patch }
 
 test "a saved game comes back as it was, whenever its orders were given" (
   sea: SeaNumber,
@@ -37,8 +36,7 @@ pub const old_save_in_sea_9999: Str = embed "old_saves/sea_9999.json"
 
 // The tide on which the pair settles, its leftovers and its broods.
 fn ending(save: Str) -> (Int, Int, List<Int>) {
-  var game = json.decode<Diary>(save).replay()
-  while game.is_running() { game.pass_tide() }
+  game = after_tides(json.decode<Diary>(save).replay())
   expect game.is_settled()
   (game.tide, game.larder, game.future().map(year => year.young))
 }
@@ -91,10 +89,7 @@ test "an old save can be taken back, and ends as it always did once the order is
 // The model keeps a copy of the game from before each order, and never replays anything.
 test "random games with orders taken back go as if those had never been given" {
   set_time_limit(2m)
-  orders = Patch.all.map(patch => Order.visit(:patch(patch)))
-    + Furnishing.all.map(find => Order.visit(:find(find)))
-    + Door.all.map(door => Order.clear(door))
-    + [Order.tend, :rest, :shoo, :molt, :molt, :molt]
+  orders = place_orders + [Order.tend, :rest, :shoo, :molt, :molt, :molt]
 
   var rng = random.new(3), seen = Set<Text>()
   for sea in 1..=100 {

@@ -1,12 +1,10 @@
 import random
+import ./diary { after_tides }
+import ./playing { carry_out, place_orders }
 
 const snow = Order.visit(:patch(:snow_drift))
 
 fn with_larder(larder: Size) -> Game { Game { ..Game(1), larder } }
-
-fn Game.run(edit self) {
-  while @is_running() { @pass_tide() }
-}
 
 test "time waits until both shrimp have an order" {
   var game = Game(1)
@@ -14,7 +12,7 @@ test "time waits until both shrimp have an order" {
   game.pass_tide()
   expect game.tide == 0
   expect game.give(:juno, :rest)
-  game.run()
+  game = after_tides(game)
   expect (game.tide, game.larder) == (5, 3)
   expect game.needs_orders(:pip) and game.needs_orders(:juno)
 }
@@ -22,7 +20,7 @@ test "time waits until both shrimp have an order" {
 test "two shrimp at one patch share what's there" {
   var game = Game { ..Game(1), patches: [4, 0, 0, 0, 0] }
   expect game.give(:pip, snow) and game.give(:juno, snow)
-  game.run()
+  game = after_tides(game)
   expect game.larder == 4
   expect game.refusal(:pip, snow) == :already_done
 }
@@ -60,7 +58,7 @@ test "the last food in the sea is kept for their molts" {
 test "a door that's been outgrown can't be cleared" {
   var game = with_larder(9)
   expect game.give(:pip, :molt) and game.give(:pip, :rest) and game.give(:juno, snow)
-  game.run()
+  game = after_tides(game)
   expect game.tide == 1
   expect game.refusal(:pip, :clear(:buttonhole)) == :too_big
   expect game.refusal(:pip, :clear(:keyhole)) is none
@@ -71,7 +69,7 @@ test "the pair settles once both have molted four times" {
   for _ in 0..4 {
     expect not game.is_over()
     for who in Who.all { expect game.give(who, :molt) and game.give(who, :rest) }
-    game.run()
+    game = after_tides(game)
   }
 
   expect game.is_settled() and game.larder == 0
@@ -80,7 +78,7 @@ test "the pair settles once both have molted four times" {
 
 test "a pair that never grows up has no broods" {
   var game = Game(1)
-  while game.give(:pip, :rest) and game.give(:juno, :rest) { game.run() }
+  while game.give(:pip, :rest) and game.give(:juno, :rest) { game = after_tides(game) }
   expect game.tide == 11 * 24 and not game.is_settled()
   expect game.future().is_empty()
 }
@@ -101,7 +99,7 @@ test "no food appears or vanishes, and the game never gets stuck" (
     for (who, order) in orders {
       cost = game.cost(who, order)
       if game.give(who, order) { unspent -= cost }
-      game.run()
+      game = after_tides(game)
       expect game.all_food() == unspent
       expect game.is_over() or Who.all.any(anyone => game.refusal(anyone, :rest) is none)
     }
@@ -112,16 +110,10 @@ const whale = Order.visit(:patch(:whale_bone))
 
 fn Game.young(self) -> Int { years.total_young(@future()) }
 
-// Gives an order, and lets the tides run until someone needs another.
-fn Game.order(edit self, who: Who, order: Order) {
-  expect @give(who, order)
-  @run()
-}
-
 fn after_eleven_trips_each() -> Game {
   var game = Game(1)
   for _ in 0..11 {
-    for who in Who.all { game.order(who, whale) }
+    for who in Who.all { carry_out(edit game, who, whale) }
   }
 
   game
@@ -135,7 +127,7 @@ fn Game.grow_up(edit self) {
       _ = @give(who, :rest)
     }
 
-    @run()
+    self = after_tides(self)
   }
 }
 
@@ -146,7 +138,7 @@ test "the forecast leaves out the food that their molts will take" {
     for who in Who.all {
       for order in [Order.molt, :rest] {
         expect (game.young(), game.future().size, game.shortfall()) == (6, 8, 0)
-        game.order(who, order)
+        carry_out(edit game, who, order)
       }
     }
   }
@@ -156,9 +148,9 @@ test "the forecast leaves out the food that their molts will take" {
 
 test "the forecast counts a haul that's on its way, but the larder doesn't" {
   var game = after_eleven_trips_each()
-  game.order(:pip, whale)
+  carry_out(edit game, :pip, whale)
   expect (game.larder, game.young(), game.future().size) == (66, 9, 8)
-  game.order(:juno, :rest)
+  carry_out(edit game, :juno, :rest)
   game.grow_up()
   expect game.is_settled() and game.young() == 9
 }
@@ -172,8 +164,8 @@ test "the forecast comes true for shrimp of different sizes, with a cradle" {
 
   var game = Game(1)
   for errand in errands {
-    game.order(:pip, errand)
-    if errand != :molt { game.order(:juno, :rest) }
+    carry_out(edit game, :pip, errand)
+    if errand != :molt { carry_out(edit game, :juno, :rest) }
   }
 
   expect (game.tide, game.larder) == (3 * 24 + 5, 67)
@@ -216,8 +208,8 @@ test "a pair that only molts and rests, and is shut in that year, has the broods
 test "a shrimp that's outside gets home, unless the years run out first" {
   (tides_left, is_home) = each((5, true), (4, false))
   var game = Game { ..Game(1), tide: 11 * 24 - tides_left }
-  game.order(:pip, snow)
-  game.order(:juno, :rest)
+  carry_out(edit game, :pip, snow)
+  carry_out(edit game, :juno, :rest)
   expect game.is_over() and game.shrimp(:pip).is_idle() == is_home
 }
 
@@ -227,8 +219,8 @@ test "the finds and the prices are those that old saves were played with" {
   var game = with_larder(100), prices = List<Int>()
   while game.refusal(:pip, :tend) is none {
     prices.push(game.cost(:pip, :tend))
-    game.order(:pip, :tend)
-    game.order(:juno, :rest)
+    carry_out(edit game, :pip, :tend)
+    carry_out(edit game, :juno, :rest)
   }
 
   expect prices == [4, 7, 10, 13, 16, 19, 22]
@@ -237,17 +229,14 @@ test "the finds and the prices are those that old saves were played with" {
 
 // The figure was taken before there was a crab, from 300 whole games of random orders.
 test "a game without the crab goes as it always did" {
-  orders = Patch.all.map(patch => Order.visit(:patch(patch)))
-    + Furnishing.all.map(find => Order.visit(:find(find)))
-    + Door.all.map(door => Order.clear(door))
-    + [Order.tend, :molt, :molt, :rest]
+  orders = place_orders + [Order.tend, :molt, :molt, :rest]
 
   var digest = 0, rng = random.new(1)
   for number in 1..=300 {
     var game = Game(number)
     while not game.is_over() {
       _ = game.give(Who.all[rng.below(2)], orders[rng.below(orders.size)])
-      game.run()
+      game = after_tides(game)
       for figure in [game.tide, game.larder, game.young(), game.shortfall()] {
         digest = (digest * 31 + figure) % 1_000_000_007
       }
@@ -262,13 +251,13 @@ const worms = Order.visit(:patch(:worm_bed))
 fn Game.rest_until(edit self, tide: Int) {
   while @tide < tide {
     for who in Who.all { _ = @give(who, :rest) }
-    @run()
+    self = after_tides(self)
   }
 }
 
 test "a door can't be cleared if the crab would be in it for any of the job" {
   var game = Game(1, has_crab: true)
-  for who in Who.all { game.order(who, worms) }
+  for who in Who.all { carry_out(edit game, who, worms) }
   expect game.refusal(:pip, :clear(:pinhole)) == :shut
   game.rest_until(20)
   expect game.refusal(:pip, :clear(:keyhole)) is none
@@ -289,8 +278,8 @@ test "a trip keeps clear of the crab's door, and of the one that it's about to t
   game.rest_until(tide)
   trip = game.trip_to(:pip, :patch(:snow_drift)) else panic("a hatchling has a way out")
   expect (trip.out.door, trip.back.door, trip.tides()) == (out, back, tides)
-  game.order(:pip, snow)
-  game.order(:juno, :rest)
+  carry_out(edit game, :pip, snow)
+  carry_out(edit game, :juno, :rest)
   expect (game.tide, game.larder) == (tide + tides, 3)
 }
 
@@ -298,7 +287,7 @@ test "an adult with no food to tend with is asked for orders just while it can s
   var game = Game { ..Game(1, has_crab: true), larder: 28 }
   for _ in 0..4 {
     for (who, order) in [(Who.pip, Order.molt), (:pip, :rest), (:juno, :rest)] {
-      game.order(who, order)
+      carry_out(edit game, who, order)
     }
   }
 
@@ -307,8 +296,8 @@ test "an adult with no food to tend with is asked for orders just while it can s
     expect game.needs_orders(:pip) == is_asked
   }
 
-  game.order(:pip, :shoo)
-  game.order(:juno, :rest)
+  carry_out(edit game, :pip, :shoo)
+  carry_out(edit game, :juno, :rest)
   expect game.shrimp(:pip).is_idle() and not game.needs_orders(:pip)
 }
 

@@ -1,9 +1,11 @@
 // A slow, plain model of the crab, written from its rules, to play whole games against.
 import random
+import ./diary { after_tides }
 import ./doors { Door, Stage }
 import ./game { Game, Order, Who }
+import ./playing { all_sites, place_orders }
 import ./sea { Sea }
-import ./seafloor { Furnishing, Patch, Site, best_door, swim_tides }
+import ./seafloor { Patch, Site, best_door, swim_tides }
 import ./years { Home, live_out }
 
 // `doors` has one for each year, and `shoos` has the tide on which each shoo was ordered.
@@ -42,9 +44,6 @@ fn Model.way(self, stage: Stage, site: Site, tide: Int) -> (Door, Int) {
   panic("it's locked out")
 }
 
-const sites =
-  Patch.all.map(patch => Site.patch(patch)) + Furnishing.all.map(find => Site.find(find))
-
 fn Model.check_figures(self, game: Game) {
   lost = @doors[..min(game.year(), 4)].filter(door => not @shoos.has(door))
   plugged = lost.filter(door => game.is_settled() or @doors.get(game.year() - 1) != door)
@@ -72,7 +71,7 @@ fn Model.check_choices(self, game: Game, who: Who) {
     expect (game.refusal(who, :clear(door)) == :shut) == not @is_open_for(door, game.tide, 4)
   }
 
-  for site in sites {
+  for site in all_sites {
     trip = game.trip_to(who, site) else panic("it isn't an adult")
     out = @way(shrimp.stage, site, game.tide)
     expect (trip.out.door, trip.out.tides) == out
@@ -83,9 +82,7 @@ fn Model.check_choices(self, game: Game, who: Who) {
 
 test "whole games of random orders go as the model says" {
   set_time_limit(2m)
-  orders = sites.map(site => Order.visit(site))
-    + Door.all.map(door => Order.clear(door))
-    + [Order.tend, :rest, :shoo]
+  orders = place_orders + [Order.tend, :rest, :shoo]
 
   var rng = random.new(2), seen = Set<Text>()
   for number in 1..=400 {
@@ -195,7 +192,7 @@ test "every order in a game with the crab is given at the tide that it always wa
         break
       }
 
-      while game.is_running() { game.pass_tide() }
+      game = after_tides(game)
     }
   }
 

@@ -3,7 +3,10 @@
 // Both are free on tide 6, with 6 food.
 pub const two_hauls = "P Worm bed, J Worm bed"
 
-// The rest are named for where they get to with the crab.
+// Both rest for this many tides.
+pub fn rests(tides: Size) -> Text { List.filled(tides, Text("P Rest, J Rest")).join(", ") }
+
+// The scripts below are named for where they get to with the crab.
 pub const shoo_ordered = "{two_hauls}, P Molt, P Rest, J Rest, P Shoo"
 pub const tide_20 = "{two_hauls}, P Keyhole, J Rest, P Worm bed, J Rest, P Worm bed, J Rest"
 pub const tide_22 = "{tide_20}, P Molt, P Rest, J Rest, P Rest, J Rest"

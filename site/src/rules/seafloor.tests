@@ -1,3 +1,4 @@
+import ./playing { all_sites }
 import ./sea
 
 fn ways_to(site: Site) -> List<(Door, Int)> {
@@ -42,8 +43,7 @@ test "every trip takes the door and the tides that it always did" {
 
 test "without the crab, a way is by the best door" {
   (stage, tide) = (each(Stage.all), each(0, 23, 100))
-  for site in Patch.all.map(patch => Site.patch(patch))
-      + Furnishing.all.map(find => Site.find(find)) {
+  for site in all_sites {
     expect best_way(stage, site, Crab.absent(), tide)
       == best_door(stage, site).map(door => Way { door, tides: swim_tides(door, site) })
   }
