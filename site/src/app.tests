@@ -1,5 +1,6 @@
 import test_tabs { css, wait }
-import ./helpers { open_game, order, text_of }
+import ./helpers { open_game, order, tap_at, text_of }
+import ./rules/point { point }
 
 with test_tabs
 
@@ -72,10 +73,8 @@ test "no button covers another or leaves the window, on any screen" {
 test "on a phone, a tap on a thing in the scene is an order, and one on open water isn't" {
   tab = open_game()
   tab.resize(400, 800)
-  top = tab.bounding_box(css("canvas")).height - 720.0 * 0.4
-  for (x, y) in [(260.0, 330.0), (880.0, 425.0)] {
-    tab.finger_down(css("canvas"), x * 0.4, top + y * 0.4)
-    tab.finger_up()
+  for at in [point(260.0, 330.0), point(880.0, 425.0)] {
+    tap_at(tab, at)
     wait(1s)
   }
 

@@ -1,5 +1,5 @@
 import test_tabs { becomes_true, css, role, wait }
-import ./helpers { open_game, order, raise_both, text_of }
+import ./helpers { open_finished, open_game, order, raise_both, text_of }
 import ./rules/diary { old_save_in_sea_2 }
 
 with test_tabs
@@ -44,10 +44,7 @@ test "the timeline counts the tides, and tells of the weather to come" {
 }
 
 test "the toast about a last molt doesn't cover Skip, on any screen" {
-  tab = open_game()
-  tab.store(:local, "diary", old_save_in_sea_2)
-  tab.reload()
-  expect becomes_true(10s, () => tab.is_visible("Skip to the end"))
+  tab = open_finished(old_save_in_sea_2)
   for (width, height) in [(1280, 800), (1366, 620), (844, 390), (360, 740)] {
     tab.resize(width, height)
     expect not tab.bounding_box(css(".toast")).overlaps(tab.bounding_box("Skip to the end"))

@@ -1,15 +1,13 @@
 // The crab on the page, by the cases that it was specified with.
-import test_tabs { BrowserTab, becomes_true, css }
-import ./helpers { open_crab_game, open_game, order, text_of, wait_for_tides, words_for }
+import test_tabs { BrowserTab, css }
+import ./helpers {
+  figures, open_crab_game, open_finished, open_game, order, play_through, text_of, wait_for_tides,
+  words_for,
+}
 import ./rules/diary { record_in_sea_1 }
 import ./rules/scripts
 
 with test_tabs
-
-// The bar's year and tide, the larder, the current and the forecast.
-fn figures(tab: BrowserTab) -> Text {
-  text_of(tab, ".timeline p, .stores div:nth-child(-n+2) dd, .forecast strong")
-}
 
 fn molt_list(tab: BrowserTab) -> List<Text> {
   tab.click("Molt")
@@ -67,17 +65,20 @@ test "one shrimp grows and shoos, and then the other can clear the door" {
   expect words_for(tab, "Shoo") == "The crab isn't in any door now."
   tab.click(css(".shrimp.juno"))
   order(tab, ["Pinhole"])
-  expect figures(tab) == "Year 1 of 12 tide 10 of 24 | 1 food | 6 | 33 young"
+  expect figures(tab)
+    == "Year 1 of 12 tide 10 of 24 | Pip | 1 food | 6 | 3 of 10 | 0 of 3 | 33 young"
 }
 
 test "a crab that isn't shooed plugs its door, and takes the next" {
   set_time_limit(2m)
   tab = open_crab_game(scripts.tide_20)
-  expect figures(tab) == "Year 1 of 12 tide 20 of 24 | 10 food | 5 | 22 young"
+  expect figures(tab)
+    == "Year 1 of 12 tide 20 of 24 | Pip | 10 food | 5 | 3 of 10 | 0 of 3 | 22 young"
   expect words_for(tab, "Snow drift").ends_with("It takes 5 tides, by the Keyhole.")
 
   order(tab, ["Snow drift", "Rest"])
-  expect figures(tab) == "Year 2 of 12 tide 1 of 24 | 13 food | 2 | 0 young"
+  expect figures(tab)
+    == "Year 2 of 12 tide 1 of 24 | Pip | 13 food | 2 | 3 of 10 | 0 of 3 | 0 young"
   expect text_of(tab, ".forecast small:last-child").starts_with("Current × health brings 6 food")
   expect tab.texts(css(".doors small"))[..3]
     == ["5 mm · plugged", "6 mm · +2 current", "7 mm · crab"]
@@ -176,29 +177,19 @@ test "with the crab, no button covers another and each door's name fits its year
   }
 }
 
-// Gives each order to the shrimp that it's for.
-fn play_through(tab: BrowserTab, script: Str) {
-  for step in script.split_text(", ") {
-    tab.click(css(if step[0] == 'P' { ".shrimp.pip" } else { ".shrimp.juno" }))
-    order(tab, [step[2..]])
-  }
-}
-
 test "the record's save ends as before, and a game with the crab then has a best of its own" {
   set_time_limit(10m)
-  tab = open_game()
-  tab.store(:local, "diary", record_in_sea_1)
-  tab.reload()
-  expect becomes_true(10s, () => tab.is_visible("Skip to the end"))
+  tab = open_finished(record_in_sea_1)
   tab.click("Skip to the end")
   expect text_of(tab, "hgroup p, .forecast strong, .plugs") == "Sea 1 | 1,809"
 
   tab.click("Try this sea with the crab")
   play_through(tab, scripts.year_4)
   for _ in 0..2 {
-    expect figures(tab) == "Year 4 of 12 tide 8 of 24 | 29 food | 18 | 710 young"
+    expect figures(tab)
+      == "Year 4 of 12 tide 8 of 24 | Pip | 29 food | 18 | 5 of 10 | 3 of 3 | 710 young"
     tab.reload()
-    expect becomes_true(30s, () => tab.count(css(".prompt h2")) == 1)
+    wait_for_tides(tab)
   }
 
   expect words_for(tab, "Shoo").starts_with("At 10 mm, Pip still fits the Front Door.")

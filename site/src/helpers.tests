@@ -2,6 +2,7 @@ import json
 import test_tabs { BrowserTab, becomes_true, css, open_blank_tab }
 import ./rules/diary { Diary }
 import ./rules/playing { entries_in }
+import ./rules/point { Point, point }
 
 // Frames are slow to paint without a GPU, so tests ask for few of them.
 pub fn open_game(has_touch: Bool = false) -> BrowserTab {
@@ -14,6 +15,12 @@ pub fn open_game(has_touch: Bool = false) -> BrowserTab {
 
 pub fn text_of(tab: BrowserTab, selector: Str) -> Text { tab.texts(css(selector)).join(" | ") }
 
+// The year and the tide, who's asked, the larder, current, health and furnishings, and the
+// forecast.
+pub fn figures(tab: BrowserTab) -> Text {
+  text_of(tab, ".timeline p, .prompt em, .stores dd, .forecast strong")
+}
+
 pub fn words_for(tab: BrowserTab, button: Str) -> Text {
   tab.hover(button)
   text_of(tab, ".prompt p")
@@ -25,6 +32,14 @@ pub fn order(tab: BrowserTab, buttons: [Str]) {
     tab.click(button)
     if button == "Molt" { tab.click(css("dialog .primary")) }
     wait_for_tides(tab)
+  }
+}
+
+// Gives each order of a script to the shrimp that it's for.
+pub fn play_through(tab: BrowserTab, script: Str) {
+  for step in script.split_text(", ") {
+    tab.click(css(if step[0] == 'P' { ".shrimp.pip" } else { ".shrimp.juno" }))
+    order(tab, [step[2..]])
   }
 }
 
@@ -41,6 +56,15 @@ pub fn open_phone(width: Int, height: Int, script: Str, has_crab: Bool = false) 
   tab = open_game(has_touch: true)
   tab.resize(width, height)
   load(tab, Diary { has_crab, entries: entries_in(script) })
+  tab
+}
+
+// Opens a save whose last order shuts the pair in, and waits for their years to begin.
+pub fn open_finished(save: Str) -> BrowserTab {
+  tab = open_game()
+  tab.store(:local, "diary", save)
+  tab.reload()
+  expect becomes_true(10s, () => tab.is_visible("Skip to the end"))
   tab
 }
 
@@ -61,4 +85,26 @@ pub fn raise_both(tab: BrowserTab) {
   order(tab, ["Kelp fall", "Kelp fall"])
   for _ in 0..2 { order(tab, ["Molt", "Whale bone", "Molt", "Whale bone"]) }
   order(tab, ["Molt", "Rest", "Molt", "Rest"])
+}
+
+// Where a point of the scene is on the canvas. It's worked out apart from art/easel.stet, so that
+// the tests check that too.
+pub fn pixel_of(tab: BrowserTab, at: Point) -> Point {
+  box = tab.bounding_box(css("canvas"))
+  scale = min(box.width / 1000.0, box.height / 720.0)
+  point(box.width / 2.0 + (at.x - 500.0) * scale, box.height - (720.0 - at.y) * scale)
+}
+
+pub fn tap_at(tab: BrowserTab, at: Point) {
+  pixel = pixel_of(tab, at)
+  tab.finger_down(css("canvas"), pixel.x, pixel.y)
+  tab.finger_up()
+}
+
+// In a wide window, the buttons lie over the canvas.
+pub fn click_at(tab: BrowserTab, at: Point) {
+  pixel = pixel_of(tab, at)
+  tab.point_at(css("main"), pixel.x, pixel.y)
+  tab.pointer_down()
+  tab.pointer_up()
 }

@@ -1,6 +1,6 @@
 import json
-import test_tabs { becomes_true, css, wait }
-import ./helpers { open_crab_game, open_game, order, raise_both, text_of }
+import test_tabs { css, wait }
+import ./helpers { open_crab_game, open_finished, open_game, order, raise_both, text_of }
 import ./rules/diary { old_save_in_sea_2, old_save_in_sea_9999 }
 import ./rules/scripts
 
@@ -94,10 +94,7 @@ test "a pair that only rests runs out of years" {
 // The rules' own tests run as native code, and this deals the seas in the page's JavaScript.
 test "an old save ends on the page with the young and the best score that it always had" {
   (save, sea, young) = each((old_save_in_sea_2, 2, "1,300"), (old_save_in_sea_9999, 9999, "1,147"))
-  tab = open_game()
-  tab.store(:local, "diary", save)
-  tab.reload()
-  expect becomes_true(10s, () => tab.is_visible("Skip to the end"))
+  tab = open_finished(save)
   tab.click("Skip to the end")
   expect text_of(tab, ".forecast strong") == young
   expect tab.is_visible("Your best in sea {sea} is {young}.")
@@ -115,17 +112,12 @@ test "an order in a tab that was left open doesn't wipe out what's been played s
 test "whatever a tab was doing, it takes up the game that another has saved" {
   set_time_limit(3m)
   doing = each("waiting", "tides", "molt", "years")
-  tab = open_game()
+  tab = if doing == "years" { open_finished(old_save_in_sea_2) } else { open_game() }
   match doing {
     "tides" => for _ in 0..2 { tab.click("Whale bone") }
     "molt" => {
       order(tab, ["Snow drift", "Rest"])
       tab.click("Molt")
-    }
-    "years" => {
-      tab.store(:local, "diary", old_save_in_sea_2)
-      tab.reload()
-      expect becomes_true(10s, () => tab.is_visible("Skip to the end"))
     }
     else => {}
   }

@@ -1,6 +1,6 @@
 import test_tabs { BrowserTab, TestColor, css, wait }
 import ./art/seasons
-import ./helpers { open_crab_game, open_game, open_save, order, raise_both, text_of }
+import ./helpers { open_crab_game, open_game, open_save, order, pixel_of, raise_both, text_of }
 import ./rules/doors { Door }
 import ./rules/point { Point }
 import ./rules/scripts
@@ -14,9 +14,8 @@ fn color(tab: BrowserTab, at: Point) -> TestColor {
 }
 
 fn color_now(tab: BrowserTab, at: Point) -> TestColor {
-  box = tab.bounding_box(css("canvas"))
-  scale = box.width / 1000.0
-  tab.color_at(css("canvas"), at.x * scale, box.height - (720.0 - at.y) * scale)
+  pixel = pixel_of(tab, at)
+  tab.color_at(css("canvas"), pixel.x, pixel.y)
 }
 
 fn is_silted(tab: BrowserTab, door: Door) -> Bool {

@@ -1,7 +1,10 @@
 // Take back on the page, by the cases that it was specified with.
 import json
 import test_tabs { BrowserTab, becomes_true, css, wait }
-import ./helpers { open_crab_game, open_game, open_save, order, text_of, words_for }
+import ./helpers {
+  figures, open_crab_game, open_finished, open_game, open_save, order, text_of, wait_for_tides,
+  words_for,
+}
 import ./rules/diary { Diary, record_in_sea_1 }
 import ./rules/playing { entries_in }
 import ./rules/scripts
@@ -9,12 +12,6 @@ import ./rules/scripts
 with test_tabs
 
 fn is_dimmed(tab: BrowserTab) -> Bool { tab.count(css(".take-back.refused")) == 1 }
-
-// The year and the tide, who's asked, the larder, current, health and furnishings, and the
-// forecast.
-fn figures(tab: BrowserTab) -> Text {
-  text_of(tab, ".timeline p, .prompt em, .stores dd, .forecast strong")
-}
 
 fn errands(tab: BrowserTab) -> Text { text_of(tab, ".shrimp > span") }
 
@@ -159,10 +156,7 @@ test "a shoo that's taken back leaves the crab in its door" {
 }
 
 test "an ending has no Take back, and the next game's doesn't reach into it" {
-  tab = open_game()
-  tab.store(:local, "diary", record_in_sea_1)
-  tab.reload()
-  expect becomes_true(10s, () => tab.is_visible("Skip to the end"))
+  tab = open_finished(record_in_sea_1)
   tab.press("u")
   tab.click("Skip to the end")
   tab.press("u")
@@ -252,7 +246,7 @@ test "neither a reload nor a tab that's behind can undo what has happened" {
   // Only the third tab sees the tides run.
   tab.hide()
   watcher = open_game()
-  expect becomes_true(30s, () => watcher.count(css(".prompt h2")) == 1)
+  wait_for_tides(watcher)
   watcher.reload()
   for behind in [tab, follower, watcher] {
     behind.show()

@@ -1,37 +1,13 @@
 // Taps and clicks on the picture.
 import test_tabs { BrowserTab, TestColor, css, wait }
-import ./helpers { open_phone, open_save, text_of }
+import ./helpers { click_at, figures, open_phone, open_save, pixel_of, tap_at, text_of }
 import ./rules/doors { Door }
 import ./rules/game { Who }
+import ./rules/playing { all_sites }
 import ./rules/point { Point, point }
 import ./rules/scripts
-import ./rules/seafloor { Furnishing, Patch }
 
 with test_tabs
-
-// Where a point of the scene is on the canvas.
-fn pixel_of(tab: BrowserTab, at: Point) -> Point {
-  box = tab.bounding_box(css("canvas"))
-  scale = min(box.width / 1000.0, box.height / 720.0)
-  point(box.width / 2.0 + (at.x - 500.0) * scale, box.height - (720.0 - at.y) * scale)
-}
-
-fn tap_at(tab: BrowserTab, at: Point) {
-  pixel = pixel_of(tab, at)
-  tab.finger_down(css("canvas"), pixel.x, pixel.y)
-  tab.finger_up()
-}
-
-// In a wide window, the buttons lie over the canvas.
-fn click_at(tab: BrowserTab, at: Point) {
-  pixel = pixel_of(tab, at)
-  tab.point_at(css("main"), pixel.x, pixel.y)
-  tab.pointer_down()
-  tab.pointer_up()
-}
-
-// Who's asked, the larder and the current.
-fn figures(tab: BrowserTab) -> Text { text_of(tab, ".prompt em, .stores div:nth-child(-n+2) dd") }
 
 const junos_back = point(540.0, 437.0)
 const pips_tail = point(461.0, 490.0)
@@ -39,11 +15,11 @@ const pips_tail = point(461.0, 490.0)
 test "on a phone, a tap on a shrimp chooses it, and a tap on the door beside it clears that" {
   tab = open_phone(390, 844, scripts.two_hauls)
   tap_at(tab, junos_back)
-  expect figures(tab) == "Juno | 6 food | 2"
+  expect figures(tab).contains("| Juno | 6 food | 2 |")
   tap_at(tab, pips_tail)
-  expect figures(tab) == "Pip | 6 food | 2"
+  expect figures(tab).contains("| Pip | 6 food | 2 |")
   tap_at(tab, Door.mousehole.at)
-  expect figures(tab) == "Juno | 4 food | 4"
+  expect figures(tab).contains("| Juno | 4 food | 4 |")
   expect text_of(tab, ".shrimp > span") == "Pip Clearing the Mousehole | Juno Ready"
 }
 
@@ -51,9 +27,9 @@ test "in a wide window, a click on a shrimp chooses it" {
   tab = open_save(scripts.two_hauls)
   tab.resize(1366, 768)
   click_at(tab, junos_back)
-  expect figures(tab) == "Juno | 6 food | 2"
+  expect figures(tab).contains("| Juno | 6 food | 2 |")
   click_at(tab, pips_tail)
-  expect figures(tab) == "Pip | 6 food | 2"
+  expect figures(tab).contains("| Pip | 6 food | 2 |")
 }
 
 // Who's painted here, going by color alone. It looks at two pixels, so as to pass over a feeler.
@@ -112,9 +88,7 @@ test "every door, patch and find can be pressed in the picture, even beside an a
   tab = open_phone(if is_wide { 1366 } else { 390 }, 844, adult_pip)
   wait(2s)
   places = Door.all.map(door => (door.at, "At 12 mm, Pip no longer fits the {door.label}."))
-    + (Patch.all.map(patch => patch.at) + Furnishing.all.map(find => find.at)).map(
-      at => (at, Text("Pip is too big for every door."))
-    )
+    + all_sites.map(site => (site.at(), Text("Pip is too big for every door.")))
 
   for (at, words) in places {
     tab.press("m")

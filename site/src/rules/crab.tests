@@ -22,7 +22,7 @@ test "a door is shut from the first tide of its year" {
 }
 
 // The year and the tide as the bar shows them, the current and the forecast.
-fn figures(game: Game) -> (Int, Int, Int, Int) {
+fn time_and_prospects(game: Game) -> (Int, Int, Int, Int) {
   (game.year(), game.tide % 24 + 1, game.working_home().flow(game.sea), broods(game).sum())
 }
 
@@ -36,18 +36,18 @@ test "a door opens when the shoo ends, and not before" {
   var game = played_with_crab("{scripts.shoo_ordered}, J Rest")
   expect game.refusal(:pip, :shoo) == :no_crab
   expect game.give(:juno, :clear(:pinhole))
-  expect (game.larder, figures(game)) == (1, (1, 10, 6, 33))
+  expect (game.larder, time_and_prospects(game)) == (1, (1, 10, 6, 33))
 }
 
 test "the crab stops a cleared door's current as it moves in" {
-  expect figures(played_with_crab(scripts.tide_20)) == (1, 20, 5, 22)
+  expect time_and_prospects(played_with_crab(scripts.tide_20)) == (1, 20, 5, 22)
   game = played_with_crab(scripts.year_2)
-  expect figures(game) == (2, 1, 2, 0)
+  expect time_and_prospects(game) == (2, 1, 2, 0)
   expect game.plugged() == [:pinhole] and game.crab_door() == :keyhole
 }
 
 test "a shoo can be ordered on tide 22, but not on tide 23" {
-  expect figures(played_with_crab(scripts.tide_22)).1 == 22
+  expect time_and_prospects(played_with_crab(scripts.tide_22)).1 == 22
   game = played_with_crab("{scripts.tide_22}, P Shoo, J Rest")
   expect game.tide == 24 and game.plugged().is_empty()
   expect game.refusal(:juno, :clear(:pinhole)) is none
@@ -63,7 +63,7 @@ test "a pair that settles has the crab's door plugged, and loses no more" {
 
 test "with the Front Door taken, the sunken log is round by the Back Door" {
   game = played_with_crab(scripts.year_4)
-  expect (game.larder, figures(game)) == (29, (4, 8, 18, 710))
+  expect (game.larder, time_and_prospects(game)) == (29, (4, 8, 18, 710))
   expect game.refusal(:pip, :shoo) == :too_small
   trip = game.trip_to(:pip, :patch(:sunken_log)) else panic("Pip fits the Back Door")
   expect (trip.out.door, trip.back.door, trip.tides()) == (:back_door, :back_door, 15)
@@ -79,7 +79,7 @@ test "a whole game with three shoos ends with one door plugged" {
 test "a pair that settles in the middle of a shoo keeps that door" {
   game = played_with_crab("{scripts.one_molt_left}, P Rest, J Shoo")
   expect game.is_settled() and game.shrimp(:juno).activity == :shooing(:keyhole)
-  expect game.plugged() == [:pinhole] and figures(game).2 == 5
+  expect game.plugged() == [:pinhole] and time_and_prospects(game).2 == 5
 }
 
 test "both shrimp can't be sent to shoo" {
