@@ -1,3 +1,5 @@
+import test_tabs
+import ./helpers { open_save, play_through, words_at_rest }
 import ./rules/diary { after_tides }
 import ./rules/game { Order }
 import ./rules/playing { played, played_with_crab }
@@ -90,4 +92,14 @@ test "from year 5 on, a shrimp that has yet to grow is always told the year's de
     for who in Who.all { expect game.give(who, :rest) }
     game.pass_tide()
   }
+}
+
+test "the advice goes on from the doors to the weather, and then to growing" with test_tabs {
+  tab = open_save("{scripts.two_hauls}, P Pinhole, J Keyhole")
+  expect words_at_rest(tab).starts_with("Once they're shut in, cleared doors bring the food.")
+  play_through(tab, "P Buttonhole")
+  expect words_at_rest(tab).starts_with("The bar above shows the weather to come.")
+  play_through(tab, "J Moss garden")
+  expect words_at_rest(tab)
+    == "A bigger shrimp carries more, but has to go round by the high doors."
 }

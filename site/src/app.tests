@@ -1,5 +1,5 @@
 import test_tabs { css, wait }
-import ./helpers { open_game, order, tap_at, text_of }
+import ./helpers { open_game, order, tag_of, tap_at, text_of }
 import ./rules/point { point }
 
 with test_tabs
@@ -24,7 +24,7 @@ test "each shrimp is asked in turn, and again when it's home" {
 
 test "pointing at a place says what would happen there, or why it can't" {
   tab = open_game()
-  expect text_of(tab, "[aria-label='Snow drift'] small") == "+3 food · 5 tides"
+  expect tag_of(tab, "Snow drift") == "+3 food · 5 tides"
   tab.hover("Snow drift")
   expect text_of(tab, ".prompt p")
     == "Bring home 3 of the 9 food here. It takes 5 tides, by the Pinhole."

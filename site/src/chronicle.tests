@@ -1,6 +1,7 @@
 import test_tabs { becomes_true, css, role, wait }
-import ./helpers { open_finished, open_game, order, raise_both, text_of }
+import ./helpers { open_crab_game, open_finished, open_game, open_save, order, raise_both, text_of }
 import ./rules/diary { old_save_in_sea_2 }
+import ./rules/scripts
 
 with test_tabs
 
@@ -77,4 +78,30 @@ test "a finger and a keyboard learn all that a mouse does about each year" {
     expect tab.texts(role(:tooltip))
       == [tab.attribute(css(".timeline li:nth-child({number}) button"), "data-tip") else ""]
   }
+}
+
+test "a pair that arranged nothing has no young, and is told why" {
+  tab = open_save(
+    "{scripts.two_hauls}, P Molt, P Whale bone, J Molt, J Worm bed, J Molt, J Sunken log, P Molt, P Whale bone, J Molt, J Worm bed, P Molt, P Whale bone, J Molt, J Rest, P Molt, P Rest"
+  )
+
+  tab.click("Skip to the end")
+  expect text_of(tab, ".chronicle li b") == "0 | 0 | 0 | 0 | 0 | 0 | 0 | 0 | 0 | 0"
+  expect text_of(tab, ".prompt h2") == "Just the two of them"
+  expect text_of(tab, ".prompt p")
+    == "The sponge caught too little to feed any young. Clear more doors, and tend it, next time."
+  years = tab.texts(css(".chronicle li"))
+  expect years.has("Year 5 A storm found nothing to silt up 0")
+  expect years.has("Year 8 A lean year halved the catch 0")
+}
+
+test "a pair that shoos twice and settles in year 2 loses no door to the crab" {
+  tab = open_crab_game(
+    "P Whale bone, J Sunken log, P Molt, P Whale bone, J Molt, J Whale bone, P Shoo, J Molt, J Sunken log, P Molt, P Sunken log, J Molt, J Whale bone, P Shoo, P Molt, P Worm bed, J Molt, J Whale bone, P Molt, P Rest"
+  )
+
+  tab.click("Skip to the end")
+  expect text_of(tab, ".forecast strong, .plugs") == "26 | The crab plugged no door."
+  expect tab.attribute(css(".timeline li:nth-child(3) button"), "data-tip")
+    == "Year 3: Calm. They settled before the crab came for the Porthole."
 }

@@ -1,8 +1,8 @@
 // The crab on the page, by the cases that it was specified with.
 import test_tabs { BrowserTab, css }
 import ./helpers {
-  figures, open_crab_game, open_finished, open_game, order, play_through, text_of, wait_for_tides,
-  words_for,
+  figures, open_crab_game, open_finished, open_game, order, play_through, tag_of, text_of,
+  wait_for_tides, words_for,
 }
 import ./rules/diary { record_in_sea_1 }
 import ./rules/scripts
@@ -117,7 +117,7 @@ test "the page says when it's too late to shoo, or to clear the crab's next door
 
   tab.close()
   late = open_crab_game("{scripts.two_hauls}, {scripts.rests(16)}")
-  expect text_of(late, "[aria-label=Keyhole] small") == "7 mm · silted"
+  expect tag_of(late, "Keyhole") == "7 mm · silted"
   expect words_for(late, "Keyhole")
     == "The crab takes the Keyhole as year 2 begins. There's no time to clear it first."
 }
@@ -222,7 +222,7 @@ test "a save that ended without asking a resting adult reopens at the question, 
   for _ in 0..2 {
     expect text_of(tab, ".timeline p, .prompt h2, .larder dd")
       == "Year 3 of 12 tide 1 of 24 | What should Juno do? | 15 food"
-    expect text_of(tab, "[aria-label=Porthole] small") == "10 mm · crab"
+    expect tag_of(tab, "Porthole") == "10 mm · crab"
     tab.reload()
     wait_for_tides(tab)
   }

@@ -26,6 +26,16 @@ pub fn words_for(tab: BrowserTab, button: Str) -> Text {
   text_of(tab, ".prompt p")
 }
 
+pub fn tag_of(tab: BrowserTab, button: Str) -> Text {
+  text_of(tab, "[aria-label='{button}'] small")
+}
+
+// What the prompt says with the mouse off the buttons.
+pub fn words_at_rest(tab: BrowserTab) -> Text {
+  tab.hover(css("h1"))
+  text_of(tab, ".prompt p")
+}
+
 // Presses each button in turn, and lets the tides run until someone needs an order again.
 pub fn order(tab: BrowserTab, buttons: [Str]) {
   for button in buttons {

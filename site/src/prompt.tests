@@ -1,7 +1,9 @@
 // What the prompt says once the tides have stopped.
 import test_tabs { BrowserTab, css }
 import ./help
-import ./helpers { open_game, open_phone, text_of, wait_for_tides, words_for }
+import ./helpers {
+  open_game, open_phone, open_save, text_of, wait_for_tides, words_at_rest, words_for,
+}
 import ./rules/scripts
 
 with test_tabs
@@ -90,4 +92,23 @@ test "the advice follows a molt's yes, however Molt was pressed" {
   tab.hover(css("h1"))
   expect text_of(tab, ".prompt p")
     == "Pick an errand. Pip will molt on it, and lose the Pinhole and the Buttonhole."
+}
+
+test "whichever of the mouse and the focus moved last has its say" {
+  tab = open_save(scripts.two_hauls)
+  tab.focus("Molt")
+  expect words_for(tab, "Worm bed").starts_with("Bring home 3 of the 10 food here.")
+  tab.press("tab")
+  tending = "Spend 4 food and 3 tides to raise the sponge's health to 4."
+  expect text_of(tab, ".prompt p") == tending
+  expect words_at_rest(tab) == tending
+}
+
+test "a refused key has its say until the mouse leaves the button that it's on" {
+  tab = open_game()
+  first_advice = text_of(tab, ".prompt p")
+  tab.hover("Whale bone")
+  tab.press("t")
+  expect text_of(tab, ".prompt p") == "That takes 4 food, and the larder has 0."
+  expect words_at_rest(tab) == first_advice and first_advice.starts_with("Ready the sponge")
 }

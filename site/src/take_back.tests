@@ -2,8 +2,8 @@
 import json
 import test_tabs { BrowserTab, becomes_true, css, wait }
 import ./helpers {
-  figures, open_crab_game, open_finished, open_game, open_save, order, text_of, wait_for_tides,
-  words_for,
+  figures, open_crab_game, open_finished, open_game, open_save, order, tag_of, text_of,
+  wait_for_tides, words_for,
 }
 import ./rules/diary { Diary, record_in_sea_1 }
 import ./rules/playing { entries_in }
@@ -55,7 +55,7 @@ test "the tides since an order are taken back with it, even as they run" {
   expect figures(tab)
     == "Year 1 of 12 tide 1 of 24 | Juno | 0 food | 2 | 3 of 10 | 0 of 3 | 0 young"
   expect errands(tab) == "Pip Off to the worm bed | Juno Ready"
-  expect text_of(tab, "[aria-label='Moss garden'] small") == "grows food"
+  expect tag_of(tab, "Moss garden") == "grows food"
   order(tab, ["Worm bed"])
   expect figures(tab) == "Year 1 of 12 tide 6 of 24 | Pip | 6 food | 2 | 3 of 10 | 0 of 3 | 0 young"
 }
@@ -77,7 +77,7 @@ test "a refused press isn't an order, and a reload and a second tab agree at onc
   for shown in [tab, second] {
     expect figures(shown)
       == "Year 1 of 12 tide 6 of 24 | Pip | 6 food | 2 | 3 of 10 | 0 of 3 | 0 young"
-    expect text_of(shown, "[aria-label=Pinhole] small") == "5 mm · +4 current"
+    expect tag_of(shown, "Pinhole") == "5 mm · +4 current"
   }
 }
 
@@ -150,7 +150,7 @@ test "a shoo that's taken back leaves the crab in its door" {
   }
 
   expect figures(tab).starts_with("Year 1 of 12 tide 7 of 24 | Pip | 3 food | 2 |")
-  expect text_of(tab, "[aria-label=Pinhole] small") == "5 mm · crab"
+  expect tag_of(tab, "Pinhole") == "5 mm · crab"
   tab.click("Shoo")
   expect errands(tab) == "Pip Shooing the crab | Juno Ready"
 }

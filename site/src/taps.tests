@@ -1,11 +1,12 @@
 // Taps and clicks on the picture.
 import test_tabs { BrowserTab, TestColor, css, wait }
-import ./helpers { click_at, figures, open_phone, open_save, pixel_of, tap_at, text_of }
+import ./helpers { click_at, figures, open_game, open_phone, open_save, pixel_of, tap_at, text_of }
 import ./rules/doors { Door }
 import ./rules/game { Who }
 import ./rules/playing { all_sites }
 import ./rules/point { Point, point }
 import ./rules/scripts
+import ./rules/seafloor { Patch }
 
 with test_tabs
 
@@ -103,4 +104,27 @@ test "a door can be tapped through the advice that lies over it" {
   expect pixel_of(tab, Door.front_door.at).y < words.y + words.height
   tap_at(tab, Door.front_door.at)
   expect text_of(tab, ".shrimp.pip > span") == "Pip Clearing the Front Door"
+}
+
+fn above_log(units: F64) -> Point { Patch.sunken_log.at - point(0.0, units) }
+
+test "on a phone, a tap counts 48 units from a place, but not 65" {
+  tab = open_phone(390, 844, "")
+  before = tab.screen()
+  tap_at(tab, above_log(65.0))
+  expect tab.screen() == before
+  tap_at(tab, above_log(48.0))
+  expect text_of(tab, ".shrimp > span") == "Pip Off to the sunken log | Juno Ready"
+}
+
+test "in a wide window, a click has to be on a place's button" {
+  tab = open_game()
+  tab.resize(1366, 768)
+  for units in [65.0, 48.0] {
+    click_at(tab, above_log(units))
+    expect text_of(tab, ".shrimp > span") == "Pip Ready | Juno Ready"
+  }
+
+  click_at(tab, above_log(0.0))
+  expect text_of(tab, ".shrimp > span") == "Pip Off to the sunken log | Juno Ready"
 }

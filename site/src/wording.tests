@@ -1,4 +1,7 @@
+import test_tabs
+import ./helpers { open_save, play_through, tag_of, text_of, words_at_rest, words_for }
 import ./rules/playing { all_sites, carry_out, place_orders }
+import ./rules/scripts
 
 const whale = Order.visit(:patch(:whale_bone))
 
@@ -69,4 +72,38 @@ test "any errand warns of no young just when the years would run out on a shrimp
       }
     }
   }
+}
+
+test "what's been done already says so" with test_tabs {
+  tab = open_save("P Snow drift, J Snow drift, P Snow drift, J Keyhole, J Moss garden")
+  expect text_of(tab, ".timeline small, .larder dd") == "tide 11 of 24 | 7 food"
+  expect words_for(tab, "Snow drift") == "There's no food left there."
+  expect tag_of(tab, "Moss garden") == "taken"
+  expect words_for(tab, "Moss garden") == "The moss garden is theirs, and grows 15 food a year."
+  expect words_for(tab, "Keyhole") == "The Keyhole has been seen to."
+
+  play_through(tab, "P Molt")
+  expect tag_of(tab, "Molt") == "due"
+  expect words_for(tab, "Molt") == "Pip has eaten for a molt. Now pick the errand to molt on."
+  expect words_for(tab, "Rest") == "Stay home for a tide, and molt."
+}
+
+test "once they have three finds, the others say that there's no room" with test_tabs {
+  tab = open_save("{scripts.two_hauls}, P Molt, P Feather broom, J Moss garden, P Sea lantern")
+  expect text_of(tab, ".timeline small, .prompt em") == "tide 13 of 24 | Juno"
+  for find in ["Anchor stone", "Shell cradle"] { expect tag_of(tab, find) == "no room" }
+  expect words_for(tab, "Anchor stone") == "The sponge has room for only 3 furnishings."
+}
+
+test "a last trip says that the molt waits, and afterward every site is out of reach"
+    with test_tabs {
+  tab = open_save("P Snow drift, J Rest, {"P Molt, P Whale bone, J Rest, ".repeat(3)}P Molt")
+  expect words_for(tab, "Whale bone")
+    == "Bring home 16 of the 46 food here. It takes 9 tides, and the last molt waits until home."
+
+  play_through(tab, "P Whale bone, J Rest")
+  expect text_of(tab, ".timeline p, .larder dd") == "Year 2 of 12 tide 15 of 24 | 23 food"
+  expect words_at_rest(tab) == "Pip is shut in, but can still tend the sponge."
+  for site in all_sites { expect tag_of(tab, site.label()) == "out of reach" }
+  expect tag_of(tab, "Molt") == "done" and words_for(tab, "Molt") == "Pip is fully grown."
 }
