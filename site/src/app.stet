@@ -12,6 +12,7 @@ import ./new_game { NewGame }
 import ./orders { Places }
 import ./panel { Panel }
 import ./play
+import ./press
 import ./rules/diary { Diary }
 import ./rules/game { Game }
 import ./scene { Scene }
@@ -38,7 +39,7 @@ view Page() {
   var shows_help = false
   var listener = shortcuts.Listener()
 
-  fn press(key: KeyEvent) {
+  fn handle_key(key: KeyEvent) {
     if key.key == "Tab" { orders.forget_last_pressed() }
     shortcut = @listener.press(key, help.commands(play.game.has_crab())) else return
 
@@ -52,7 +53,7 @@ view Page() {
     }
   }
 
-  <div class="game dark" on.keydown={press(event)}>
+  <div class="game dark" on.keydown={handle_key(event)}>
     <header>
       <hgroup>
         <h1>"Too Big for the Door"</h1>
@@ -72,7 +73,10 @@ view Page() {
       </div>
     </header>
     <main>
-      <div class="stage"><Scene key={play.games_started}/><Prompt/></div>
+      <div class="stage">
+        <Scene key={play.games_started} on.click={press.on_canvas(event)}/>
+        <Prompt/>
+      </div>
       if play.game.is_over() {
         <Chronicle/>
       } else {

@@ -1,6 +1,5 @@
 import test_tabs { css, wait }
-import ./helpers { open_game, order, tag_of, tap_at, text_of }
-import ./rules/point { point }
+import ./helpers { open_game, order, tag_of, text_of }
 
 with test_tabs
 
@@ -68,17 +67,6 @@ test "no button covers another or leaves the window, on any screen" {
   boxes = tab.bounding_boxes(css(".order"))
   expect boxes.size == 22
   for i, box in boxes { expect not boxes[..i].any(other => other.overlaps(box)) }
-}
-
-test "on a phone, a tap on a thing in the scene is an order, and one on open water isn't" {
-  tab = open_game()
-  tab.resize(400, 800)
-  for at in [point(260.0, 330.0), point(880.0, 425.0)] {
-    tap_at(tab, at)
-    wait(1s)
-  }
-
-  expect text_of(tab, ".shrimp > span") == "Pip Off to the sunken log | Juno Ready"
 }
 
 test "sound is off until it's asked for, and then stays on" {

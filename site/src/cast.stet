@@ -15,9 +15,6 @@ pub const husk_seconds = 4.0
 // In units a second.
 const scuttle_speed = 130.0
 
-// In the scene's units. It's about 10 pixels on a phone, where a hatchling is 6 pixels thick.
-const near_miss = 25.0
-
 // A shell that has been shed, `age` seconds ago.
 pub data Husk { pose: Pose, age: F64 = 0.0 }
 
@@ -56,19 +53,6 @@ fn Actor.turn_toward(edit self, heading: Point, elapsed: F64) {
   @pose.facing = approach(@pose.facing, 1.0.copysign(way), elapsed * 16.0)
   tilt = heading.y.atan2(heading.x.abs() + 0.3).clamp(-0.8, 0.8)
   @pose.tilt = approach(@pose.tilt, tilt + (@pose.beat * 0.3).sin() * 0.06, elapsed * 20.0)
-}
-
-// The shrimp in the sponge that a press at this point is meant for. A press that just misses one
-// counts too, unless it's nearer to a door.
-pub fn shrimp_at(actors: [Actor; 2], at: Point) -> Who? {
-  // Where they overlap, Juno comes first, since it's painted over Pip.
-  (who, gap) = try [Who.juno, :pip]
-    .filter(who => sponge.holds(actors[Int(who)].pose.at) or sponge.holds(at))
-    .map(who => (who, max(actors[Int(who)].pose.distance_to(at), 0.0)))
-    .min_by(found => found.1)
-
-  is_nearest = Door.all.all(door => gap < door.at.distance_to(at) - sponge.radius_of(door))
-  if gap == 0.0 or (gap < near_miss and is_nearest) { who } else { none }
 }
 
 pub fn approach(value: F64, target: F64, rate: F64) -> F64 {

@@ -3,11 +3,10 @@ import ./rules/doors { Stage, exits }
 import ./rules/playing { all_sites, played_with_crab }
 import ./rules/scripts
 import ./rules/sea { Sea }
-import ./rules/seafloor { Patch }
 import ./rules/shrimp { Trip }
 
 // The lid rises 36 above the rim, and the widest shrimp that can be out is 18 from back to middle.
-fn is_inside(at: Point) -> Bool {
+pub fn is_inside(at: Point) -> Bool {
   (at.x - hearth.x).abs() < sponge.half_width(at.y) and at.y > sponge.top - 36.0 - 18.0
 }
 
@@ -31,7 +30,7 @@ test "a shrimp is drawn crossing the wall once, and at its door" (
 
 const frames_per_tide = 200
 
-fn grown_to(stage: Stage, has_eaten: Bool) -> Shrimp {
+pub fn grown_to(stage: Stage, has_eaten: Bool) -> Shrimp {
   var shrimp = Shrimp()
   while shrimp.stage != stage {
     shrimp.eat_for_molt()
@@ -44,7 +43,7 @@ fn grown_to(stage: Stage, has_eaten: Bool) -> Shrimp {
 }
 
 // How a shrimp is drawn in each frame, from the start of its errand until it's been home a while.
-fn film(who: Who, take shrimp: Shrimp) -> List<Pose> {
+pub fn film(who: Who, take shrimp: Shrimp) -> List<Pose> {
   width = shrimp.stage.width
   start = Pose { at: perch(who, F64(width)), width_mm: F64(width), facing: 1.0 }
   var actor = Actor { pose: start, shell_width: width }, poses: List<Pose> = [start]
@@ -178,39 +177,11 @@ test "a shrimp that's on an errand is drawn there from the first frame" {
   expect first == actor.pose.at and not is_inside(first)
 }
 
-fn posed(who: Who, stage: Stage, facing: F64, tilt: F64) -> Actor {
+// A shrimp of this size at home.
+pub fn posed(who: Who, stage: Stage, facing: F64, tilt: F64) -> Actor {
   width_mm = F64(stage.width)
   Actor {
     pose: Pose { at: perch(who, width_mm), width_mm, facing, tilt },
     shell_width: stage.width,
-  }
-}
-
-test "a shrimp at home can be pressed, and leaves the middle of every door to be pressed" {
-  (pip, juno) = (each(Stage.all), each(Stage.all))
-  (facing, tilt) = (each(1.0, -1.0), each(-0.06, 0.06))
-  actors = [posed(:pip, pip, facing, tilt), posed(:juno, juno, facing, tilt)]
-  expect shrimp_at(actors, actors[1].pose.at) == :juno
-
-  // Juno may be painted over Pip's middle or its tail, but not both.
-  middle = actors[0].pose.at
-  tail = middle + point(-4.4 * facing, 2.2) * F64(pip.width)
-  expect [middle, tail].any(at => shrimp_at(actors, at) == :pip)
-  for door in Door.all { expect shrimp_at(actors, door.at) is none }
-}
-
-test "a shrimp on a trip takes a press while it's inside, and not while it's over its site" {
-  (stage, patch) = (each(Stage.all[..4]), each(Patch.all))
-  var shrimp = grown_to(stage, false)
-  shrimp.set_out(shrimp.trip_to(:patch(patch), Crab.absent(), 0) else panic("it fits a door"), 0)
-  for pose in film(:pip, shrimp) {
-    swimmer = Actor { pose, shell_width: stage.width }
-    if is_inside(pose.at) {
-      for at in [pose.at, pose.grip().toward(pose.at, 0.2)] {
-        expect shrimp_at([swimmer, swimmer], at) is not none
-      }
-    }
-
-    expect shrimp_at([swimmer, swimmer], patch.at) is none
   }
 }

@@ -1,15 +1,12 @@
 // The buttons that give orders.
 import ./art/easel { scene_height, scene_width }
 import ./play { Button }
+import ./press
 import ./rules/doors { Door }
 import ./rules/game { Order }
 import ./rules/point { Point }
 import ./rules/seafloor { Furnishing, Patch, Site, is_left }
-import ./scene { shrimp_under }
 import ./wording
-
-// A press counts if it's within this many of the scene's units.
-const reach = 55.0
 
 // A press leaves the focus on its button, and a dialog that closes hands it back. Neither is the
 // player moving it there, so the button keeps quiet about its focus until Tab is next pressed.
@@ -43,10 +40,7 @@ pub view OrderButton(order: Order, label: Str, tag: Str) {
     class.refused={play.game.refusal(play.chosen, order) is not none}
     aria-label={label}
     aria-description={tag}
-    on.click={
-      // The picture shows through all of the button but its label.
-      if event.target_is_self { press(event, order) } else { play.give(order) }
-    }
+    on.click={press.on_button(event, order)}
   >
     <b>{label}</b>" "<small>{tag}</small>
   </PlayButton>
@@ -65,7 +59,7 @@ pub view TakeBackButton() {
 
 // These lie over the things in the scene. On a narrow screen they're listed under it instead.
 pub view Places() {
-  <div class="places" role="presentation" on.click={if event.target_is_self { press(event, none) }}>
+  <div class="places" role="presentation" on.click={press.between_buttons(event)}>
     <section class="patches">
       <h2>"Forage"</h2>
       for patch in Patch.all { <SiteButton site={:patch(patch)}/> }
@@ -108,23 +102,4 @@ view Pinned(at: Point, children: view()) {
   >
     children()
   </div>
-}
-
-// A press on a shrimp chooses it, as its card does, in place of any order that's there.
-pub fn press(event: PointerEvent, order: Order?) {
-  if shrimp_under(event) is some(who) {
-    if play.game.needs_orders(who) { play.choose(who) }
-  } else if order is some(given) {
-    play.give(given)
-  }
-}
-
-// The order for whatever is at this point, for a small screen where no buttons lie over it.
-pub fn order_near(at: Point) -> Order? {
-  targets = Door.all.map(door => (door.at, Order.clear(door)))
-    + Patch.all.map(patch => (patch.at, Order.visit(:patch(patch))))
-    + Furnishing.all.map(find => (find.at, Order.visit(:find(find))))
-
-  (place, order) = try targets.min_by(target => target.0.distance_to(at))
-  if place.distance_to(at) < reach { order } else { none }
 }

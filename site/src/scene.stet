@@ -1,33 +1,16 @@
 // The canvas, and the loop that keeps it moving.
 import browser
-import ./art/easel { easel_for, to_scene }
-import ./cast { Actor, CrabActor, shrimp_at }
-import ./orders { order_near, press }
+import ./art/easel { easel_for }
+import ./cast { Actor, CrabActor }
 import ./picture { Frame }
 import ./play
 import ./rules/game { Who }
-import ./rules/point { point }
 
 // The shrimp as they were last drawn.
-var actors = [Actor(play.game, :pip), Actor(play.game, :juno)]
+pub var actors = [Actor(play.game, :pip), Actor(play.game, :juno)]
 
-// The shrimp that a press is on, whether it reached the canvas or something that lies over it.
-pub fn shrimp_under(event: PointerEvent) -> Who? {
-  box = document.element("canvas#scene").get_bounding_client_rect()
-  pixel = point(event.client_x - box.x, event.client_y - box.y)
-  shrimp_at(@actors, to_scene(pixel, box.width, box.height))
-}
-
-// A press here is only a shortcut, since each thing in the scene also has a button.
-pub view Scene() {
-  <div
-    class="scene"
-    role="presentation"
-    on.click={press(
-      event,
-      order_near(to_scene(point(event.x, event.y), event.width, event.height)),
-    )}
-  >
+pub view Scene(...div) {
+  <div class="scene" role="presentation" ...>
     <canvas
       id="scene"
       role="img"

@@ -2,7 +2,7 @@ import test_tabs { BrowserTab, TestColor, css, wait }
 import ./art/seasons
 import ./helpers { open_crab_game, open_game, open_save, order, pixel_of, raise_both, text_of }
 import ./rules/doors { Door }
-import ./rules/point { Point }
+import ./rules/point { Point, point }
 import ./rules/scripts
 import ./rules/seafloor { Furnishing, Patch }
 

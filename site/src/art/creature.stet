@@ -1,4 +1,5 @@
 // A shrimp. It's drawn facing right with a body that's 100 units thick, and then scaled.
+// press.stet has its outline, which has to follow any change to its shape.
 import browser
 import ../rules/game { Who }
 import ../rules/point { Point, point }
@@ -17,33 +18,12 @@ pub const husk_colors = Colors { light: "#ffffff", shell: "#c4e2ee", dark: "#eaf
 // `beat` counts up as the legs paddle.
 pub data Pose { at: Point, width_mm: F64, facing: F64 = 1.0, tilt: F64 = 0.0, beat: F64 = 0.0 }
 
-fn Pose.scale(self) -> F64 { @width_mm * units_per_mm / 100.0 }
+pub fn Pose.scale(self) -> F64 { @width_mm * units_per_mm / 100.0 }
 
 // Where its claws hold what it's carrying.
 pub fn Pose.grip(self) -> Point {
   angle = @tilt + 0.42
   @at + point(angle.cos() * @facing, angle.sin()) * (210.0 * @scale())
-}
-
-// Circles that cover the head, the claw and then the tail, as each one's middle and radius. The
-// legs and feelers are too thin to hide what's behind them.
-const outline: List<(Point, F64)> = [
-  (point(30.0, 0.0), 52.0), (point(85.0, -5.0), 48.0), (point(125.0, -5.0), 30.0),
-  (point(160.0, -38.0), 20.0), (point(125.0, 62.0), 22.0), (point(178.0, 62.0), 28.0),
-  (point(-15.0, 0.0), 50.0), (point(-45.0, 5.0), 44.0), (point(-75.0, 17.0), 39.0),
-  (point(-102.0, 37.0), 34.0), (point(-123.0, 62.0), 30.0), (point(-138.0, 92.0), 26.0),
-  (point(-148.0, 145.0), 42.0),
-]
-
-// How far a point of the scene is from the shrimp. It's below zero for a point that's on it.
-pub fn Pose.distance_to(self, at: Point) -> F64 {
-  (sin, cos) = (@tilt.sin(), @tilt.cos())
-  gaps = outline.map(((middle, radius)) => {
-    turned = point((middle.x * cos - middle.y * sin) * @facing, middle.x * sin + middle.y * cos)
-    at.distance_to(@at + turned * @scale()) - radius * @scale()
-  })
-
-  gaps.min() else panic("the outline has circles")
 }
 
 pub fn draw(pen: Pen, pose: Pose, colors: Colors) {

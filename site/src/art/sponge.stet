@@ -7,15 +7,11 @@ import ../rules/seafloor { hearth, is_left }
 import ./brush { Pen, dot, fill, glow, oval, scatter, stroke, units_per_mm }
 
 pub const top = 128.0
-const foot = 650.0
+pub const foot = 650.0
 const rows = 22
 const columns = 10
 
 pub fn half_width(y: F64) -> F64 { 104.0 - 64.0 * ((y - 260.0) / 390.0).powi(2) }
-
-pub fn holds(at: Point) -> Bool {
-  (at.x - hearth.x).abs() < half_width(at.y) and top < at.y < foot
-}
 
 // A point on the wall. `turn` is 0 at the left edge and 1 at the right, and goes on to 2 round the
 // back. The near side dips, since the sponge is seen from a little above.

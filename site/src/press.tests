@@ -1,7 +1,8 @@
-// Taps and clicks on the picture.
 import test_tabs { BrowserTab, TestColor, css, wait }
+import ./cast { film, grown_to, is_inside, posed }
 import ./helpers { click_at, figures, open_game, open_phone, open_save, pixel_of, tap_at, text_of }
-import ./rules/doors { Door }
+import ./rules/crab { Crab }
+import ./rules/doors { Door, Stage }
 import ./rules/game { Who }
 import ./rules/playing { all_sites }
 import ./rules/point { Point, point }
@@ -106,6 +107,17 @@ test "a door can be tapped through the advice that lies over it" {
   expect text_of(tab, ".shrimp.pip > span") == "Pip Clearing the Front Door"
 }
 
+test "on a phone, a tap on a thing in the scene is an order, and one on open water isn't" {
+  tab = open_game()
+  tab.resize(400, 800)
+  for at in [point(260.0, 330.0), point(880.0, 425.0)] {
+    tap_at(tab, at)
+    wait(1s)
+  }
+
+  expect text_of(tab, ".shrimp > span") == "Pip Off to the sunken log | Juno Ready"
+}
+
 fn above_log(units: F64) -> Point { Patch.sunken_log.at - point(0.0, units) }
 
 test "on a phone, a tap counts 48 units from a place, but not 65" {
@@ -127,4 +139,33 @@ test "in a wide window, a click has to be on a place's button" {
 
   click_at(tab, above_log(0.0))
   expect text_of(tab, ".shrimp > span") == "Pip Off to the sunken log | Juno Ready"
+}
+
+test "a shrimp at home can be pressed, and leaves the middle of every door to be pressed" {
+  (pip, juno) = (each(Stage.all), each(Stage.all))
+  (facing, tilt) = (each(1.0, -1.0), each(-0.06, 0.06))
+  actors = [posed(:pip, pip, facing, tilt), posed(:juno, juno, facing, tilt)]
+  expect shrimp_at(actors, actors[1].pose.at) == :juno
+
+  // Juno may be painted over Pip's middle or its tail, but not both.
+  middle = actors[0].pose.at
+  tail = middle + point(-4.4 * facing, 2.2) * F64(pip.width)
+  expect [middle, tail].any(at => shrimp_at(actors, at) == :pip)
+  for door in Door.all { expect shrimp_at(actors, door.at) is none }
+}
+
+test "a shrimp on a trip takes a press while it's inside, and not while it's over its site" {
+  (stage, patch) = (each(Stage.all[..4]), each(Patch.all))
+  var shrimp = grown_to(stage, false)
+  shrimp.set_out(shrimp.trip_to(:patch(patch), Crab.absent(), 0) else panic("it fits a door"), 0)
+  for pose in film(:pip, shrimp) {
+    swimmer = Actor { pose, shell_width: stage.width }
+    if is_inside(pose.at) {
+      for at in [pose.at, pose.grip().toward(pose.at, 0.2)] {
+        expect shrimp_at([swimmer, swimmer], at) is not none
+      }
+    }
+
+    expect shrimp_at([swimmer, swimmer], patch.at) is none
+  }
 }
