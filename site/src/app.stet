@@ -3,9 +3,8 @@ import icons { Icon }
 import widgets/shortcuts
 import widgets/toasts
 import widgets/tooltips
-import ./advice { advice }
 import ./chimes
-import ./chronicle { Caption, Chronicle }
+import ./chronicle { Chronicle }
 import ./help { Help }
 import ./molt { MoltOffer }
 import ./new_game { NewGame }
@@ -13,10 +12,12 @@ import ./orders { Places }
 import ./panel { Panel }
 import ./play
 import ./press
+import ./prompt { Prompt }
 import ./rules/diary { Diary }
 import ./rules/game { Game }
 import ./scene { Scene }
 import ./timeline { Timeline }
+import ./topic
 import ./wording
 
 // A molt is ordered only from a view that has worked out which exits that same shrimp will lose.
@@ -40,7 +41,7 @@ view Page() {
   var listener = shortcuts.Listener()
 
   fn handle_key(key: KeyEvent) {
-    if key.key == "Tab" { orders.forget_last_pressed() }
+    if key.key == "Tab" { topic.tab_pressed() }
     shortcut = @listener.press(key, help.commands(play.game.has_crab())) else return
 
     // A key that's held mustn't go on giving orders, or taking them back.
@@ -74,7 +75,7 @@ view Page() {
     </header>
     <main>
       <div class="stage">
-        <Scene key={play.games_started} on.click={press.on_canvas(event)}/>
+        <Scene key={play.times_replaced} on.click={press.on_canvas(event)}/>
         <Prompt/>
       </div>
       if play.game.is_over() {
@@ -94,24 +95,4 @@ view Page() {
 
 view Tool(label: Str, children: view(), ...button) {
   <button class="ghost icon" aria-label={label} data-tip={label} ...>children()</button>
-}
-
-view Prompt() {
-  <div class="prompt {play.chosen.name}" role="status">
-    if play.game.is_over() {
-      <Caption/>
-    } else if play.game.needs_orders(play.chosen) {
-      <h2>"What should " <em>{play.chosen.label}</em> " do?"</h2>
-      match play.considered {
-        some(:give(order)) => <p>{wording.explain(play.game, play.chosen, order)}</p>
-        some(:take_back) => <p>{wording.explain_take_back(play.latest_order, play.barrier)}</p>
-        none => <p>{advice(play.game, play.chosen)}</p>
-      }
-    } else {
-      <p class="meanwhile" aria-hidden="true">"The tides pass…"</p>
-      if play.considered == :take_back {
-        <p>{wording.explain_take_back(play.latest_order, play.barrier)}</p>
-      }
-    }
-  </div>
 }

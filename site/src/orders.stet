@@ -1,18 +1,13 @@
 // The buttons that give orders.
 import ./art/easel { scene_height, scene_width }
-import ./play { Button }
+import ./play
 import ./press
 import ./rules/doors { Door }
 import ./rules/game { Order }
 import ./rules/point { Point }
 import ./rules/seafloor { Furnishing, Patch, Site, is_left }
+import ./topic { Button }
 import ./wording
-
-// A press leaves the focus on its button, and a dialog that closes hands it back. Neither is the
-// player moving it there, so the button keeps quiet about its focus until Tab is next pressed.
-var last_pressed: Button? = none
-
-pub fn forget_last_pressed() { @last_pressed = none }
 
 // A button that the prompt tells of while it's pointed at. One that would be refused isn't
 // disabled, since pressing it is how to find out why.
@@ -20,14 +15,14 @@ view PlayButton(kind: Button, children: view(), ...button) {
   <button
     class="plain order"
     on.pointerdown={
-      @last_pressed = kind
-      play.consider(kind)
+      topic.pressed(kind)
+      topic.pointer_on(kind)
     }
-    on.click={@last_pressed = kind}
-    on.pointermove={play.consider(kind)}
-    on.focus={if @last_pressed != kind { play.consider(kind) }}
-    on.pointerleave={play.leave(kind)}
-    on.blur={play.leave(kind)}
+    on.click={topic.pressed(kind)}
+    on.pointermove={topic.pointer_on(kind)}
+    on.focus={topic.focus_on(kind)}
+    on.pointerleave={topic.left(kind)}
+    on.blur={topic.left(kind)}
     ...
   >
     <span>children()</span>

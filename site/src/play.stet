@@ -7,6 +7,7 @@ import ./rules/diary { Barrier, Diary, Entry, Given, Scores, after_tides }
 import ./rules/game { Game, Order, Who }
 import ./rules/sea { SeaNumber }
 import ./rules/years { Year, total_young }
+import ./topic
 
 const tides_per_second = 3.0
 const seconds_per_year = 2.4
@@ -28,22 +29,12 @@ pub live best: Int? = @scores_to_beat.by_sea.get(@game.sea.number)
 // How far the picture is ahead of the rules, in tides.
 pub var tide_share = 0.0
 
-pub type Button = give(Order) | take_back
-
-// The button that the pointer is on, or that the focus has been moved to.
-var pointed_at: Button? = none
-
-// A refused press stays on show, so that a finger, which can't hover, also learns why.
-var refused: Button? = none
-
-// The button that the prompt tells of, in place of its advice.
-pub live considered = if @refused is none { @pointed_at } else { @refused }
-
 // The shrimp whose molt is waiting for a yes, while the exits that it would lose are listed.
 pub var molt_offer: Who? = none
 
-// This counts up whenever the game is replaced, so that the scene starts over with its pair.
-pub var games_started = 0
+// A new game, a take-back and another tab's save each replace the game. The scene then starts over,
+// so that nothing is drawn moving from the old one to the new.
+pub var times_replaced = 0
 
 var preferred = @diary.asked_again else Who.pip
 var years_clock = -hush
@@ -96,36 +87,27 @@ pub fn start(sea: SeaNumber, has_crab: Bool) {
   @diary = Diary { sea, has_crab }
   @saved_diary.set(@diary)
   show(Game(sea, has_crab))
+  topic.clear()
 }
 
 // All tabs play one game. Otherwise an order in an old tab would be saved over newer ones.
 fn take_up_save() {
   @diary = @saved_diary.found else return
   show(@diary.replay())
+  topic.clear()
 }
 
 fn show(take game: Game) {
   @game = game
-  @games_started += 1
+  @times_replaced += 1
   @may_be_behind = true
   @tide_share = 0.0
   @years_clock = -hush
   @preferred = @diary.asked_again else :pip
-  consider(none)
   @molt_offer = none
 }
 
 pub fn choose(who: Who) { @preferred = who }
-
-pub fn consider(button: Button?) {
-  @pointed_at = button
-  @refused = none
-}
-
-// The focus can leave one button while the mouse is on another.
-pub fn leave(button: Button) {
-  consider(if @pointed_at == button { none } else { @pointed_at })
-}
 
 pub fn give(order: Order) {
   // A molt is only offered here, and has to wait for a yes.
@@ -133,11 +115,11 @@ pub fn give(order: Order) {
 
   who = @chosen
   if @game.refusal(who, order) is not none {
-    @refused = :give(order)
+    topic.press_refused(:give(order))
     return
   }
 
-  consider(none)
+  topic.clear()
   @preferred = who
   if order == :molt { @molt_offer = who } else { carry_out(who, order) }
 }
@@ -164,16 +146,13 @@ pub fn take_back() {
   claim before show { Diary.take_back returned true }
 
   if not @diary.take_back(@furthest_seen) {
-    @refused = :take_back
+    topic.press_refused(:take_back)
     return
   }
 
-  was_pointed_at = @pointed_at == :take_back
   @saved_diary.set(@diary)
   show(@diary.replay())
-
-  // The button goes on to tell of the order before.
-  if was_pointed_at { consider(:take_back) }
+  topic.order_taken_back()
 }
 
 // The extra years give the last brood time to spread out.
@@ -207,9 +186,7 @@ fn pass_tide() {
   before = copy @game
   @game.pass_tide()
   if @game.is_settled() { record_score() }
-
-  // Why a press was refused as the tides ran is no news once they've stopped.
-  if not @game.is_running() { @refused = none }
+  if not @game.is_running() { topic.tides_stopped() }
 
   // When both come free at once, Pip is always asked first.
   if @game.needs_orders(:pip) { @preferred = :pip }

@@ -1,4 +1,4 @@
-// What the prompt says once the tides have stopped.
+// Which button the prompt tells of, and when it gives its advice instead.
 import test_tabs { BrowserTab, css }
 import ./help
 import ./helpers {

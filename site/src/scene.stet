@@ -5,6 +5,7 @@ import ./cast { Actor, CrabActor }
 import ./picture { Frame }
 import ./play
 import ./rules/game { Who }
+import ./topic
 
 // The shrimp as they were last drawn.
 pub var actors = [Actor(play.game, :pip), Actor(play.game, :juno)]
@@ -52,7 +53,7 @@ fn frame_at(seconds: F64, crab: CrabActor) -> Frame {
     actors: @actors,
     crab,
     chosen: play.chosen,
-    considered: if play.considered is some(:give(order)) { order } else { none },
+    considered: if topic.button is some(:give(order)) { order } else { none },
     tide_share: play.tide_share,
     seconds,
   }
