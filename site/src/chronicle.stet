@@ -1,4 +1,5 @@
 // Beside the scene once youth is over: each year's brood, and the reckoning.
+import ./best
 import ./play
 import ./rules/doors { Door }
 import ./rules/years { Year, shelter_from }
@@ -38,9 +39,11 @@ pub view Chronicle() {
           <button on.click={play.start(sea.number, true)}>"Try this sea with the crab"</button>
         }
 
+        young = best.score_for(play.game) else 0
+
         // This line takes the place of Skip, so a double click there doesn't start a new game.
         <p>
-          "Your best in sea {sea.number}{wording.with_crab(play.game)} is {(play.best else 0).with_commas()}."
+          "Your best in sea {sea.number}{wording.with_crab(play.game)} is {young.with_commas()}."
         </p>
       } else {
         <button on.click={play.skip_years()}>"Skip to the end"</button>

@@ -1,12 +1,13 @@
 // The game that's being played, and what the player is doing with it.
 import storage
 import widgets/toasts
+import ./best
 import ./chimes
 import ./passage { Passage }
-import ./rules/diary { Barrier, Diary, Entry, Given, Scores, after_tides }
+import ./rules/diary { Barrier, Diary, Entry, Given, after_tides }
 import ./rules/game { Game, Order, Who }
 import ./rules/sea { SeaNumber }
-import ./rules/years { Year, total_young }
+import ./rules/years { Year }
 import ./topic
 
 const tides_per_second = 3.0
@@ -16,15 +17,10 @@ const seconds_per_year = 2.4
 const hush = 1.2
 
 live saved_diary = storage.slot("diary", Diary {}, on.outside_change: take_up_save())
-live scores = storage.slot("best", Scores {})
-live crab_scores = storage.slot("best_with_crab", Scores {})
 
 // The whole diary is saved with each order, so one save that works makes up for any that didn't.
 var diary: Diary = @saved_diary.value
 pub var game: Game = @diary.replay()
-
-live scores_to_beat = if @game.has_crab() { @crab_scores.value } else { @scores.value }
-pub live best: Int? = @scores_to_beat.by_sea.get(@game.sea.number)
 
 // How far the picture is ahead of the rules, in tides.
 pub var tide_share = 0.0
@@ -185,7 +181,7 @@ fn pass_years(years: F64) {
 fn pass_tide() {
   before = copy @game
   @game.pass_tide()
-  if @game.is_settled() { record_score() }
+  if @game.is_settled() { best.record(@game) }
   if not @game.is_running() { topic.tides_stopped() }
 
   // When both come free at once, Pip is always asked first.
@@ -198,14 +194,5 @@ fn pass_tide() {
     if now.is_postponing() and not was.is_postponing() {
       toasts.show("A molt out here would lock {who.label} out, so it can wait until home.")
     }
-  }
-}
-
-fn record_score() {
-  (sea, young) = (@game.sea.number, total_young(@game.future()))
-  if @game.has_crab() {
-    @crab_scores.change(it => it.record(sea, young))
-  } else {
-    @scores.change(it => it.record(sea, young))
   }
 }
