@@ -1,7 +1,6 @@
 import test_tabs
 import ./helpers { open_save, play_through, words_at_rest }
-import ./rules/diary { after_tides }
-import ./rules/game { Order }
+import ./rules/game { Order, after_tides }
 import ./rules/playing { played, played_with_crab }
 import ./rules/scripts
 

@@ -4,8 +4,8 @@ import widgets/toasts
 import ./best
 import ./chimes
 import ./passage { Passage }
-import ./rules/diary { Barrier, Diary, Entry, Given, after_tides }
-import ./rules/game { Game, Order, Who }
+import ./rules/diary { Barrier, Diary, Entry, Given }
+import ./rules/game { Game, Order, Who, after_tides }
 import ./rules/sea { SeaNumber }
 import ./rules/years { Year }
 import ./topic

@@ -2,7 +2,7 @@
 // so even a save that's been edited by hand can't break a rule. So does taking one back.
 import json { Json }
 import ./doors { Door }
-import ./game { Game, Order, Who }
+import ./game { Game, Order, Who, after_tides }
 import ./sea { SeaNumber }
 
 pub data Entry { who: Who, order: Order }
@@ -56,15 +56,6 @@ spec fn Diary.is_order(self, position: Int) -> Bool {
 
 fn after_entry(take game: Game, entry: Entry) -> Game {
   _ = game.give(entry.who, entry.order)
-  game
-}
-
-// The game once it has to wait for an order, or is over.
-pub fn after_tides(take game: Game) -> Game {
-  claim if not (old game).is_running() { result == old game }
-  claim not result.is_running()
-
-  while game.is_running() { game.pass_tide() }
   game
 }
 

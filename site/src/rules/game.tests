@@ -1,5 +1,4 @@
 import random
-import ./diary { after_tides }
 import ./playing { carry_out, place_orders }
 
 const snow = Order.visit(:patch(:snow_drift))

@@ -1,8 +1,7 @@
 // A slow, plain model of the crab, written from its rules, to play whole games against.
 import random
-import ./diary { after_tides }
 import ./doors { Door, Stage }
-import ./game { Game, Order, Who }
+import ./game { Game, Order, Who, after_tides }
 import ./playing { all_sites, place_orders }
 import ./sea { Sea }
 import ./seafloor { Patch, Site, best_door, swim_tides }

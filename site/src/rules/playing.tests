@@ -1,7 +1,7 @@
 // How tests play a game without the page.
-import ./diary { Entry, after_tides }
+import ./diary { Entry }
 import ./doors { Door }
-import ./game { Game, Order, Who }
+import ./game { Game, Order, Who, after_tides }
 import ./seafloor { Furnishing, Patch, Site }
 
 pub const all_sites =
