@@ -6,7 +6,8 @@ import ./seafloor { Furnishing, Patch, Site }
 import ./shrimp { Shrimp, Trip, clearing_tides, tending_tides }
 import ./years { Home, Year, full_health, live_out }
 
-part game/forecast, game/orders, game/proofs, game/refusals, game/tides
+part game/forecast, game/orders, game/refusals, game/tides
+part game/order_specs, game/proofs, game/tide_specs
 
 pub const max_furnishings = 3
 

@@ -36,92 +36,37 @@ pub fn Game.is_too_late_for(self, who: Who, order: Order) -> Bool {
   @tide + tides >= (life_years - 1) * tides_per_year
 }
 
-// Returns false, and changes nothing, if the order is refused.
+// Returns false, and changes nothing, if the order is refused. The claims on `attempt` are spelled
+// out in order_specs.stet.
 pub fn Game.give(edit self, who: Who, order: Order) -> Bool {
+  spec attempt = Attempt { before: old self, who, order }
+
   claim result == ((old self).refusal(who, order) is none)
-  claim if result {
-    @larder == old @larder - (old self).cost(who, order)
-  } else {
-    identical(self, old self)
-  }
+  claim if not result { identical(self, old self) }
 
-  claim every anyone: Who { @shrimp(anyone).stage == (old self).shrimp(anyone).stage }
+  // The food.
+  claim if result { @larder == old @larder - (old self).cost(who, order) }
+  claim attempt.takes_just_a_full_load(self)
+  claim attempt.keeps_the_forecast_if_a_molt_or_rest(self)
 
-  // Only an order to molt brings on a molt.
-  claim every anyone: Who {
-    @shrimp(anyone).is_molt_due
-      == ((old self).shrimp(anyone).is_molt_due or (result and anyone == who and order == :molt))
-  }
+  // Their home.
+  claim attempt.adds_just_the_health_ordered(self)
+  claim attempt.clears_just_the_door_ordered(self)
+  claim attempt.adds_just_the_find_ordered(self)
 
-  // Food leaves a patch only for a shrimp that's sent there, which takes all that it can carry.
-  claim every patch: Patch {
-    spec before = (old self).food_at(patch)
-    if result and order == :visit(:patch(patch)) {
-      @shrimp(who).food == min(before, @shrimp(who).stage_outside().load)
-        and @food_at(patch) == before - @shrimp(who).food
-    } else {
-      @food_at(patch) == before
-    }
-  }
+  // The shrimp.
+  claim attempt.keeps_their_sizes(self)
+  claim attempt.brings_on_just_the_molt_ordered(self)
+  claim attempt.leaves_a_busy_shrimp_alone(self)
+  claim attempt.starts_the_trip_foretold(self)
+  claim attempt.was_too_late_just_if_called_so(self)
 
-  // An order adds to their home just what it was for, and only by a shrimp that's up to the job.
-  claim @home.health == old @home.health + if result and order == :tend { 1 } else { 0 }
-  claim if result and order is :clear(door) {
-    @home.cleared == old @home.cleared + [door] and door.width > @shrimp(who).stage.width
-  } else {
-    @home.cleared == old @home.cleared
-  }
-
-  claim if result and order is :visit(:find(find)) {
-    @home.furnishings == old @home.furnishings + [find]
-      and find.weight <= @shrimp(who).stage_outside().load
-  } else {
-    @home.furnishings == old @home.furnishings
-  }
-
-  // A trip takes the tides that were foretold, and no order holds up a shrimp that's busy.
-  claim if result and order is :visit(site) {
-    (old self).trip_to(who, site) is some(trip)
-      and @shrimp(who).activity == :leaving(trip)
-      and @shrimp(who).tides_to_go() == trip.tides()
-  }
-
-  claim every anyone: Who {
-    if not (old self).shrimp(anyone).is_idle() { @shrimp(anyone) == (old self).shrimp(anyone) }
-  }
-
-  // A trip or a job was called too late just if a shrimp that has yet to grow up won't be free
-  // before year 12.
-  claim if result and order is :visit(_) | :clear(_) | :tend {
-    (old self).is_too_late_for(who, order)
-      == (@shrimp(who).stage != :adult and @tide + @shrimp(who).tides_to_go() >= 11 * 24)
-  }
-
-  // Only a shoo moves the crab. It takes 3 tides, and opens the crab's own door just as it ends.
-  claim if result and order == :shoo {
-    (old self).crab_door() is some(taken)
-      and @shrimp(who).activity == :shooing(taken)
-      and @shrimp(who).tides_to_go() == 3
-      and every door: Door {
-        every tide: Int {
-          @crab.shuts(door, tide, 1)
-            == ((old @crab).shuts(door, tide, 1) and not (door == taken and tide >= @tide + 3))
-        }
-      }
-  } else {
-    @crab == old @crab
-  }
-
+  // The crab.
+  claim attempt.moves_the_crab_only_by_a_shoo(self)
+  claim attempt.keeps_the_plugs(self)
   claim @has_crab() == (old self).has_crab()
-  claim every door: Door {
-    (@visit_to(door) == :plugged) == ((old self).visit_to(door) == :plugged)
-  }
 
-  // The forecast has already allowed for molts and rests.
-  claim if order is :molt | :rest {
-    @future() == (old self).future() and @shortfall() == (old self).shortfall()
-  }
-
+  // Time stands still, but the game gets nearer to its end.
   claim @tide == old @tide and @sea == old @sea
   claim if result { @moves_left() < (old self).moves_left() }
   claim never panics

@@ -15,91 +15,34 @@ pub fn after_tides(take game: Game) -> Game {
   game
 }
 
+// Changes nothing unless the tides are running. tide_specs.stet spells out the rules that its
+// claims name.
 pub fn Game.pass_tide(edit self) {
-  claim every who: Who {
-    @shrimp(who).stage.width >= (old self).shrimp(who).stage.width
-  }
-
-  claim every who: Who {
-    if @shrimp(who).is_molt_due { (old self).shrimp(who).is_molt_due }
-  }
-
-  // The only exits that a shrimp loses are those that were listed for the molt that it ate for.
-  claim every who: Who {
-    every door: Door {
-      spec before = (old self).shrimp(who)
-      (fits(before.stage, door) and not fits(@shrimp(who).stage, door))
-        == (before.is_molt_due
-          and not @shrimp(who).is_molt_due
-          and doors.exits_lost(before.stage).has(door))
-    }
-  }
-
-  // Each tide brings a shrimp that's outside, or at work, one nearer to being home and free.
-  claim every who: Who {
-    spec before = (old self).shrimp(who)
-    if (old self).is_running() and before.activity is not :idle | :resting {
-      @shrimp(who).tides_to_go() == before.tides_to_go() - 1
-    }
-  }
-
-  // Time alone buys nothing, and takes nothing from the sea.
-  claim @home == old @home and @patches == old @patches and @sea == old @sea
-
-  // A door is plugged just when the crab is still sitting in it as its year or their youth ends,
-  // and then it stays plugged.
-  claim @crab == old @crab
-  claim every door: Door {
-    (@visit_to(door) == :plugged)
-      == ((old self).visit_to(door) == :plugged
-        or ((old self).visit_to(door) == :sitting and @year() > (old self).year())
-        or (@is_settled() and @is_shut(door) and @crab.will_keep(door)))
-  }
-
-  // The forecast holds all year, as errands end and shells come off.
-  claim if @year() == (old self).year() { @future() == (old self).future() }
-  claim @shortfall() == (old self).shortfall()
-
   claim if (old self).is_running() {
     @tide == old @tide + 1 and @moves_left() < (old self).moves_left()
   } else {
     identical(self, old self)
   }
 
-  // A rest goes on only while the partner has an errand, so two rests can't idle the years away.
-  claim every who: Who {
-    if (old self).is_running() and @shrimp(who).activity == :resting {
-      @shrimp(who.partner()).activity is not :idle | :resting
-    }
-  }
+  // Time alone buys nothing, so the forecast holds all year, as errands end and shells come off.
+  claim @home == old @home and @patches == old @patches and @sea == old @sea
+  claim if @year() == (old self).year() { @future() == (old self).future() }
+  claim @shortfall() == (old self).shortfall()
 
-  // When the crab takes a door, an adult that was resting can shoo it at once, unless its partner
-  // has a molt yet to pay for. Then they'll both be asked before they can settle.
-  claim every who: Who {
-    spec before = (old self).shrimp(who)
-    every door: Door {
-      if before.stage == :adult
-          and before.activity == :resting
-          and (old self).visit_to(door) == :coming
-          and @visit_to(door) == :sitting {
-        @accepts(who, :shoo) or @shrimp(who.partner()).coming_stage() != :adult
-      }
-    }
-  }
+  // Growing.
+  claim every who: Who { does_not_shrink(old self, self, who) }
+  claim every who: Who { brings_on_no_molt(old self, self, who) }
+  claim every who: Who { closes_just_the_doors_listed(old self, self, who) }
 
-  // Nothing else but a molt cuts a rest short. Old saves have their orders at the tides that this
-  // gives.
-  claim every who: Who {
-    spec before = (old self).shrimp(who)
-    spec partner = @shrimp(who.partner())
-    if before.activity == :resting and @shrimp(who).activity != :resting {
-      before.is_molt_due
-        or partner.is_idle()
-        or (before.stage == :adult and partner.coming_stage() == :adult and any door: Door {
-          (old self).visit_to(door) == :coming and @visit_to(door) == :sitting
-        })
-    }
-  }
+  // Errands and rests.
+  claim every who: Who { brings_an_errand_nearer_its_end(old self, self, who) }
+  claim every who: Who { rests_only_while_its_partner_works(old self, self, who) }
+  claim every who: Who { lets_a_resting_adult_shoo(old self, self, who) }
+  claim every who: Who { ends_a_rest_only_for_a_reason(old self, self, who) }
+
+  // The crab.
+  claim @crab == old @crab
+  claim every door: Door { plugs_just_when_due(old self, self, door) }
 
   claim never panics
   claim terminates
