@@ -1,7 +1,7 @@
 // A nudge for whatever matters most just now. It's also how a new player learns the game.
-import ./rules/doors { exits, fits }
+import ./rules/doors { doors_that_fit, fits }
 import ./rules/game { Game, Who }
-import ./rules/sea { tides_per_year }
+import ./rules/sea { tide_of_year, tides_per_year }
 import ./wording
 
 // Good games settle in about their fifth year.
@@ -33,7 +33,7 @@ pub fn advice(game: Game, who: Who) -> Text {
 
 fn deadline(game: Game) -> Text? {
   if game.year() < late_year { return none }
-  left = tides_per_year - 1 - game.tide % tides_per_year
+  left = tides_per_year - tide_of_year(game.tide)
   if left == 0 {
     return "This year is ending. Broods begin only once both have made their last molt."
   }
@@ -48,7 +48,8 @@ fn spending_advice(game: Game, who: Who) -> Text {
   left_to_this_one = game.exits_lost(who)
     .filter(door => game.obstacle(who, :clear(door)) is none and not fits(partner_stage, door))
 
-  silted = exits(game.shrimp(who).stage).filter(door => not game.home.cleared.has(door))
+  // These include any that are plugged, so that clearing isn't advised when only those are left.
+  silted = doors_that_fit(game.shrimp(who).stage).filter(door => not game.home.cleared.has(door))
   is_kept_from_clearing =
     not silted.is_empty() and silted.all(door => game.obstacle(who, :clear(door)) == :shut)
 

@@ -1,5 +1,5 @@
 import ./rules/crab { Crab }
-import ./rules/doors { Stage, exits }
+import ./rules/doors { Stage, doors_that_fit }
 import ./rules/playing { all_sites, played_with_crab }
 import ./rules/scripts
 import ./rules/sea { Sea }
@@ -127,7 +127,7 @@ test "a shrimp that works or molts at home is never drawn outside" {
   tending.tend()
 
   var workers: List<Shrimp> = [resting, tending]
-  for door in exits(stage) {
+  for door in doors_that_fit(stage) {
     var clearing = copy idle
     clearing.clear(door)
     workers.push(clearing)

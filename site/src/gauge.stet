@@ -1,4 +1,4 @@
-import ./rules/doors { Door, Stage, exits_lost }
+import ./rules/doors { Door, Stage, doors_outgrown_next }
 
 // Every door to scale, with the shrimp's body inside each one that's an exit.
 pub view Gauge(stage: Stage, exits: [Door], is_molting: Bool) {
@@ -6,7 +6,7 @@ pub view Gauge(stage: Stage, exits: [Door], is_molting: Bool) {
     for i, door in Door.all key i {
       <g
         class.lost={not exits.has(door)}
-        class.closing={is_molting and exits.has(door) and exits_lost(stage).has(door)}
+        class.closing={is_molting and exits.has(door) and doors_outgrown_next(stage).has(door)}
         transform="translate({i * 14 + 6} 7)"
       >
         <circle class="door" r={F64(door.width) / 2.0 + 0.25}/>

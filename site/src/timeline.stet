@@ -2,7 +2,7 @@
 import icons { Icon }
 import widgets/toasts
 import ./play
-import ./rules/sea { Weather, life_years, tides_per_year }
+import ./rules/sea { Weather, life_years, tide_of_year, tides_per_year }
 import ./rules/years { quake_damage, shelter_from }
 import ./wording
 
@@ -13,7 +13,7 @@ pub view Timeline() {
     <p>
       <b>"Year {@year} of {life_years}"</b>
       if not play.game.is_over() {
-        <small>" tide {play.game.tide % tides_per_year + 1} of {tides_per_year}"</small>
+        <small>" tide {tide_of_year(play.game.tide)} of {tides_per_year}"</small>
       }
     </p>
     <ol>

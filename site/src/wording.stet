@@ -1,9 +1,9 @@
 // What the page says about each order.
-import ./rules/crab { last_shooing_tide, shooing_tides, year_of }
+import ./rules/crab { is_time_to_shoo, last_shooing_tide, shooing_tides, year_of }
 import ./rules/diary { Barrier, Given }
 import ./rules/doors { Door, Stage, fits }
 import ./rules/game { Game, Order, Refusal, Who, max_furnishings }
-import ./rules/sea { life_years, tides_per_year }
+import ./rules/sea { life_years }
 import ./rules/seafloor { Furnishing, Site, is_round }
 import ./rules/shrimp { Shrimp, clearing_tides, tending_tides }
 import ./rules/years { garden_food }
@@ -164,7 +164,7 @@ pub fn crab_notice(game: Game) -> Text? {
   if game.visit_to(door) != :sitting { return crab_news(game, door) }
   size = Stage.all.first_where(stage => not fits(stage, door)) else panic("an adult fits no door")
   need = "a shrimp {size.width} mm wide by tide {last_shooing_tide}"
-  if game.tide % tides_per_year >= last_shooing_tide {
+  if not is_time_to_shoo(game.tide) {
     return "The crab will plug the {door.label}. Shooing it needed {need}."
   }
 

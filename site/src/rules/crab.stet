@@ -1,13 +1,16 @@
 // The crab, which takes one door in each of the first four years. Time is counted in tides from the
 // start of the game, so year 1 has tides 0 to 23.
-import ./doors { Door, Stage, exits_lost }
-import ./sea { Sea, tides_per_year }
+import ./doors { Door, Stage, doors_outgrown_next }
+import ./sea { Sea, tide_of_year, tides_per_year }
 import ./years { Home }
 
 pub const shooing_tides = 3
 
-// The last tide on which a shoo can be ordered, as the page numbers a year's tides.
+// The last tide on which a shoo can be ordered, numbered from 1 as on the bar. That shoo takes
+// tides 22, 23 and 24, and so ends just as the year does.
 pub const last_shooing_tide = tides_per_year - shooing_tides + 1
+
+pub fn is_time_to_shoo(tide: Int) -> Bool { tide_of_year(tide) <= last_shooing_tide }
 
 // What the crab does with a door, once that door's year has come.
 type Stay = spares | keeps | leaves(tide: Int)
@@ -62,7 +65,9 @@ pub fn Crab.new(sea: Sea) -> Crab {
 
 // The year in which the crab would take this door, which is the number of the molt that closes it.
 pub fn year_of(door: Door) -> Int {
-  claim any stage: Stage { Int(stage) + 1 == result and exits_lost(stage).has(door) }
+  claim any stage: Stage {
+    Int(stage) + 1 == result and doors_outgrown_next(stage).has(door)
+  }
 
   Int(door) / 2 + 1
 }
@@ -127,7 +132,7 @@ pub fn Crab.spoil(self, home: Home, year: Int) -> Home {
 
 pub fn Crab.shoo(edit self, door: Door, tide: Int) {
   proved require @visit_to(door, tide, false) == :sitting
-  proved require tide % tides_per_year < last_shooing_tide
+  proved require is_time_to_shoo(tide)
 
   @stays[Int(door)] = :leaves(tide + shooing_tides)
 }

@@ -32,14 +32,15 @@ pub table next_stage(stage: Stage) -> Stage {
 
 pub fn fits(stage: Stage, door: Door) -> Bool { door.width > stage.width }
 
-pub fn exits(stage: Stage) -> List<Door> {
+// This and the next go by width alone. A shrimp's exits, in game.stet, leave out the plugged doors.
+pub fn doors_that_fit(stage: Stage) -> List<Door> {
   claim every door: Door { result.has(door) == (door.width > stage.width) }
 
   Door.all.filter(door => fits(stage, door))
 }
 
 // The doors that a shrimp of this size will outgrow by its next molt.
-pub fn exits_lost(stage: Stage) -> List<Door> {
+pub fn doors_outgrown_next(stage: Stage) -> List<Door> {
   claim every door: Door {
     result.has(door) == (stage.width < door.width <= next_stage(stage).width)
   }

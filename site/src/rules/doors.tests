@@ -5,11 +5,11 @@ test "a door that's exactly as wide as the shrimp is too narrow" {
 }
 
 test "each molt closes the two narrowest exits that are left" {
-  expect exits_lost(:hatchling) == [:pinhole, :buttonhole]
-  expect exits_lost(:youngster) == [:keyhole, :mousehole]
-  expect exits_lost(:juvenile) == [:cat_flap, :porthole]
-  expect exits_lost(:adolescent) == [:back_door, :front_door]
-  expect exits_lost(:adult).is_empty()
+  expect doors_outgrown_next(:hatchling) == [:pinhole, :buttonhole]
+  expect doors_outgrown_next(:youngster) == [:keyhole, :mousehole]
+  expect doors_outgrown_next(:juvenile) == [:cat_flap, :porthole]
+  expect doors_outgrown_next(:adolescent) == [:back_door, :front_door]
+  expect doors_outgrown_next(:adult).is_empty()
 }
 
-expect Stage.all.map(stage => exits(stage).size) == [8, 6, 4, 2, 0]
+expect Stage.all.map(stage => doors_that_fit(stage).size) == [8, 6, 4, 2, 0]

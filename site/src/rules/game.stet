@@ -1,6 +1,6 @@
 // The pair's youth, as it stands. The parts in game/ have what can be done with it.
-import ./crab { Crab, Visit, last_shooing_tide }
-import ./doors { Door, fits, food_to_grow_up }
+import ./crab { Crab, Visit, is_time_to_shoo }
+import ./doors { Door, doors_outgrown_next, doors_that_fit, fits, food_to_grow_up }
 import ./sea { Sea, SeaNumber, life_years, tides_per_year, total_food }
 import ./seafloor { Furnishing, Patch, Site }
 import ./shrimp { Shrimp, Trip, clearing_tides, tending_tides }
@@ -108,10 +108,10 @@ pub fn Game.exits(self, who: Who) -> List<Door> {
     result.has(door) == (door.width > @shrimp(who).stage.width and @visit_to(door) != :plugged)
   }
 
-  doors.exits(@shrimp(who).stage).filter(door => @visit_to(door) != :plugged)
+  doors_that_fit(@shrimp(who).stage).filter(door => @visit_to(door) != :plugged)
 }
 
 // The exits that this shrimp will lose by its next molt.
 pub fn Game.exits_lost(self, who: Who) -> List<Door> {
-  doors.exits_lost(@shrimp(who).stage).filter(door => @visit_to(door) != :plugged)
+  doors_outgrown_next(@shrimp(who).stage).filter(door => @visit_to(door) != :plugged)
 }

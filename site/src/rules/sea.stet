@@ -7,6 +7,10 @@ import ./seafloor { Patch }
 pub const life_years = 12
 pub const tides_per_year = 24
 
+// The rules count tides from 0, through the whole game. This is a tide's number as the bar shows
+// it, from 1 to 24 within its year.
+pub fn tide_of_year(tide: Int) -> Int { tide % tides_per_year + 1 }
+
 pub type SeaNumber = Int where 1 <= it <= 9999, "Choose a sea from 1 to 9999."
 pub type Current = Int where 1 <= it <= 4
 

@@ -1,6 +1,6 @@
 // What lies around the sponge, and how long it takes to swim there. Time is counted in tides.
 import ./crab { Crab }
-import ./doors { Door, Stage, exits }
+import ./doors { Door, Stage, doors_that_fit }
 import ./point { Point, point }
 
 // Every trip starts and ends here, in the middle of the sponge.
@@ -59,7 +59,7 @@ pub fn best_door(stage: Stage, site: Site) -> Door? {
   claim (result is none) == (stage == :adult)
 
   // A door on the far side would mean swimming right round the sponge, so those come last.
-  exits(stage).min_by(door => (is_round(door, site), swim_tides(door, site)))
+  doors_that_fit(stage).min_by(door => (is_round(door, site), swim_tides(door, site)))
 }
 
 // One way of a trip, out or back.
@@ -96,7 +96,7 @@ pub fn best_way(stage: Stage, site: Site, crab: Crab, tide: Int) -> Way? {
   }
 
   usual = try best_door(stage, site)
-  best = try exits(stage)
+  best = try doors_that_fit(stage)
     .filter(door => not crab.shuts(door, tide, tides_by(door, site, usual)))
     .min_by(door => (is_round(door, site), tides_by(door, site, usual), door.width))
 

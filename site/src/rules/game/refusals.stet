@@ -46,7 +46,7 @@ pub fn Game.obstacle(self, who: Who, order: Order) -> Refusal? {
 fn Game.obstacle_to_shoo(self, shrimp: Shrimp) -> Refusal? {
   door = @crab_door() else return :no_crab
   if @visit_to(door) == :being_shooed { return :already_done }
-  if @tide % tides_per_year >= last_shooing_tide { return :too_late }
+  if not is_time_to_shoo(@tide) { return :too_late }
   if fits(shrimp.stage, door) { :too_small } else { none }
 }
 

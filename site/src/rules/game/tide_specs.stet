@@ -15,7 +15,7 @@ spec fn closes_just_the_doors_listed(before: Game, after: Game, who: Who) -> Boo
   (was, now) = (before.shrimp(who), after.shrimp(who))
   every door: Door {
     (fits(was.stage, door) and not fits(now.stage, door))
-      == (was.is_molt_due and not now.is_molt_due and doors.exits_lost(was.stage).has(door))
+      == (was.is_molt_due and not now.is_molt_due and doors_outgrown_next(was.stage).has(door))
   }
 }
 
