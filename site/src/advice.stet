@@ -51,7 +51,7 @@ fn spending_advice(game: Game, who: Who) -> Text {
   // These include any that are plugged, so that clearing isn't advised when only those are left.
   silted = doors_that_fit(game.shrimp(who).stage).filter(door => not game.home.cleared.has(door))
   is_kept_from_clearing =
-    not silted.is_empty() and silted.all(door => game.obstacle(who, :clear(door)) == :shut)
+    not silted.is_empty() and silted.all(door => game.obstacle(who, :clear(door)) == :shut(door))
 
   if not left_to_this_one.is_empty() {
     "Only {who.label} is small enough to clear {wording.name_doors(left_to_this_one)}."

@@ -33,7 +33,7 @@ test "a door is left to one shrimp just when the other won't fit it once it's fr
   if errand is not none { expect game.give(who, :rest) }
   game = after_tides(game)
   expect (words == "Only {who.label} is small enough to clear the Pinhole and the Buttonhole.")
-    == (game.refusal(who.partner(), :clear(:pinhole)) == :too_big)
+    == (game.refusal(who.partner(), :clear(:pinhole)) == :outgrown(:pinhole))
 }
 
 test "the advice names no door that the crab is in, or has plugged" {

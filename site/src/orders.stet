@@ -5,7 +5,7 @@ import ./press
 import ./rules/doors { Door }
 import ./rules/game { Order }
 import ./rules/point { Point }
-import ./rules/seafloor { Furnishing, Patch, Site, is_left }
+import ./rules/seafloor { Furnishing, Patch, is_left }
 import ./topic { Button }
 import ./wording
 
@@ -29,15 +29,18 @@ view PlayButton(kind: Button, children: view(), ...button) {
   </button>
 }
 
-pub view OrderButton(order: Order, label: Str, tag: Str) {
+pub view OrderButton(order: Order) {
+  live label = wording.label(order)
+  live tag = wording.tag(play.game, play.chosen, order)
+
   <PlayButton
     kind={:give(order)}
     class.refused={play.game.refusal(play.chosen, order) is not none}
-    aria-label={label}
-    aria-description={tag}
+    aria-label={@label}
+    aria-description={@tag}
     on.click={press.on_button(event, order)}
   >
-    <b>{label}</b>" "<small>{tag}</small>
+    <b>{@label}</b>" "<small>{@tag}</small>
   </PlayButton>
 }
 
@@ -57,44 +60,28 @@ pub view Places() {
   <div class="places" role="presentation" on.click={press.between_buttons(event)}>
     <section class="patches">
       <h2>"Forage"</h2>
-      for patch in Patch.all { <SiteButton site={:patch(patch)}/> }
+      for patch in Patch.all {
+        <PlaceButton at={patch.at} order={:visit(:patch(patch))}/>
+      }
     </section>
     <section class="doors">
       <h2>"Clear a door"</h2>
-      for door in Door.all {
-        <Pinned at={door.at}>
-          <OrderButton
-            order={:clear(door)}
-            label={door.label}
-            tag={wording.door_tag(play.game, play.chosen, door)}
-          />
-        </Pinned>
-      }
+      for door in Door.all { <PlaceButton at={door.at} order={:clear(door)}/> }
     </section>
     <section class="finds">
       <h2>"Furnish"</h2>
-      for find in Furnishing.all { <SiteButton site={:find(find)}/> }
+      for find in Furnishing.all { <PlaceButton at={find.at} order={:visit(:find(find))}/> }
     </section>
   </div>
 }
 
-view SiteButton(site: Site) {
-  <Pinned at={site.at()}>
-    <OrderButton
-      order={:visit(site)}
-      label={site.label()}
-      tag={wording.site_tag(play.game, play.chosen, site)}
-    />
-  </Pinned>
-}
-
-view Pinned(at: Point, children: view()) {
+view PlaceButton(at: Point, order: Order) {
   <div
     class="pinned"
     class.left={is_left(at)}
     style.left="{at.x / scene_width * 100.0}%"
     style.top="{at.y / scene_height * 100.0}%"
   >
-    children()
+    <OrderButton order={order}/>
   </div>
 }

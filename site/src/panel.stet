@@ -2,7 +2,7 @@
 import ./gauge { Gauge }
 import ./orders { OrderButton, TakeBackButton }
 import ./play
-import ./rules/game { Order, Who, max_furnishings }
+import ./rules/game { Who, max_furnishings }
 import ./rules/years { appetite, full_health, total_young }
 import ./wording
 
@@ -12,11 +12,11 @@ pub view Panel() {
       for who in Who.all { <Card who={who}/> }
     </div>
     <div class="chores {play.chosen.name}">
-      <OrderButton order={:molt} label="Molt" tag={price(:molt)}/>
-      <OrderButton order={:tend} label="Tend" tag={price(:tend)}/>
-      <OrderButton order={:rest} label="Rest" tag="free"/>
+      <OrderButton order={:molt}/>
+      <OrderButton order={:tend}/>
+      <OrderButton order={:rest}/>
       if play.game.has_crab() {
-        <OrderButton order={:shoo} label="Shoo" tag={shoo_tag()}/>
+        <OrderButton order={:shoo}/>
       }
       <TakeBackButton/>
     </div>
@@ -24,22 +24,6 @@ pub view Panel() {
     <Stores/>
     <Forecast/>
   </aside>
-}
-
-fn price(order: Order) -> Text {
-  if order == :molt and play.game.shrimp(play.chosen).is_molt_due { return "due" }
-  if play.game.obstacle(play.chosen, order) == :already_done { return "done" }
-  if play.game.is_too_late_for(play.chosen, order) { return "too late" }
-  "{play.game.cost(play.chosen, order)} food"
-}
-
-fn shoo_tag() -> Str {
-  match play.game.obstacle(play.chosen, :shoo) {
-    some(:already_done) => "done"
-    some(:no_crab) => "gone"
-    some(:too_late) => "too late"
-    else => "free"
-  }
 }
 
 view Card(who: Who) {

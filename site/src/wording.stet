@@ -1,4 +1,4 @@
-// What the page says about each order.
+// What the page says about each order, on its button and in the prompt, and about the crab.
 import ./rules/crab { is_time_to_shoo, last_shooing_tide, shooing_tides, year_of }
 import ./rules/diary { Barrier, Given }
 import ./rules/doors { Door, Stage, fits }
@@ -26,42 +26,75 @@ table benefit_in_brief(furnishing: Furnishing) -> Str {
   :cradle  => "larger broods"
 }
 
-// The few words under a site's name.
-pub fn site_tag(game: Game, who: Who, site: Site) -> Text {
-  tides = game.trip_to(who, site)?.tides() else 0
-  match (site, game.obstacle(who, :visit(site))) {
-    _ if game.is_too_late_for(who, :visit(site)) => "too late"
-    (:patch(patch), none) => "+{game.haul(who, patch)} food · {tides} tides"
-    (:find(find), none) => benefit_in_brief(find)
-    (:patch(_), some(:already_done)) => "picked clean"
-    (:find(_), some(:already_done)) => "taken"
-    (_, some(:too_weak)) => "too heavy"
-    (_, some(:no_room)) => "no room"
-    else => "out of reach"
+pub fn label(order: Order) -> Text {
+  match order {
+    :visit(site) => site.label()
+    :clear(door) => door.label
+    :tend => "Tend"
+    :molt => "Molt"
+    :rest => "Rest"
+    :shoo => "Shoo"
   }
 }
 
-pub fn door_tag(game: Game, who: Who, door: Door) -> Text {
-  state = match game.obstacle(who, :clear(door)) {
-    _ if game.visit_to(door) == :plugged => "plugged"
-    _ if game.is_shut(door) => "crab"
-    _ if game.is_too_late_for(who, :clear(door)) => "too late"
-    some(:already_done) => "flowing"
-    some(:too_big) | some(:shut) => "silted"
-    else => "+{game.sea.current(door)} current"
+// The few words under a button's label.
+pub fn tag(game: Game, who: Who, order: Order) -> Text {
+  words: Text = match game.prospect(who, order) {
+    :fine => usual_tag(game, who, order)
+    :ruinous => "too late"
+    :refused(refusal) => refused_tag(game, refusal) else usual_tag(game, who, order)
   }
 
-  "{door.width} mm · {state}"
+  if order is :clear(door) { "{door.width} mm · {words}" } else { words }
+}
+
+// What an order is worth, or what it costs.
+fn usual_tag(game: Game, who: Who, order: Order) -> Text {
+  match order {
+    :visit(:patch(patch)) => {
+      trip = game.trip_to(who, :patch(patch)) else panic("an adult's trip has a tag of its own")
+      "+{game.haul(who, patch)} food · {trip.tides()} tides"
+    }
+    :visit(:find(find)) => benefit_in_brief(find)
+    :clear(door) => "+{game.sea.current(door)} current"
+    :tend | :molt => "{game.cost(who, order)} food"
+    :rest | :shoo => "free"
+  }
+}
+
+// This is none if the button keeps its usual tag, as something to save up or grow for.
+fn refused_tag(game: Game, refusal: Refusal) -> Text? {
+  match refusal {
+    :picked_clean => "picked clean"
+    :already_theirs(_) => "taken"
+    :shut_in => "out of reach"
+    :no_room => "no room"
+    :too_heavy(_) => "too heavy"
+    :shut(door) if game.visit_to(door) == :plugged => "plugged"
+    :shut(door) if game.is_shut(door) => "crab"
+    :shut(_) | :outgrown(_) => "silted"
+    :already_cleared(_) => "flowing"
+    :in_full_health | :fully_grown | :being_shooed => "done"
+    :molt_due => "due"
+    :no_crab => "gone"
+    :too_late_to_shoo => "too late"
+    :too_small_to_shoo(_) | :too_poor | :needed_to_grow | :busy => none
+  }
 }
 
 // What an order would do, or why it can't be given.
 pub fn explain(game: Game, who: Who, order: Order) -> Text {
-  if game.obstacle(who, order) is some(refusal) { return excuse(game, who, order, refusal) }
-  if game.is_too_late_for(who, order) {
-    ending = if order is :visit(_) { "be home" } else { "finish" }
-    return "{who.label} wouldn't {ending} before year {life_years} begins, so they'd have no young."
+  match game.prospect(who, order) {
+    :fine => offer(game, who, order)
+    :ruinous => {
+      ending = if order is :visit(_) { "be home" } else { "finish" }
+      "{who.label} wouldn't {ending} before year {life_years} begins, so they'd have no young."
+    }
+    :refused(refusal) => excuse(game, who, order, refusal)
   }
+}
 
+fn offer(game: Game, who: Who, order: Order) -> Text {
   (shrimp, cost) = (game.shrimp(who), game.cost(who, order))
   match order {
     :visit(:patch(patch)) => "Bring home {game.haul(who, patch)} of the {game.food_at(patch)} food here. {route(game, who, :patch(patch))}"
@@ -94,29 +127,26 @@ fn by_way_of(door: Door, site: Site) -> Text {
 
 fn excuse(game: Game, who: Who, order: Order, refusal: Refusal) -> Text {
   shrimp = game.shrimp(who)
-  match (order, refusal) {
-    (_, :too_poor) => "That takes {game.cost(who, order)} food, and the larder has {game.larder}."
-    (_, :needed_to_grow) =>
-      "That would leave too little food in the sea for both to finish growing."
-    (_, :no_room) => "The sponge has room for only {max_furnishings} furnishings."
-    (:clear(door), :shut) if game.is_shut(door) =>
-      "{crab_news(game, door)} That door can't be cleared."
-    (:clear(door), :shut) => "{crab_news(game, door)} There's no time to clear it first."
-    (_, :no_crab) => "The crab isn't in any door now."
-    (_, :too_late) => "It's too late. Shooing takes {shooing_tides} tides, so it has to be ordered by tide {last_shooing_tide}."
-    (_, :too_small) if game.crab_door() is some(door) => "At {shrimp.stage.width} mm, {who.label} still fits the {door.label}. Only a shrimp that's too big for it can shoo the crab."
-    (:shoo, _) => "The crab is already being shooed."
-    (:clear(door), :too_big) =>
-      "At {shrimp.stage.width} mm, {who.label} no longer fits the {door.label}."
-    (_, :too_big) => "{who.label} is too big for every door."
-    (:visit(:find(find)), :too_weak) => "The {find.label.lower_ascii()} {benefit(find)}, but it weighs {find.weight}, and {who.label} can carry {shrimp.stage_outside().load}."
-    (:visit(:find(find)), _) => "The {find.label.lower_ascii()} is theirs, and {benefit(find)}."
-    (:visit(:patch(_)), _) => "There's no food left there."
-    (:clear(door), _) => "The {door.label} has been seen to."
-    (:molt, _) if shrimp.is_molt_due =>
-      "{who.label} has eaten for a molt. Now pick the errand to molt on."
-    (:molt, _) => "{who.label} is fully grown."
-    else => "The sponge is in perfect health."
+  match refusal {
+    :busy => panic("a prospect is for a shrimp that's free")
+    :picked_clean => "There's no food left there."
+    :already_theirs(find) => "The {find.label.lower_ascii()} is theirs, and {benefit(find)}."
+    :shut_in => "{who.label} is too big for every door."
+    :no_room => "The sponge has room for only {max_furnishings} furnishings."
+    :too_heavy(find) => "The {find.label.lower_ascii()} {benefit(find)}, but it weighs {find.weight}, and {who.label} can carry {shrimp.stage_outside().load}."
+    :shut(door) if game.is_shut(door) => "{crab_news(game, door)} That door can't be cleared."
+    :shut(door) => "{crab_news(game, door)} There's no time to clear it first."
+    :already_cleared(door) => "The {door.label} has been seen to."
+    :outgrown(door) => "At {shrimp.stage.width} mm, {who.label} no longer fits the {door.label}."
+    :in_full_health => "The sponge is in perfect health."
+    :molt_due => "{who.label} has eaten for a molt. Now pick the errand to molt on."
+    :fully_grown => "{who.label} is fully grown."
+    :no_crab => "The crab isn't in any door now."
+    :being_shooed => "The crab is already being shooed."
+    :too_late_to_shoo => "It's too late. Shooing takes {shooing_tides} tides, so it has to be ordered by tide {last_shooing_tide}."
+    :too_small_to_shoo(door) => "At {shrimp.stage.width} mm, {who.label} still fits the {door.label}. Only a shrimp that's too big for it can shoo the crab."
+    :too_poor => "That takes {game.cost(who, order)} food, and the larder has {game.larder}."
+    :needed_to_grow => "That would leave too little food in the sea for both to finish growing."
   }
 }
 

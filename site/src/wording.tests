@@ -24,13 +24,13 @@ fn late_game(width: Int, tide: Int) -> Game {
 test "a trip that the years would cut short doesn't promise food" {
   var game = late_game(10, 11 * 24 - 4)
   carry_out(edit game, :pip, :molt)
-  (promise, tag) = (explain(game, :pip, whale), site_tag(game, :pip, :patch(:whale_bone)))
+  (promise, mark) = (explain(game, :pip, whale), tag(game, :pip, whale))
 
   carry_out(edit game, :pip, whale)
   carry_out(edit game, :juno, :rest)
   expect game.is_over() and game.shrimp(:pip).activity is :gathering(_)
   expect promise == "Pip wouldn't be home before year 12 begins, so they'd have no young."
-  expect tag == "too late"
+  expect mark == "too late"
 }
 
 test "a trip is offered just when it gets home with time left, and otherwise leaves no young" {
@@ -46,7 +46,7 @@ test "a trip is offered just when it gets home with time left, and otherwise lea
       words = explain(late, :pip, :visit(site))
       expect words.contains("It takes {game.tide - late.tide} tides") == not game.is_over()
       expect words.contains("no young") == game.is_over()
-      expect (site_tag(late, :pip, site) == "too late") == game.is_over()
+      expect (tag(late, :pip, :visit(site)) == "too late") == game.is_over()
       if game.is_over() { expect game.future().is_empty() }
     }
   }
@@ -68,7 +68,7 @@ test "any errand warns of no young just when the years would run out on a shrimp
       is_ruin = game.is_over() and width < 12
       expect explain(late, :pip, errand).contains("no young") == is_ruin
       if errand is :clear(door) {
-        expect door_tag(late, :pip, door).contains("too late") == is_ruin
+        expect tag(late, :pip, :clear(door)).contains("too late") == is_ruin
       }
     }
   }

@@ -29,9 +29,10 @@ fn time_and_prospects(game: Game) -> (Int, Int, Int, Int) {
 fn broods(game: Game) -> List<Int> { game.future().map(year => year.young) }
 
 test "a door opens when the shoo ends, and not before" {
-  expect played_with_crab("").refusal(:pip, :shoo) == :too_small
-  expect played_with_crab("{scripts.two_hauls}, P Molt").refusal(:pip, :shoo) == :too_small
-  expect played_with_crab(scripts.shoo_ordered).refusal(:juno, :clear(:pinhole)) == :shut
+  expect played_with_crab("").refusal(:pip, :shoo) == :too_small_to_shoo(:pinhole)
+  expect played_with_crab("{scripts.two_hauls}, P Molt").refusal(:pip, :shoo)
+    == :too_small_to_shoo(:pinhole)
+  expect played_with_crab(scripts.shoo_ordered).refusal(:juno, :clear(:pinhole)) == :shut(:pinhole)
 
   var game = played_with_crab("{scripts.shoo_ordered}, J Rest")
   expect game.refusal(:pip, :shoo) == :no_crab
@@ -51,7 +52,8 @@ test "a shoo can be ordered on tide 22, but not on tide 23" {
   game = played_with_crab("{scripts.tide_22}, P Shoo, J Rest")
   expect game.tide == 24 and game.plugged().is_empty()
   expect game.refusal(:juno, :clear(:pinhole)) is none
-  expect played_with_crab("{scripts.tide_22}, P Rest, J Rest").refusal(:pip, :shoo) == :too_late
+  expect played_with_crab("{scripts.tide_22}, P Rest, J Rest").refusal(:pip, :shoo)
+    == :too_late_to_shoo
 }
 
 test "a pair that settles has the crab's door plugged, and loses no more" {
@@ -64,7 +66,7 @@ test "a pair that settles has the crab's door plugged, and loses no more" {
 test "with the Front Door taken, the sunken log is round by the Back Door" {
   game = played_with_crab(scripts.year_4)
   expect (game.larder, time_and_prospects(game)) == (29, (4, 8, 18, 710))
-  expect game.refusal(:pip, :shoo) == :too_small
+  expect game.refusal(:pip, :shoo) == :too_small_to_shoo(:front_door)
   trip = game.trip_to(:pip, :patch(:sunken_log)) else panic("Pip fits the Back Door")
   expect (trip.out.door, trip.back.door, trip.tides()) == (:back_door, :back_door, 15)
   expect played_with_crab("{scripts.year_4}, P Molt, P Rest").refusal(:pip, :shoo) is none
@@ -85,7 +87,7 @@ test "a pair that settles in the middle of a shoo keeps that door" {
 test "both shrimp can't be sent to shoo" {
   var game = played_with_crab(scripts.one_molt_left)
   expect game.give(:pip, :shoo)
-  expect game.obstacle(:juno, :shoo) == :already_done
+  expect game.obstacle(:juno, :shoo) == :being_shooed
 }
 
 test "there's nothing to shoo in a game without the crab" {

@@ -21,22 +21,22 @@ test "two shrimp at one patch share what's there" {
   expect game.give(:pip, snow) and game.give(:juno, snow)
   game = after_tides(game)
   expect game.larder == 4
-  expect game.refusal(:pip, snow) == :already_done
+  expect game.refusal(:pip, snow) == :picked_clean
 }
 
 test "two shrimp can't take the same job, or spend the same food" {
   var game = with_larder(4)
   expect game.give(:pip, :clear(:pinhole))
   expect game.refusal(:pip, snow) == :busy
-  expect game.refusal(:juno, :clear(:pinhole)) == :already_done
+  expect game.refusal(:juno, :clear(:pinhole)) == :already_cleared(:pinhole)
   expect game.refusal(:juno, :tend) == :too_poor
 }
 
 test "a molt on the way out makes a shrimp strong enough for a heavier find" {
   var game = with_larder(3)
-  expect game.refusal(:pip, :visit(:find(:broom))) == :too_weak
+  expect game.refusal(:pip, :visit(:find(:broom))) == :too_heavy(:broom)
   expect game.give(:pip, :molt)
-  expect game.refusal(:pip, :molt) == :already_done
+  expect game.refusal(:pip, :molt) == :molt_due
   expect game.give(:pip, :visit(:find(:broom)))
 }
 
@@ -59,7 +59,7 @@ test "a door that's been outgrown can't be cleared" {
   expect game.give(:pip, :molt) and game.give(:pip, :rest) and game.give(:juno, snow)
   game = after_tides(game)
   expect game.tide == 1
-  expect game.refusal(:pip, :clear(:buttonhole)) == :too_big
+  expect game.refusal(:pip, :clear(:buttonhole)) == :outgrown(:buttonhole)
   expect game.refusal(:pip, :clear(:keyhole)) is none
 }
 
@@ -257,11 +257,11 @@ fn Game.rest_until(edit self, tide: Int) {
 test "a door can't be cleared if the crab would be in it for any of the job" {
   var game = Game(1, has_crab: true)
   for who in Who.all { carry_out(edit game, who, worms) }
-  expect game.refusal(:pip, :clear(:pinhole)) == :shut
+  expect game.refusal(:pip, :clear(:pinhole)) == :shut(:pinhole)
   game.rest_until(20)
   expect game.refusal(:pip, :clear(:keyhole)) is none
   game.rest_until(21)
-  expect game.refusal(:pip, :clear(:keyhole)) == :shut
+  expect game.refusal(:pip, :clear(:keyhole)) == :shut(:keyhole)
   expect game.refusal(:pip, :clear(:mousehole)) is none
 }
 

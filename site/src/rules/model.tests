@@ -67,7 +67,7 @@ fn Model.check_choices(self, game: Game, who: Who) {
   for door in Door.all.filter(
     door => door.width > shrimp.stage.width and not game.home.cleared.has(door)
   ) {
-    expect (game.refusal(who, :clear(door)) == :shut) == not @is_open_for(door, game.tide, 4)
+    expect (game.refusal(who, :clear(door)) == :shut(door)) == not @is_open_for(door, game.tide, 4)
   }
 
   for site in all_sites {

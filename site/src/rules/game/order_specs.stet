@@ -75,12 +75,12 @@ spec fn Attempt.starts_the_trip_foretold(self, after: Game) -> Bool {
   }
 }
 
-// A trip or a job was called too late just if a shrimp that has yet to grow up won't be free before
+// A trip or a job was called ruinous just if a shrimp that has yet to grow up won't be free before
 // year 12.
-spec fn Attempt.was_too_late_just_if_called_so(self, after: Game) -> Bool {
+spec fn Attempt.was_ruinous_just_if_called_so(self, after: Game) -> Bool {
   shrimp = after.shrimp(@who)
   if @is_given() and @order is :visit(_) | :clear(_) | :tend {
-    @before.is_too_late_for(@who, @order)
+    (@before.prospect(@who, @order) == :ruinous)
       == (shrimp.stage != :adult and after.tide + shrimp.tides_to_go() >= 11 * 24)
   }
 }

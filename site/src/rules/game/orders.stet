@@ -22,20 +22,6 @@ pub fn Game.trip_to(self, who: Who, site: Site) -> Trip? {
   @shrimp(who).trip_to(site, @crab, @tide)
 }
 
-// Whether this trip or job can be ordered, but would keep them from settling before their last
-// year. An adult's job holds nobody up.
-pub fn Game.is_too_late_for(self, who: Who, order: Order) -> Bool {
-  if @obstacle(who, order) is not none or @shrimp(who).stage == :adult { return false }
-  tides = match order {
-    :visit(site) => @trip_to(who, site)?.tides() else return false
-    :clear(_) => clearing_tides
-    :tend => tending_tides
-    :molt | :rest | :shoo => return false
-  }
-
-  @tide + tides >= (life_years - 1) * tides_per_year
-}
-
 // Returns false, and changes nothing, if the order is refused. The claims on `attempt` are spelled
 // out in order_specs.stet.
 pub fn Game.give(edit self, who: Who, order: Order) -> Bool {
@@ -59,7 +45,7 @@ pub fn Game.give(edit self, who: Who, order: Order) -> Bool {
   claim attempt.brings_on_just_the_molt_ordered(self)
   claim attempt.leaves_a_busy_shrimp_alone(self)
   claim attempt.starts_the_trip_foretold(self)
-  claim attempt.was_too_late_just_if_called_so(self)
+  claim attempt.was_ruinous_just_if_called_so(self)
 
   // The crab.
   claim attempt.moves_the_crab_only_by_a_shoo(self)

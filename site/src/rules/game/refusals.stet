@@ -3,16 +3,32 @@ part of game
 
 pub type Refusal =
   | busy
-  | already_done
-  | too_big
+  // Of a trip.
+  | picked_clean
+  | already_theirs(Furnishing)
+  | shut_in
   | no_room
-  | too_weak
+  | too_heavy(Furnishing)
+  // Of clearing. A door is `shut` if it is now, or would be before the job was done.
+  | shut(Door)
+  | already_cleared(Door)
+  | outgrown(Door)
+  // Of tending, or of a molt.
+  | in_full_health
+  | molt_due
+  | fully_grown
+  // Of a shoo.
+  | no_crab
+  | being_shooed
+  | too_late_to_shoo
+  | too_small_to_shoo(Door)
+  // Of any order that costs food.
   | too_poor
   | needed_to_grow
-  | shut
-  | no_crab
-  | too_small
-  | too_late
+
+// What would come of an order if its shrimp were free. One that's `ruinous` would be accepted, but
+// would keep them from settling in time for any brood.
+pub type Prospect = fine | ruinous | refused(Refusal)
 
 // Why this order can't be given now, or none if it can.
 pub fn Game.refusal(self, who: Who, order: Order) -> Refusal? {
@@ -25,17 +41,18 @@ spec fn Game.accepts(self, who: Who, order: Order) -> Bool { @refusal(who, order
 pub fn Game.obstacle(self, who: Who, order: Order) -> Refusal? {
   shrimp = @shrimp(who)
   match order {
-    :visit(:patch(patch)) if @food_at(patch) == 0 => :already_done
-    :visit(:find(find)) if @home.furnishings.has(find) => :already_done
-    :visit(_) if shrimp.stage == :adult => :too_big
+    :visit(:patch(patch)) if @food_at(patch) == 0 => :picked_clean
+    :visit(:find(find)) if @home.furnishings.has(find) => :already_theirs(find)
+    :visit(_) if shrimp.stage == :adult => :shut_in
     :visit(:find(_)) if @home.furnishings.size >= max_furnishings => :no_room
-    :visit(:find(find)) if find.weight > shrimp.stage_outside().load => :too_weak
-    :clear(door) if @is_shut(door) => :shut
-    :clear(door) if @home.cleared.has(door) => :already_done
-    :clear(door) if not fits(shrimp.stage, door) => :too_big
-    :clear(door) if @crab.shuts(door, @tide, clearing_tides) => :shut
-    :tend if @home.health == full_health => :already_done
-    :molt if shrimp.is_molt_due or shrimp.stage == :adult => :already_done
+    :visit(:find(find)) if find.weight > shrimp.stage_outside().load => :too_heavy(find)
+    :clear(door) if @is_shut(door) => :shut(door)
+    :clear(door) if @home.cleared.has(door) => :already_cleared(door)
+    :clear(door) if not fits(shrimp.stage, door) => :outgrown(door)
+    :clear(door) if @crab.shuts(door, @tide, clearing_tides) => :shut(door)
+    :tend if @home.health == full_health => :in_full_health
+    :molt if shrimp.is_molt_due => :molt_due
+    :molt if shrimp.stage == :adult => :fully_grown
     :shoo => @obstacle_to_shoo(shrimp)
     _ if @cost(who, order) > @larder => :too_poor
     :clear(_) | :tend if @cost(who, order) > spare_food(@larder, @patches, @pair) => :needed_to_grow
@@ -45,9 +62,26 @@ pub fn Game.obstacle(self, who: Who, order: Order) -> Refusal? {
 
 fn Game.obstacle_to_shoo(self, shrimp: Shrimp) -> Refusal? {
   door = @crab_door() else return :no_crab
-  if @visit_to(door) == :being_shooed { return :already_done }
-  if not is_time_to_shoo(@tide) { return :too_late }
-  if fits(shrimp.stage, door) { :too_small } else { none }
+  if @visit_to(door) == :being_shooed { return :being_shooed }
+  if not is_time_to_shoo(@tide) { return :too_late_to_shoo }
+  if fits(shrimp.stage, door) { :too_small_to_shoo(door) } else { none }
+}
+
+pub fn Game.prospect(self, who: Who, order: Order) -> Prospect {
+  claim result != :refused(:busy)
+
+  if @obstacle(who, order) is some(refusal) { return :refused(refusal) }
+
+  // An adult's job holds nobody up.
+  if @shrimp(who).stage == :adult { return :fine }
+  tides = match order {
+    :visit(site) => @trip_to(who, site)?.tides() else panic("only an adult has no way out")
+    :clear(_) => clearing_tides
+    :tend => tending_tides
+    :molt | :rest | :shoo => return :fine
+  }
+
+  if @tide + tides >= (life_years - 1) * tides_per_year { :ruinous } else { :fine }
 }
 
 // An adult who can't tend or shoo has nothing to choose, so it doesn't hold up the tides.
