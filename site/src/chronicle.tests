@@ -1,6 +1,6 @@
 import test_tabs { becomes_true, css, role, wait }
 import ./helpers { open_crab_game, open_finished, open_game, open_save, order, raise_both, text_of }
-import ./rules/diary { old_save_in_sea_2 }
+import ./rules/old_saves { old_save_in_sea_2 }
 import ./rules/scripts
 
 with test_tabs

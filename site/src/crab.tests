@@ -4,7 +4,7 @@ import ./helpers {
   figures, open_crab_game, open_finished, open_game, order, play_through, tag_of, text_of,
   wait_for_tides, words_for,
 }
-import ./rules/diary { record_in_sea_1 }
+import ./rules/old_saves { record_in_sea_1 }
 import ./rules/scripts
 
 with test_tabs

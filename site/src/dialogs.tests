@@ -2,7 +2,8 @@
 import json
 import test_tabs { BrowserTab, css }
 import ./helpers { load, open_phone, open_save, text_of }
-import ./rules/diary { Diary, record_in_sea_1 }
+import ./rules/diary { Diary }
+import ./rules/old_saves { record_in_sea_1 }
 import ./rules/scripts
 
 with test_tabs

@@ -1,7 +1,7 @@
 import json
 import test_tabs { css, wait }
 import ./helpers { open_crab_game, open_finished, open_game, order, raise_both, text_of }
-import ./rules/diary { old_save_in_sea_2, old_save_in_sea_9999 }
+import ./rules/old_saves { old_save_in_sea_2, old_save_in_sea_9999 }
 import ./rules/scripts
 
 with test_tabs

@@ -5,7 +5,8 @@ import ./helpers {
   figures, open_crab_game, open_finished, open_game, open_save, order, tag_of, text_of,
   wait_for_tides, words_for,
 }
-import ./rules/diary { Diary, record_in_sea_1 }
+import ./rules/diary { Diary }
+import ./rules/old_saves { record_in_sea_1 }
 import ./rules/playing { entries_in }
 import ./rules/scripts
 

@@ -1,7 +1,9 @@
-import ./game { Game }
-import ./playing { played_with_crab }
+// The crab's rules, by example. model.tests plays whole games against a model of them.
+import ./game { Game, Order, Who, after_tides, with_larder }
+import ./playing { all_sites, carry_out, grow_up, played_with_crab }
 import ./scripts
 import ./sea { SeaNumber }
+import ./seafloor { Site, Way, best_door, best_way, swim_tides }
 
 fn doors_in(number: SeaNumber) -> List<Door> {
   crab = Crab(Sea(number))
@@ -111,4 +113,82 @@ test "a rest goes on past the crab's arrival if the partner's errand isn't its l
   game = played_with_crab("{scripts.on_other_errand}, J Rest")
   expect (game.tide, game.larder) == (2 * 24 + 1, 43)
   expect game.needs_orders(:pip) and game.needs_orders(:juno)
+}
+
+test "without the crab, a way is by the best door" {
+  (stage, tide) = (each(Stage.all), each(0, 23, 100))
+  for site in all_sites {
+    expect best_way(stage, site, Crab.absent(), tide)
+      == best_door(stage, site).map(door => Way { door, tides: swim_tides(door, site) })
+  }
+}
+
+test "with its own side shut, a shrimp goes round by the narrowest open door, in 2 tides more" {
+  (crab, log) = (Crab(Sea(1)), Site.patch(:sunken_log))
+
+  // The Front Door is shut from tide 72, and the Porthole from tide 48.
+  expect best_way(:adolescent, log, crab, 67) == Way { door: :front_door, tides: 5 }
+  expect best_way(:adolescent, log, crab, 68) == Way { door: :back_door, tides: 7 }
+  expect best_way(:juvenile, log, crab, 44) == Way { door: :porthole, tides: 4 }
+  expect best_way(:juvenile, log, crab, 45) == Way { door: :front_door, tides: 5 }
+  expect best_way(:juvenile, log, crab, 68) == Way { door: :cat_flap, tides: 6 }
+}
+
+fn rest_until(edit game: Game, tide: Int) {
+  while game.tide < tide {
+    for who in Who.all { _ = game.give(who, :rest) }
+    game = after_tides(game)
+  }
+}
+
+test "a door can't be cleared if the crab would be in it for any of the job" {
+  var game = played_with_crab(scripts.two_hauls)
+  expect game.refusal(:pip, :clear(:pinhole)) == :shut(:pinhole)
+  rest_until(edit game, 20)
+  expect game.refusal(:pip, :clear(:keyhole)) is none
+  rest_until(edit game, 21)
+  expect game.refusal(:pip, :clear(:keyhole)) == :shut(:keyhole)
+  expect game.refusal(:pip, :clear(:mousehole)) is none
+}
+
+test "a trip keeps clear of the crab's door, and of the one that it's about to take" {
+  (tide, out, back, tides) = each(
+    (0, Door.keyhole, Door.keyhole, 5),
+    (19, :keyhole, :keyhole, 5),
+    (20, :keyhole, :cat_flap, 7),
+    (24, :cat_flap, :cat_flap, 9),
+  )
+
+  var game = Game(1, has_crab: true)
+  rest_until(edit game, tide)
+  trip = game.trip_to(:pip, :patch(:snow_drift)) else panic("a hatchling has a way out")
+  expect (trip.out.door, trip.back.door, trip.tides()) == (out, back, tides)
+  carry_out(edit game, :pip, :visit(:patch(:snow_drift)))
+  carry_out(edit game, :juno, :rest)
+  expect (game.tide, game.larder) == (tide + tides, 3)
+}
+
+test "an adult with no food to tend with is asked for orders just while it can shoo" {
+  var game = with_larder(28, has_crab: true)
+  for _ in 0..4 {
+    for (who, order) in [(Who.pip, Order.molt), (:pip, :rest), (:juno, :rest)] {
+      carry_out(edit game, who, order)
+    }
+  }
+
+  for (tide, is_asked) in [(4, true), (21, true), (22, false), (24, true)] {
+    rest_until(edit game, tide)
+    expect game.needs_orders(:pip) == is_asked
+  }
+
+  carry_out(edit game, :pip, :shoo)
+  carry_out(edit game, :juno, :rest)
+  expect game.shrimp(:pip).is_idle() and not game.needs_orders(:pip)
+}
+
+test "a pair that's shut in just as a year begins loses that year's door too" {
+  (tide, year, plugs) = each((19, 1, 1), (20, 2, 2))
+  var game = with_larder(56, has_crab: true, tide: tide)
+  grow_up(edit game)
+  expect (game.tide, game.year(), game.plugged().size) == (tide + 4, year, plugs)
 }

@@ -29,31 +29,6 @@ test "an order that breaks a rule is skipped, and those after it are kept" {
   expect Diary { entries }.replay() == expected
 }
 
-// Two whole games, as a browser would have them. Between them they have every kind of order, door
-// and furnishing. They stand for players' saves, so don't edit them to suit a change.
-pub const old_save_in_sea_2: Str = embed "old_saves/sea_2.json"
-pub const old_save_in_sea_9999: Str = embed "old_saves/sea_9999.json"
-
-// The tide on which the pair settles, its leftovers and its broods.
-fn ending(save: Str) -> (Int, Int, List<Int>) {
-  game = after_tides(json.decode<Diary>(save).replay())
-  expect game.is_settled()
-  (game.tide, game.larder, game.future().map(year => year.young))
-}
-
-test "an old save ends as it always did" {
-  expect ending(old_save_in_sea_2) == (156, 16, [276, 256, 256, 131, 381])
-  expect ending(old_save_in_sea_9999) == (118, 2, [154, 152, 152, 152, 152, 233, 152])
-}
-
-pub const record_in_sea_1: Str = embed "old_saves/sea_1_record.json"
-
-test "the record that README.md gives for sea 1 can be reached" {
-  diary = json.decode<Diary>(record_in_sea_1)
-  (_, _, broods) = ending(record_in_sea_1)
-  expect diary.sea == 1 and broods.sum() == 1809
-}
-
 fn barrier_after(script: Str) -> Barrier? {
   diary = Diary { has_crab: true, entries: entries_in(script) }
   given = diary.latest_order() else panic("the script has no order")
@@ -74,16 +49,6 @@ test "an entry that was refused isn't an order to take back" {
   expect diary.take_back(diary.replay())
   expect diary.replay() == Game(1) and diary.asked_again == :juno
   expect not diary.take_back(diary.replay())
-}
-
-test "an old save can be taken back, and ends as it always did once the order is given again" {
-  save = each(old_save_in_sea_2, old_save_in_sea_9999, record_in_sea_1)
-  var diary = json.decode<Diary>(save)
-  last = diary.entries.last() else panic("the save has no order")
-  expect not diary.take_back(after_tides(diary.replay()))
-  expect diary.take_back(diary.replay())
-  diary.add(last)
-  expect diary == json.decode<Diary>(save) and ending(json.encode(diary)) == ending(save)
 }
 
 // The model keeps a copy of the game from before each order, and never replays anything.

@@ -1,10 +1,10 @@
 // A slow, plain model of the crab, written from its rules, to play whole games against.
 import random
 import ./doors { Door, Stage }
-import ./game { Game, Order, Who, after_tides }
-import ./playing { all_sites, place_orders }
+import ./game { Game, Order, Who }
+import ./playing { all_sites, likely_order, place_orders }
 import ./sea { Sea }
-import ./seafloor { Patch, Site, best_door, swim_tides }
+import ./seafloor { Site, best_door, swim_tides }
 import ./years { Home, live_out }
 
 // `doors` has one for each year, and `shoos` has the tide on which each shoo was ordered.
@@ -129,16 +129,6 @@ test "whole games of random orders go as the model says" {
   expect seen.size == 3
 }
 
-// Juno hurries to grow up and then mostly rests, while Pip mostly makes trips.
-fn likely_order(edit rng: random.Rng, game: Game, who: Who) -> Order {
-  if rng.below(if who == :juno { 2 } else { 4 }) == 0 { return :molt }
-  if game.shrimp(who).stage == :adult or rng.below(8) == 0 {
-    return [Order.rest, :rest, :rest, :tend, :shoo][rng.below(5)]
-  }
-
-  :visit(:patch(Patch.all[rng.below(5)]))
-}
-
 test "a resting adult gets to shoo each door that the crab takes before the pair settles" {
   set_time_limit(2m)
   var rng = random.new(4), last_errands = 0
@@ -172,28 +162,4 @@ test "a resting adult gets to shoo each door that the crab takes before the pair
   }
 
   expect last_errands >= 20
-}
-
-// The figure was taken when the crab ended no rest. A save then had no order after an adult had
-// begun to rest through its partner's last errand.
-test "every order in a game with the crab is given at the tide that it always was" {
-  set_time_limit(2m)
-  var rng = random.new(5), digest = 0
-  for number in 1..=1000 {
-    var game = Game(number, has_crab: true)
-    while not game.is_over() {
-      who = Who.all[rng.below(2)]
-      if not game.give(who, likely_order(edit rng, game, who)) { continue }
-      digest = (digest * 31 + game.tide) % 1_000_000_007
-      if game.is_running()
-          and game.pair.all(shrimp => shrimp.coming_stage() == :adult)
-          and game.pair.any(shrimp => shrimp.stage == :adult and shrimp.activity == :resting) {
-        break
-      }
-
-      game = after_tides(game)
-    }
-  }
-
-  expect digest == 106_314_626
 }

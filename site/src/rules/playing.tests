@@ -1,4 +1,5 @@
 // How tests play a game without the page.
+import random
 import ./diary { Entry }
 import ./doors { Door }
 import ./game { Game, Order, Who, after_tides }
@@ -39,3 +40,25 @@ pub fn played(script: Str, has_crab: Bool = false) -> Game {
 }
 
 pub fn played_with_crab(script: Str) -> Game { played(script, has_crab: true) }
+
+// A random order. Juno hurries to grow up and then mostly rests, while Pip mostly makes trips.
+pub fn likely_order(edit rng: random.Rng, game: Game, who: Who) -> Order {
+  if rng.below(if who == :juno { 2 } else { 4 }) == 0 { return :molt }
+  if game.shrimp(who).stage == :adult or rng.below(8) == 0 {
+    return [Order.rest, :rest, :rest, :tend, :shoo][rng.below(5)]
+  }
+
+  :visit(:patch(Patch.all[rng.below(5)]))
+}
+
+// Plays to the end with nothing but molts and rests.
+pub fn grow_up(edit game: Game) {
+  while not game.is_over() {
+    for who in Who.all {
+      _ = game.give(who, :molt)
+      _ = game.give(who, :rest)
+    }
+
+    game = after_tides(game)
+  }
+}

@@ -1,6 +1,3 @@
-import ./playing { all_sites }
-import ./sea
-
 fn ways_to(site: Site) -> List<(Door, Int)> {
   Stage.all.filter_map(stage => best_door(stage, site).map(door => (door, swim_tides(door, site))))
 }
@@ -39,23 +36,4 @@ test "every trip takes the door and the tides that it always did" {
     [(:buttonhole, 3), (:mousehole, 3), (:porthole, 5), (:front_door, 6)],
     [(:pinhole, 3), (:keyhole, 3), (:cat_flap, 4), (:back_door, 6)],
   ]
-}
-
-test "without the crab, a way is by the best door" {
-  (stage, tide) = (each(Stage.all), each(0, 23, 100))
-  for site in all_sites {
-    expect best_way(stage, site, Crab.absent(), tide)
-      == best_door(stage, site).map(door => Way { door, tides: swim_tides(door, site) })
-  }
-}
-
-test "with its own side shut, a shrimp goes round by the narrowest open door, in 2 tides more" {
-  (crab, log) = (Crab(sea.Sea(1)), Site.patch(:sunken_log))
-
-  // The Front Door is shut from tide 72, and the Porthole from tide 48.
-  expect best_way(:adolescent, log, crab, 67) == Way { door: :front_door, tides: 5 }
-  expect best_way(:adolescent, log, crab, 68) == Way { door: :back_door, tides: 7 }
-  expect best_way(:juvenile, log, crab, 44) == Way { door: :porthole, tides: 4 }
-  expect best_way(:juvenile, log, crab, 45) == Way { door: :front_door, tides: 5 }
-  expect best_way(:juvenile, log, crab, 68) == Way { door: :cat_flap, tides: 6 }
 }
