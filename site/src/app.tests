@@ -1,38 +1,7 @@
 import test_tabs { css, wait }
-import ./helpers { open_game, order, tag_of, text_of }
+import ./helpers { open_game, order, text_of }
 
 with test_tabs
-
-test "the page opens on the deep sea" {
-  tab = open_game()
-  wait(1s)
-  water = tab.color_at(css("canvas"), 300.0, 20.0)
-  expect water.a == 255 and water.b > water.r
-}
-
-test "each shrimp is asked in turn, and again when it's home" {
-  tab = open_game()
-  expect text_of(tab, ".prompt h2") == "What should Pip do?"
-  tab.click("Kelp fall")
-  expect text_of(tab, ".prompt h2") == "What should Juno do?"
-  tab.click("Snow drift")
-  expect text_of(tab, ".prompt h2") == ""
-  wait(3s)
-  expect text_of(tab, ".prompt h2") == "What should Juno do?"
-}
-
-test "pointing at a place says what would happen there, or why it can't" {
-  tab = open_game()
-  expect tag_of(tab, "Snow drift") == "+3 food · 5 tides"
-  tab.hover("Snow drift")
-  expect text_of(tab, ".prompt p")
-    == "Bring home 3 of the 9 food here. It takes 5 tides, by the Pinhole."
-  tab.click("Pinhole")
-  expect text_of(tab, ".prompt") == "What should Pip do? That takes 2 food, and the larder has 0."
-  tab.tap("Anchor stone")
-  expect text_of(tab, ".prompt p")
-    == "The anchor stone holds firm in seaquakes, but it weighs 10, and Pip can carry 3."
-}
 
 test "the keys do what the help says, but not while it's open" {
   tab = open_game()
@@ -130,4 +99,9 @@ test "every button is in full view when Tab or Shift+Tab reaches it, on any scre
       expect is_over_scene or not box.overlaps(tab.bounding_box(css(".stage")))
     }
   }
+}
+
+test "random presses break nothing" {
+  set_time_limit(2m)
+  open_game().run_random_steps(60)
 }

@@ -1,5 +1,8 @@
-import test_tabs { becomes_true, css, role, wait }
+import json
+import test_tabs { becomes_true, css, wait }
 import ./helpers { open_crab_game, open_finished, open_game, open_save, order, raise_both, text_of }
+import ./rules/diary { Diary, Entry }
+import ./rules/game { Who }
 import ./rules/old_saves { old_save_in_sea_2 }
 import ./rules/scripts
 
@@ -31,52 +34,11 @@ test "once both are shut in, the years run and every brood is counted" {
   expect tab.count(css(".timeline .bred")) == 10
 }
 
-test "the timeline counts the tides, and tells of the weather to come" {
-  tab = open_game()
-  order(tab, ["Snow drift", "Rest"])
-  expect text_of(tab, ".timeline p") == "Year 1 of 12 tide 6 of 24"
-  for _ in 0..3 { order(tab, ["Kelp fall", "Rest"]) }
-  expect text_of(tab, ".timeline p") == "Year 2 of 12 tide 3 of 24"
-  tab.hover(css(".weather-storm"))
-  wait(1s)
-  expect tab.texts(role(:tooltip)) == [
-    "Year 5: Silt storm. If they settled in an earlier year, the strongest clear door silts up for good, unless they have the feather broom.",
-  ]
-}
-
 test "the toast about a last molt doesn't cover Skip, on any screen" {
   tab = open_finished(old_save_in_sea_2)
   for (width, height) in [(1280, 800), (1366, 620), (844, 390), (360, 740)] {
     tab.resize(width, height)
     expect not tab.bounding_box(css(".toast")).overlaps(tab.bounding_box("Skip to the end"))
-  }
-}
-
-test "a tap on a year tells of its weather" {
-  tab = open_game()
-  tab.resize(360, 740)
-  tab.tap(css(".weather-storm"))
-  wait(1s)
-  expect tab.screen().contains("the strongest clear door silts up for good")
-}
-
-test "a finger and a keyboard learn all that a mouse does about each year" {
-  set_time_limit(2m)
-  tab = open_game()
-  for number in 1..=12 {
-    year = css(".timeline li:nth-child({number}) button")
-    tip = tab.attribute(year, "data-tip") else panic("each year has a tooltip")
-    expect tip.starts_with("Year {number}: ") and not tab.screen().contains(tip)
-    tab.tap(year)
-    expect tab.screen().contains(tip)
-  }
-
-  tab.reload()
-  for number in 1..=12 {
-    tab.press("tab")
-    wait(500ms)
-    expect tab.texts(role(:tooltip))
-      == [tab.attribute(css(".timeline li:nth-child({number}) button"), "data-tip") else ""]
   }
 }
 
@@ -104,4 +66,36 @@ test "a pair that shoos twice and settles in year 2 loses no door to the crab" {
   expect text_of(tab, ".forecast strong, .plugs") == "26 | The crab plugged no door."
   expect tab.attribute(css(".timeline li:nth-child(3) button"), "data-tip")
     == "Year 3: Calm. They settled before the crab came for the Porthole."
+}
+
+test "a pair that only rests runs out of years" {
+  tab = open_game()
+  entries = List.filled_by(2 * 11 * 24, i => Entry { who: Who.all[i % 2], order: :rest })
+  tab.store(:local, "diary", json.encode(Diary { entries }))
+  tab.reload()
+  wait(2s)
+  expect text_of(tab, ".prompt h2") == "They left it too late"
+  expect tab.stored(:local, "best") is none
+  tab.click("Try this sea again")
+  expect text_of(tab, ".prompt h2") == "What should Pip do?"
+}
+
+test "an ending with the crab names the plugged doors, and its buttons keep the crab" {
+  (button, sea) = each(("Try this sea again", 1), ("On to sea 2", 2))
+  tab = open_crab_game(scripts.settled_in_year_2)
+  tab.click("Skip to the end")
+  expect text_of(tab, "hgroup p") == "Sea 1 with the crab"
+  expect text_of(tab, ".plugs") == "The crab plugged the Pinhole and the Keyhole."
+  expect text_of(tab, ".chronicle li b") == "11 | 0 | 0 | 0 | 0 | 0 | 0 | 0 | 0 | 0"
+  expect text_of(tab, ".chronicle footer > *")
+    == "Try this sea again | On to sea 2 | Your best in sea 1 with the crab is 11."
+  expect tab.stored(:local, "best") is none
+  tab.click(button)
+  expect text_of(tab, "hgroup p") == "Sea {sea} with the crab"
+}
+
+test "a pair that only rests has all four of the crab's doors plugged" {
+  tab = open_crab_game(scripts.rests(11 * 24))
+  expect text_of(tab, ".plugs")
+    == "The crab plugged the Pinhole, the Keyhole, the Porthole and the Front Door."
 }

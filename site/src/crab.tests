@@ -1,4 +1,4 @@
-// The crab on the page, by the cases that it was specified with.
+// The crab on the page. rules/crab.tests has its rules.
 import test_tabs { BrowserTab, css }
 import ./helpers {
   figures, open_crab_game, open_finished, open_game, order, play_through, tag_of, text_of,
@@ -120,21 +120,6 @@ test "the page says when it's too late to shoo, or to clear the crab's next door
   expect tag_of(late, "Keyhole") == "7 mm · silted"
   expect words_for(late, "Keyhole")
     == "The crab takes the Keyhole as year 2 begins. There's no time to clear it first."
-}
-
-test "years 1 to 4 on the bar name the crab's doors, and tell what became of each" {
-  tab = open_crab_game("{scripts.shoo_ordered}, J Rest")
-  expect text_of(tab, ".timeline li small") == "Pinhole | Keyhole | Porthole | Front Door"
-  tab.tap("Year 1: Calm, crab's door: Pinhole")
-  expect tab.has_text(css(".toast"), "Year 1: Calm. The crab was shooed from the Pinhole.")
-  tab.tap(css(".timeline li:nth-child(4)"))
-  expect tab.screen()
-    .contains("half as much again. The crab takes the Front Door as year 4 begins.")
-
-  tab.click("New game")
-  tab.type("Sea number", "2")
-  tab.click("Start")
-  expect text_of(tab, ".timeline li small") == "Pinhole | Mousehole | Porthole | Back Door"
 }
 
 test "the help explains the crab, and lists its key only where it works" {

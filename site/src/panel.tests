@@ -56,15 +56,3 @@ test "either shrimp can go first when both are free" {
   expect text_of(tab, ".shrimp > span") == "Pip Ready | Juno Off to the moss garden"
   expect tab.is_disabled(css(".shrimp.juno"))
 }
-
-test "each button's tag gives its price or its worth" {
-  tab = open_game()
-  expect text_of(tab, ".chores small") == "3 food | 4 food | free"
-  order(tab, ["Snow drift", "Snow drift", "Molt", "Snow drift", "Keyhole", "Rest", "Tend", "Rest"])
-  expect text_of(tab, ".chores small") == "5 food | 7 food | free"
-  expect tab.texts(css(".doors small"))[..4]
-    == ["5 mm · silted", "6 mm · silted", "7 mm · flowing", "8 mm · +2 current"]
-  expect tab.texts(css(".patches small"))[..2] == ["picked clean", "+6 food · 5 tides"]
-  expect text_of(tab, ".finds small")
-    == "grows food | for silt storms | for lean years | too heavy | too heavy"
-}

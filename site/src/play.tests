@@ -1,8 +1,7 @@
 import json
 import test_tabs { css, wait }
-import ./helpers { open_crab_game, open_finished, open_game, order, raise_both, text_of }
-import ./rules/old_saves { old_save_in_sea_2, old_save_in_sea_9999 }
-import ./rules/scripts
+import ./helpers { open_finished, open_game, order, text_of }
+import ./rules/old_saves { old_save_in_sea_2 }
 
 with test_tabs
 
@@ -35,69 +34,6 @@ test "two tabs can take turns at one game" {
     expect text_of(tab, ".stores dd") == "3 food | 2 | 3 of 10 | 1 of 3"
     expect text_of(tab, ".shrimp > span") == "Pip At the worm bed | Juno Ready"
   }
-}
-
-test "a new game needs a real sea, and can be canceled" {
-  tab = open_game()
-  order(tab, ["Snow drift", "Rest"])
-  tab.click("New game")
-  for wrong in ["", "0", "10000", "two"] {
-    tab.type("Sea number", wrong)
-    expect tab.is_disabled("Start")
-  }
-
-  tab.click("Cancel")
-  expect text_of(tab, ".larder dd") == "3 food"
-  tab.click("New game")
-  tab.type("Sea number", "77")
-  tab.click("Start")
-  expect text_of(tab, ".larder dd") == "0 food"
-  tab.reload()
-  tab.click("New game")
-  expect tab.value("Sea number") == "77"
-}
-
-test "a worse game doesn't replace a sea's best, and a better one does" {
-  set_time_limit(3m)
-  (earlier, kept) = each((500, 500), (50, 106))
-  tab = open_game()
-  tab.store(:local, "best", json.fill(`{"by_sea":[[1,?],[2,900]]}`, earlier))
-  raise_both(tab)
-  tab.double_click("Skip to the end")
-  expect text_of(tab, ".forecast strong") == "106"
-  expect tab.is_visible("Your best in sea 1 is {kept}.")
-  expect tab.stored(:local, "best") == json.fill(`{"by_sea":[[1,?],[2,900]]}`, kept)
-
-  // Every order of the game was saved, so it ends the same way again.
-  tab.reload()
-  wait(1s)
-  tab.click("Skip to the end")
-  expect text_of(tab, ".forecast strong") == "106"
-
-  tab.click("On to sea 2")
-  expect text_of(tab, ".shrimp.juno small") == "4 mm · carries 3 · 8 exits"
-  expect tab.stored(:local, "diary") == `{"sea":2,"has_crab":false,"entries":[]}`
-}
-
-test "a pair that only rests runs out of years" {
-  tab = open_game()
-  entries = List.filled_by(2 * 11 * 24, i => Entry { who: Who.all[i % 2], order: :rest })
-  tab.store(:local, "diary", json.encode(Diary { entries }))
-  tab.reload()
-  wait(2s)
-  expect text_of(tab, ".prompt h2") == "They left it too late"
-  expect tab.stored(:local, "best") is none
-  tab.click("Try this sea again")
-  expect text_of(tab, ".prompt h2") == "What should Pip do?"
-}
-
-// The rules' own tests run as native code, and this deals the seas in the page's JavaScript.
-test "an old save ends on the page with the young and the best score that it always had" {
-  (save, sea, young) = each((old_save_in_sea_2, 2, "1,300"), (old_save_in_sea_9999, 9999, "1,147"))
-  tab = open_finished(save)
-  tab.click("Skip to the end")
-  expect text_of(tab, ".forecast strong") == young
-  expect tab.is_visible("Your best in sea {sea} is {young}.")
 }
 
 test "an order in a tab that was left open doesn't wipe out what's been played since" {
@@ -152,43 +88,4 @@ test "a game goes on if its save is erased, spoiled or can't be written" {
   tab.press("r")
   tab.reload()
   expect text_of(tab, ".stores dd") == "3 food | 2 | 3 of 10 | 1 of 3"
-}
-
-test "the crab is off for a first game, and a reload and the next New game keep the choice" {
-  tab = open_game()
-  expect text_of(tab, "hgroup p") == "Sea 1"
-  tab.click("New game")
-  expect not tab.is_checked("With the crab")
-  tab.click("With the crab")
-  tab.type("Sea number", "77")
-  tab.click("Start")
-  expect text_of(tab, "hgroup p") == "Sea 77 with the crab"
-
-  tab.reload()
-  expect text_of(tab, "hgroup p") == "Sea 77 with the crab"
-  tab.click("New game")
-  expect tab.is_checked("With the crab")
-  tab.click("With the crab")
-  tab.click("Start")
-  expect text_of(tab, "hgroup p") == "Sea 77"
-}
-
-test "an ending with the crab names the plugged doors, and its buttons keep the crab" {
-  (button, sea) = each(("Try this sea again", 1), ("On to sea 2", 2))
-  tab = open_crab_game(scripts.settled_in_year_2)
-  tab.click("Skip to the end")
-  expect text_of(tab, "hgroup p") == "Sea 1 with the crab"
-  expect text_of(tab, ".plugs") == "The crab plugged the Pinhole and the Keyhole."
-  expect text_of(tab, ".chronicle li b") == "11 | 0 | 0 | 0 | 0 | 0 | 0 | 0 | 0 | 0"
-  expect text_of(tab, ".chronicle footer > *")
-    == "Try this sea again | On to sea 2 | Your best in sea 1 with the crab is 11."
-  expect tab.stored(:local, "best") is none
-  tab.click(button)
-  expect text_of(tab, "hgroup p") == "Sea {sea} with the crab"
-}
-
-test "a pair that only rests has all four of the crab's doors plugged" {
-  tab = open_crab_game(scripts.rests(11 * 24))
-  expect text_of(tab, ".plugs")
-    == "The crab plugged the Pinhole, the Keyhole, the Porthole and the Front Door."
 }

@@ -1,5 +1,5 @@
-// Which button the prompt tells of, and when it gives its advice instead.
-import test_tabs { BrowserTab, css }
+// Who the prompt asks, which button it tells of, and when it gives its advice instead.
+import test_tabs { BrowserTab, css, wait }
 import ./help
 import ./helpers {
   open_game, open_phone, open_save, text_of, wait_for_tides, words_at_rest, words_for,
@@ -111,4 +111,15 @@ test "a refused key has its say until the mouse leaves the button that it's on" 
   tab.press("t")
   expect text_of(tab, ".prompt p") == "That takes 4 food, and the larder has 0."
   expect words_at_rest(tab) == first_advice and first_advice.starts_with("Ready the sponge")
+}
+
+test "each shrimp is asked in turn, and again when it's home" {
+  tab = open_game()
+  expect text_of(tab, ".prompt h2") == "What should Pip do?"
+  tab.click("Kelp fall")
+  expect text_of(tab, ".prompt h2") == "What should Juno do?"
+  tab.click("Snow drift")
+  expect text_of(tab, ".prompt h2") == ""
+  wait(3s)
+  expect text_of(tab, ".prompt h2") == "What should Juno do?"
 }

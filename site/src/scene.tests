@@ -30,6 +30,13 @@ fn has_red_rim(tab: BrowserTab, door: Door) -> Bool {
 
 fn is_green(seen: TestColor) -> Bool { seen.g > seen.b and seen.g > seen.r }
 
+test "the page opens on the deep sea" {
+  tab = open_game()
+  wait(1s)
+  water = tab.color_at(css("canvas"), 300.0, 20.0)
+  expect water.a == 255 and water.b > water.r
+}
+
 test "silt goes from the door that's cleared, and from no other" {
   tab = open_game()
   order(tab, ["Snow drift", "Rest", "Porthole", "Rest"])
@@ -83,11 +90,6 @@ test "the young are drawn where they've drifted, and the next pair's years start
   for haven in havens { expect color(tab, haven).r < 120 }
   raise_both(tab)
   expect text_of(tab, ".forecast strong") == "0"
-}
-
-test "random presses break nothing" {
-  set_time_limit(2m)
-  open_game().run_random_steps(60)
 }
 
 // That's the size of a canvas that has never been given one.

@@ -1,4 +1,4 @@
-// Take back on the page, by the cases that it was specified with.
+// Take back on the page. rules/diary.tests has its rules.
 import json
 import test_tabs { BrowserTab, becomes_true, css, wait }
 import ./helpers {

@@ -1,7 +1,10 @@
-// The warnings at the end of year 11, by the cases that they were specified with.
+// The warnings on an errand that wouldn't end before year 12 begins.
 import test_tabs { BrowserTab, css }
 import ./helpers { open_save, order, text_of, words_for }
+import ./rules/game { Game, Order, Who }
+import ./rules/playing { all_sites, carry_out, place_orders }
 import ./rules/scripts
+import ./wording { explain, tag }
 
 with test_tabs
 
@@ -53,4 +56,75 @@ test "an adult's job isn't marked, since it holds nobody up" {
   tab = open_year_11(21, "J Molt, J Rest, P Rest, P Molt, P Rest")
   expect text_of(tab, ".timeline small, .prompt em") == "tide 22 of 24 | Juno"
   expect marked(tab) == "" and young_after(tab, "Tend") == "10"
+}
+
+const whale = Order.visit(:patch(:whale_bone))
+
+// Juno only rests. Pip grows to this width, fills the larder, and rests until this tide.
+fn late_game(width: Int, tide: Int) -> Game {
+  var game = Game(1)
+  while game.shrimp(:pip).stage.width < width or game.larder < 12 {
+    if game.shrimp(:pip).stage.width < width { _ = game.give(:pip, :molt) }
+    carry_out(edit game, :pip, whale)
+    carry_out(edit game, :juno, :rest)
+  }
+
+  while game.tide < tide {
+    for who in Who.all { carry_out(edit game, who, :rest) }
+  }
+
+  game
+}
+
+test "a trip that the years would cut short doesn't promise food" {
+  var game = late_game(10, 11 * 24 - 4)
+  carry_out(edit game, :pip, :molt)
+  (promise, mark) = (explain(game, :pip, whale), tag(game, :pip, whale))
+
+  carry_out(edit game, :pip, whale)
+  carry_out(edit game, :juno, :rest)
+  expect game.is_over() and game.shrimp(:pip).activity is :gathering(_)
+  expect promise == "Pip wouldn't be home before year 12 begins, so they'd have no young."
+  expect mark == "too late"
+}
+
+test "a trip is offered just when it gets home with time left, and otherwise leaves no young" {
+  (width, is_molting) = (each(4, 6, 8, 10), each(false, true))
+  for tides_left in 1..=15 {
+    var late = late_game(width, 11 * 24 - tides_left)
+    if is_molting { carry_out(edit late, :pip, :molt) }
+    for site in all_sites.filter(site => late.refusal(:pip, :visit(site)) is none) {
+      var game = copy late
+      carry_out(edit game, :pip, :visit(site))
+      carry_out(edit game, :juno, :rest)
+
+      words = explain(late, :pip, :visit(site))
+      expect words.contains("It takes {game.tide - late.tide} tides") == not game.is_over()
+      expect words.contains("no young") == game.is_over()
+      expect (tag(late, :pip, :visit(site)) == "too late") == game.is_over()
+      if game.is_over() { expect game.future().is_empty() }
+    }
+  }
+}
+
+test "any errand warns of no young just when the years would run out on a shrimp that has to grow" {
+  (width, is_molting) = (each(4, 6, 8, 10, 12), each(false, true))
+  errands = place_orders + [Order.tend]
+
+  for tides_left in 1..=6 {
+    var late = late_game(width, 11 * 24 - tides_left)
+    if is_molting { _ = late.give(:pip, :molt) }
+    expect late.refusal(:pip, :tend) is none
+    for errand in errands.filter(errand => late.refusal(:pip, errand) is none) {
+      var game = copy late
+      carry_out(edit game, :pip, errand)
+      carry_out(edit game, :juno, :rest)
+
+      is_ruin = game.is_over() and width < 12
+      expect explain(late, :pip, errand).contains("no young") == is_ruin
+      if errand is :clear(door) {
+        expect tag(late, :pip, :clear(door)).contains("too late") == is_ruin
+      }
+    }
+  }
 }
