@@ -10,24 +10,6 @@ pub fn is_inside(at: Point) -> Bool {
   (at.x - hearth.x).abs() < sponge.half_width(at.y) and at.y > sponge.top - 36.0 - 18.0
 }
 
-test "a shrimp is drawn crossing the wall once, and at its door" (
-  who: Who,
-  stage: Stage,
-  site: Site,
-) {
-  trip = grown_to(stage, false).trip_to(site, Crab.absent(), 0) else return
-  home = perch(who, F64(stage.width))
-  var crossings = List<Point>(), last = home
-  for step in 1..=500 {
-    at = position(:leaving(trip), home, F64(step) / 500.0)
-    if is_inside(at) != is_inside(last) { crossings.push(at) }
-    last = at
-  }
-
-  expect crossings.size == 1
-  expect crossings[0].distance_to(trip.out.door.at) < 7.0
-}
-
 const frames_per_tide = 200
 
 pub fn grown_to(stage: Stage, has_eaten: Bool) -> Shrimp {
@@ -88,6 +70,7 @@ fn check_film(who: Who, take shrimp: Shrimp, trip: Trip) {
 
   crossings = crossings_in(poses)
   expect is_inside(poses[0].at) and crossings.size == 2
+  expect crossings_in(poses[..=trip.out.tides * frames_per_tide]).size == 1
   for i, door in [trip.out.door, trip.back.door] {
     expect crossings[i].at.distance_to(door.at) < 7.0
     expect crossings[i].width_mm < F64(door.width)

@@ -58,14 +58,12 @@ test "an adult's job isn't marked, since it holds nobody up" {
   expect marked(tab) == "" and young_after(tab, "Tend") == "10"
 }
 
-const whale = Order.visit(:patch(:whale_bone))
-
 // Juno only rests. Pip grows to this width, fills the larder, and rests until this tide.
 fn late_game(width: Int, tide: Int) -> Game {
   var game = Game(1)
   while game.shrimp(:pip).stage.width < width or game.larder < 12 {
     if game.shrimp(:pip).stage.width < width { _ = game.give(:pip, :molt) }
-    carry_out(edit game, :pip, whale)
+    carry_out(edit game, :pip, :visit(:patch(:whale_bone)))
     carry_out(edit game, :juno, :rest)
   }
 
@@ -74,18 +72,6 @@ fn late_game(width: Int, tide: Int) -> Game {
   }
 
   game
-}
-
-test "a trip that the years would cut short doesn't promise food" {
-  var game = late_game(10, 11 * 24 - 4)
-  carry_out(edit game, :pip, :molt)
-  (promise, mark) = (explain(game, :pip, whale), tag(game, :pip, whale))
-
-  carry_out(edit game, :pip, whale)
-  carry_out(edit game, :juno, :rest)
-  expect game.is_over() and game.shrimp(:pip).activity is :gathering(_)
-  expect promise == "Pip wouldn't be home before year 12 begins, so they'd have no young."
-  expect mark == "too late"
 }
 
 test "a trip is offered just when it gets home with time left, and otherwise leaves no young" {
@@ -102,7 +88,13 @@ test "a trip is offered just when it gets home with time left, and otherwise lea
       expect words.contains("It takes {game.tide - late.tide} tides") == not game.is_over()
       expect words.contains("no young") == game.is_over()
       expect (tag(late, :pip, :visit(site)) == "too late") == game.is_over()
-      if game.is_over() { expect game.future().is_empty() }
+      if not game.is_over() { continue }
+      expect words == "Pip wouldn't be home before year 12 begins, so they'd have no young."
+      expect game.future().is_empty()
+
+      // The shrimp stays wherever it had got to.
+      trip = late.trip_to(:pip, site) else panic("the trip was accepted")
+      expect (game.shrimp(:pip).activity is :gathering(_)) == (trip.out.tides == tides_left)
     }
   }
 }
