@@ -1,234 +1,237 @@
 # Too Big for the Door
 
-A short strategy game on a 2D canvas. Two young shrimp, Pip and Juno, can forage and furnish their
-glass sponge only until they outgrow its eight doors. Then the years run, and you see how many young
-their home sends into the sea.
+This is a short strategy game for the browser. Two young shrimp, Pip and Juno, can forage and
+furnish their glass sponge only until they outgrow its eight doors. Then they live on what they
+arranged. Your aim is to have them send as many young into the sea as you can. A longer youth makes
+a better home, but leaves fewer years for broods. The most that we've raised in sea 1 is 1,809.
 
-It's written in Stet, whose pages are experimental, and has been tried only in Chromium.
+## Try it
 
-    stet run --watch    # serves it at http://127.0.0.1:8080, with Node 22.15 or later
-    stet test           # the page's tests need Chromium
-    stet prove
-    stet release        # writes the site to site/dist
+You need Stet, and Node 22.15 or later. Stet's pages are experimental, and the game has been tried
+only in Chromium. Run this, and open http://127.0.0.1:8080.
 
-## Playing
+    stet run
 
-Time waits whenever a shrimp needs an errand. Point at a place to see what would happen there, and
-press it to send the shrimp. Point at or press a year on the bar for its weather. `?` shows the help
-and the keys.
+A first game is in sea 1, and the page asks "What should Pip do?"
 
-Press a shrimp that's inside the sponge, or its card, to choose it if it's free. That never gives an
-order. A press that just misses its body counts too, unless it's nearer to a door. The far ends of
-its feelers don't count, since they sweep across the doors.
+1. Press **Worm bed** to send Pip for food, and press it again to send Juno. They come home with 6.
+2. Press **Pinhole** for Pip and **Keyhole** for Juno, to clear those two doors.
+3. Move the mouse off the buttons, and wait for the tides to stop.
 
-A press that's refused while time waits says why. One that's made as the tides run leaves no trace.
-Once they stop, the prompt gives its usual advice, unless the mouse is on a button or the keyboard's
-focus has been moved to one. The focus that a tap or a click leaves behind doesn't count.
+It's now tide 10 of year 1, the larder has 2 food, and the current has risen to 9. The page says:
 
-- **Forage** at a patch to fill the larder.
-- **Clear** a silted door to let its current in, while a shrimp still fits it.
-- **Tend** the sponge to raise its health.
-- **Furnish** it with up to three finds, to suit the weather on the bar at the top.
-- **Molt** to carry more. Each molt closes two doors, and the fourth closes the last two.
+> What should Pip do? Once they're shut in, cleared doors bring the food. The narrow ones often have
+> the best currents.
+>
+> If both were shut in this year: 91 young over 11 years
+>
+> They need 54 more food to finish growing.
 
-They live twelve years. Each year after the one in which both are shut in brings current × health in
-food, give or take the weather and the furnishings. They eat 10, and the rest becomes young. Each
-numbered sea has its own currents, food and weather. The most that we've raised in sea 1 is 1,809.
+## The rules
 
-The **forecast** gives the young that they'd have if they finished the errands that they're on, made
-all their remaining molts, did nothing else, and were shut in this year. Its first brood's leftovers
-are the larder, plus the haul of any trip under way, less the price of every molt that isn't yet paid
-for. If that's below zero, it counts no leftovers, and says how much more food they need to finish
-growing. It doesn't judge whether enough tides are left in the year.
+The pair lives for twelve years of 24 tides, and time waits whenever a shrimp needs an order. Each
+numbered sea has its own currents, food and weather.
 
-## Taking back an order
+### Orders
 
-**Take back** (the key U) returns the game to just before the latest order, with any tides that have
-run since, and asks that shrimp again. The game then plays on as if the order had never been given.
-It's free, works while the tides run, and can be pressed again for the order before. There's no redo.
+- **Forage** at a patch to fill the larder. The shrimp takes a full load, or all that's left there.
+- **Clear** a silted door to let its current in. That costs 2 food, and the shrimp has to fit it.
+- **Tend** the sponge to raise its health. That costs 4 food, then 7, then 10, and so on.
+- **Furnish** the sponge with up to three finds, each of which the shrimp must be able to carry.
+- **Molt** to grow and carry more. The four molts cost 3, 5, 8 and 12 food.
+- **Rest** to stay home until the other shrimp is free, or until a shell comes off.
 
-- Pointing at it, or focusing it, names the order. A refused press, a declined molt and switching
-  shrimp aren't orders.
-- It's dimmed before the first order, and when a shell has come off or a door has been plugged since
-  the latest one. Pressing it then says why. A molt that's only been paid for can be taken back.
-- It's gone once the pair has settled or year 12 has begun, and never reaches into an earlier game.
-- It's saved at once. A reload or another tab shows the same tide, and asks the same shrimp.
-- A tab that was reloaded or hidden, or that follows another, may be showing tides that have already
-  been seen. So there it's dimmed as soon as those tides are bound to bring a molt, a plug or the end.
+An order is paid for from the larder, and one that's refused changes nothing. Clearing and tending
+can't use the last food that the molts will need. A job counts from when it's ordered, but food
+counts only once it's home.
 
-## The crab
+### Doors and molts
 
-New game offers **With the crab**, a rival that puts deadlines on growing. It's off for a first game.
-A reload and the ending's buttons keep the choice, and best scores with the crab are kept separately.
+A shrimp fits only a door that's wider than its body, and an equal width won't do. What it carries
+doesn't have to fit, and silt stops a door's current but not a shrimp. A trip keeps the doors and
+the tides that it was ordered with.
 
-- **Its doors.** As year 1 begins, it takes one of the two doors that the first molt closes: the one
-  with the stronger current, or the narrower on a tie. Years 2 to 4 go likewise with the later molts.
-  Unless it's shooed, it leaves its shell as the year ends, which plugs the door for good. If the
-  pair settles, it plugs its door unless a shoo has been ordered, and takes no more. A pair that's
-  shut in just as a year begins has settled in that new year, and so loses that year's door too.
-- **Shoo** (the key C) takes a shrimp that's already too big for that door. It costs no food and takes
-  3 tides, so it can be ordered up to tide 22. The door is then as it was before the crab came. An
-  adult that can shoo is asked for orders.
-- **A resting adult is asked** if the crab takes a door while its partner is on the errand that will
-  end in its last molt. That ends the rest, and the crab ends no other. An older save that ended
-  without this question reopens at it.
-- **A door is shut** from the crab's arrival until a shoo ends, or else for good. It can't be cleared
-  if it would be shut during any of the job's tides.
-- **Each way of a trip** takes the best door that's open for that whole swim, counting only the shoos
-  already ordered. If there's none on the site's side, the shrimp goes round the outside from the
-  narrowest open door that it fits, which takes 2 tides more than that way would without the crab. A
-  trip keeps the doors and tides that it was ordered with.
-- **Current, the forecast and the broods** leave out plugged doors, and the crab's door until a shoo
-  is ordered. Storms pass over plugged doors. A plugged door is no longer an exit, but the one that
-  the crab is in still is.
+A shrimp never shrinks, and molts only when it's told to. Each molt closes two doors to it, and the
+fourth shuts it in as an adult. A dialog first lists exactly the exits that will be lost, and time
+waits for your yes.
 
-## The rules that it keeps
+A molt is paid for at home, and the shell comes off at the next stop: the far end of a trip, or the
+end of a job or a rest. So a shrimp can leave by one door and need a wider one to get back. A molt
+that would lock it outside is put off until it's home.
 
-These are **proved** of the game's rules, for every sea and every run of orders:
+### Broods
 
-- A shrimp goes through, or clears, only a door that's wider than its body. An equal width won't do.
-- A shrimp never shrinks, and molts only after it's been told to.
-- A molt closes exactly the exits on the list that's worked out for it. A plugged door isn't one.
-- A shrimp that's outside always fits some door. A molt that would lock it out is put off until it's
-  home, and any other happens at its next stop.
-- A shrimp that sets out keeps the doors that were worked out for its trip, and is home after just
-  those tides, unless year 12 begins first.
-- A trip, a tending or a clearing that's ordered counts as too late just when its shrimp isn't an
-  adult and won't be free before year 12 begins.
-- The game can't stall. Until both are shut in or year 12 begins, either the tides are running or an
-  order can be given, and no game goes on forever. No order, tide or replay of a save can panic or
-  hang.
-- A free shrimp with a molt to pay for can pay now or go for food, or else its partner is bringing
-  some.
-- A free shrimp may forage, clear, tend, furnish or molt exactly when that's still to be done, and it
-  has the size, the strength, the room and the food for it. Clearing and tending can't use the last
-  food that their molts will need, and a door has to be open for all of its clearing.
-- An order adds to the sponge just what it was for, and no door or furnishing counts twice.
-- Each molt raises the load that a shrimp can carry. It takes a full load from its patch, or all
-  that's left there.
-- An order takes just its price from the larder, which never goes below zero. That's 2 for a door,
-  4, 7, 10 and so on for tending, and 3, 5, 8 and 12 for the molts. A refused order changes nothing.
-- No food appears or vanishes while they're young. All that the sea was dealt is in a patch, on its
-  way home or in the larder, or has paid for a door, a tending or a molt that they have.
-- The sea and the larder always hold enough food for both to finish growing. There may not be enough
-  time.
-- The sponge has at most three furnishings.
-- Paying for a molt, resting and the tides of one year change neither the forecast nor the food that
-  it says they need. So a pair that only molts and rests, and is shut in that same year, has exactly
-  the young that it gave.
-- The forecast's leftovers, and the food that it says they need, are as given above.
-- There's one brood for each year after they settle. It's current × health, half as much again in a
-  bloom, or half in a lean year without the lantern. To that come 15 from the garden and, for the
-  first brood only, the leftovers. They eat 10, the cradle adds a quarter to what's left, and
-  fractions round down. No brood is negative.
-- A quake without the anchor takes 2 health, but never the last. A storm without the broom silts up a
-  clear door with the strongest current. Nothing else changes a settled home.
-- Recording a score never lowers a best score, or touches another sea's.
+The pair has settled once both are shut in, and has one brood in each later year. The sponge catches
+current × health in food. The moss garden adds 15, and what's left in the larder goes to the first
+brood. They eat 10, and the rest, if any, becomes young. The shell cradle adds a quarter to those.
+Fractions round down.
 
-These are **proved of the crab**, as well as all of those:
+Weather does nothing until the year after they settle, and nothing else changes a settled home.
 
-- It takes the doors given above, and each is shut from the start of its year until a shoo ends.
-- No shrimp is ever swimming through, or clearing, a door that's shut.
-- A shrimp that isn't an adult always has an open way out and back.
-- It goes round only if no door on the site's side will do, and that takes just 2 tides more than by
-  its usual door. That's proved of choosing one way. Putting a trip together from its two ways is
-  only tested.
-- A free shrimp, adult or not, may shoo exactly when it's too big for this year's door, no shoo has
-  been ordered, and it's tide 22 or earlier. The shoo opens that door, and no other, after 3 tides.
-- When it takes a door before the pair has settled, an adult that was resting may shoo it at once,
-  unless its partner has a molt yet to pay for. Nothing else but a molt ends a rest before the
-  partner is free. That the adult is asked in time when its rest goes on is only tested, in 1,000
-  random games.
-- Only the door that the crab is in gets plugged, and just when the year or their youth ends with no
-  shoo ordered. It never opens again, gives no current, draws no storm and isn't counted as an exit.
-- A cleared door counts toward the forecast and the broods unless it's shut with no shoo ordered.
-- Without the crab, no door is ever shut, every cleared door counts, and a shoo is refused.
+- A bloom makes the catch half as much again.
+- A lean year halves the catch, unless they have the sea lantern.
+- A storm silts up a clear door with the strongest current, unless they have the feather broom.
+- A quake takes 2 health, but never the last, unless they have the anchor stone.
 
-Those rules are about a game as it goes forward. These are **proved of taking back**, for every save:
+A pair that hasn't settled before year 12 has no young. The game ends there, and a shrimp that's out
+stays there. A trip, a tending or a clearing that wouldn't end in time is marked "too late", but
+isn't refused. An adult's job holds nobody up, so it isn't marked.
 
-- It removes the save's latest order, and keeps all the earlier ones. The save then loads as the game
-  that those lead to, with that order's shrimp free.
-- It never changes a shrimp's size or opens a plugged door.
-- It's refused just when it would do either, when youth is over, or when there's no order. A refusal
-  changes nothing.
+### The forecast
 
-They rest on three things that are only tested: that each order goes into the save as it was given,
-that a save loads as the game that was played, and that the page knows how far the tides have got.
+The forecast gives the young that they'd have if they finished their errands, made all their
+remaining molts, did nothing else, and were shut in this year. Its leftovers are the larder, plus
+the haul of any trip under way, less the price of every molt that isn't yet paid for. If that's
+below zero, it counts no leftovers, and says how much more food they need. It doesn't judge whether
+enough tides are left.
 
-This is **proved of the page**, for every button and key, including any that's added later:
+### The crab
 
-- Only the yes button of the molt's dialog can order a molt, and only once the dialog has worked out
-  a list of lost exits for that same shrimp. Molts that are already in the save are played again
-  without asking: on a reload, when another tab saves, and for Take back.
+New game offers **With the crab**, a rival that puts deadlines on growing. It's off for a first
+game, and a reload and the ending's buttons keep your choice.
 
-No proof says what's drawn, or that the page keeps the tides coming. The page's proof relies on
-Stet's experimental model of pages.
+- **It takes a door** as each of years 1 to 4 begins. In year 1 that's one of the two that the first
+  molt closes, and so on. It picks the stronger current, or the narrower door on a tie.
+- **That door is shut** until a shoo ends. It can't be cleared if it would be shut during any of the
+  job's tides. Its current doesn't count toward the forecast or the broods until a shoo is ordered.
+- **Shoo** is an order for a shrimp that's already too big for the door, and an adult that can shoo
+  is asked for orders. It costs no food and takes 3 tides, so it can be ordered up to tide 22. The
+  door is then as it was before. The page names the first size that will do, such as 6 mm for the 5
+  mm Pinhole.
+- **It plugs the door for good** if no shoo has been ordered when the year ends or the pair settles.
+  A plugged door gives no current and draws no storm, and only then does it stop counting as an
+  exit. The crab takes no more doors from a settled pair, but one that's shut in just as a year
+  begins loses that year's door too.
+- **Each way of a trip** takes the best door that's open for that whole swim, counting only the
+  shoos already ordered. If there's none on the site's side, the shrimp goes round the outside from
+  the narrowest open door that it fits. That takes 2 tides more than the way would without the crab.
+- **It ends an adult's rest** if it takes a door while the partner is on the errand that will end in
+  its last molt. It ends no other rest. An older save that ended without asking that adult reopens
+  at the question.
 
-These are **only tested**:
+### Taking back an order
 
-- The dialog works that list out from the game that's being played, and shows it, for all eight
-  molts. Time waits while it's open, and its yes takes a press.
-- Every dialog opens at its start, in eight windows down to 320×200. Scrolling or Tab shows each of
-  a molt's exits before, or together with, its yes, and reaches both answers.
-- The page runs the tides, and whenever time waits, its buttons are for a shrimp that's free.
-- A shrimp's drawn path crosses the wall at the doors that the rules chose, out and back, with or
-  without a molt between, and keeps outside when it goes round. One that works at home stays inside.
-  Its legs, tail and load can overlap the lattice as it goes.
-- A press on a shrimp in the sponge gives no order, and chooses it if it's free. Every door, patch
-  and find can be pressed in the picture, by finger or by mouse.
-- Which door each trip takes, the length of each trip and job, and the figures for widths, loads and
-  weights. With the crab, 400 whole games are played against a slow model.
-- Old saves and best scores keep their meaning. The tests pin what all 9,999 seas deal, how two whole
-  saved games end, how 300 random games went before there was a crab, and the tide of each order in
-  1,000 with it.
-- The page's figures and lists, and the silt, doors, shrimp, crab, shells, furnishings and young on
-  the canvas.
-- Saving, that no tab saves over another's orders, which score is recorded and when, and that scores
-  with the crab are kept apart.
-- Take back's button, key and words, which shrimp it asks, and the picture after it. So is that it's
-  saved at once, and that neither a reload nor another tab gets it past a molt, a plug or the end.
-  Its rules are also played in 100 random games, against copies kept from before each order.
-- The marks and words for an errand that's too late, the advice, and the saved game that raises
-  1,809 in sea 1.
-- That no key, tap or click as the tides run replaces the next advice.
-- The keys, that a held one acts once, that the focus stays in sight, the layout on small
-  screens, and that the forecast's figure and the shortfall are in view at 1366×620.
+**Take back** returns the game to just before the latest order, with any tides that have run since,
+and asks that shrimp again. The game plays on as if the order had never been given. It's free, works
+while the tides run, and can be pressed again for the order before. There's no redo. A refused
+press, a declined molt and switching shrimp aren't orders.
+
+It's dimmed before the first order, and when a shell has come off or a door has been plugged since
+the latest one. A molt that's only been paid for can be taken back. It's gone once the pair has
+settled or year 12 has begun, and never reaches into an earlier game.
+
+A tab that was reloaded or hidden, or that follows another, may be showing tides that have already
+been seen. So there it's dimmed as soon as those tides are bound to bring a molt, a plug or the end.
+
+### Saving
+
+The browser keeps one save, and every open tab follows it. Each order and take-back is saved at
+once, and a reload goes on from there. After a take-back, every tab shows the same tide and asks the
+same shrimp. The browser also keeps each sea's best score, and those with the crab are kept apart.
+
+## The controls
+
+Point at a button, or focus it, to see what it would do, and press it to give the order. Take back
+names the order that it would undo. Point at or press a year on the bar for its weather. The keys
+are M to molt, T to tend, R to rest, C to shoo, U to take back, S to switch shrimp and ? for the
+help.
+
+To choose a free shrimp, press its card, or press the shrimp itself while it's inside the sponge.
+That never gives an order. A press that just misses its body counts too, unless it's nearer to a
+door. The far ends of its feelers don't count, since they sweep across the doors.
+
+A press that's refused says why, but one that's made as the tides run leaves no trace once they
+stop. The prompt then gives its advice, unless the mouse is on a button or the keyboard's focus has
+been moved to one. The focus that a tap or a click leaves behind doesn't count.
+
+From year 5 on, the advice gives the year's deadline to any shrimp that has yet to grow up. Once a
+molt is paid for, it names the exits too. The molt's dialog opens with the focus on Not yet. If the
+window is too short to show that, the focus is on the title, and Tab goes through the exits first.
+
+## What is proved
+
+`stet prove` proves these for every sea and every run of orders. No proof says what's drawn, or that
+the page keeps the tides coming.
+
+- **Orders.** A free shrimp may forage, clear, tend, furnish or molt exactly when that's still to be
+  done and the rules above allow it. An order takes just its price and its load, and adds to the
+  sponge just what it was for. No door or furnishing counts twice.
+- **Doors and molts.** A shrimp uses doors, molts and loses exits just as described, and each molt
+  raises its load. One that's outside always fits some door, and is home after just its trip's tides
+  unless year 12 begins first.
+- **Food.** None appears or vanishes while they're young, and the larder never goes below zero. The
+  sea and the larder always hold enough for both to finish growing, though there may not be enough
+  time. A free shrimp with a molt to pay for can pay, or go for food, or has a partner that's
+  bringing some.
+- **Time.** The game can't stall or go on forever, and no order, tide or replay of a save can panic
+  or hang. An errand counts as too late just as described.
+- **Broods and the forecast.** The broods, the weather's harm, the leftovers and the food still
+  needed are as described. Paying for a molt, resting and the tides of one year change neither the
+  forecast nor that food. So a pair that only molts and rests, and is shut in that year, has exactly
+  the young forecast.
+- **The crab.** It takes, shuts and plugs doors, stops their currents, can be shooed and ends rests
+  just as described. No shrimp ever uses a shut door, and any but an adult has an open way out and
+  back. Each way goes round only when it must, and for just the extra tides. Without the crab, no
+  door is shut, every cleared door counts, and a shoo is refused.
+- **Take back.** Given how far the tides have got, it's refused just as described, and then changes
+  nothing. Otherwise it removes just the latest order, and the save loads as the game before it,
+  with that shrimp free. It never changes a shrimp's size or opens a plugged door.
+- **Scores.** Recording one never lowers a best score, or touches another sea's.
+- **The page.** Of all its buttons and keys, only the yes of the molt's dialog can order a molt, and
+  only once a list of lost exits has been worked out for that shrimp. Molts already in the save are
+  played again without asking. This proof relies on Stet's experimental model of pages.
+
+## What is only tested
+
+`stet test` covers the rest, and its tests of the page need Chromium.
+
+- Tests pin each trip's doors, how its two ways are put together, the length of trips and jobs, and
+  the widths, loads and weights. With the crab, random games are played against a slow model, and
+  check that an adult whose rest goes on is still asked in time to shoo.
+- Old saves and best scores keep their meaning. Tests pin what every sea deals, and how saved and
+  random games went.
+- Take back's proof rests on three tested things: each order is saved as it was given, a save loads
+  as the game that was played, and the page knows how far the tides have got.
+- The page runs the tides, and whenever time waits, its buttons are for a free shrimp. The molt's
+  dialog shows the right list, and each exit comes into view no later than its yes.
+- Tests read back the page's figures, words and canvas. A shrimp's drawn path crosses the wall only
+  at the doors that the rules chose, though its legs, tail and load can overlap the lattice.
+- Tests try the saving and the controls. Every place can be pressed in the picture, a held key acts
+  once, and no tab saves over another's orders.
+- On small screens the focus stays in sight, and every dialog opens at its start, down to 320×200.
+  The forecast and the food needed are in view at 1366×620.
 
 The sound's switch is tested, but nobody has listened to the chimes. Two things were tried only by
-hand: that the picture comes back after the browser resets its graphics, and that a tab that was
-frozen catches up with the save.
-
-## Choices that the brief left open
-
-- A molt is paid for at home, and the shell comes off at the next stop: the far end of a trip, or the
-  end of a job or a rest. So a shrimp can leave by one door and need a wider one to get back.
-- The molt's dialog opens with the focus on Not yet. If the window is too short to show that, the
-  focus is on the title, and Tab goes through the exits first.
-- Silt stops a door's current, but doesn't stop a shrimp.
-- Only the shrimp has to fit a door, and not what it carries.
-- A job counts from when it's ordered, but food counts only once it's home.
-- Weather does nothing until the year after they settle, and leftover food goes to the first brood.
-- A pair that hasn't settled before year 12 has no young. The game ends there, and a shrimp that's
-  out stays there. A trip, a tending or a clearing that wouldn't end in time is marked "too late",
-  but isn't refused. An adult's job holds nobody up, so it isn't marked.
-- From year 5 on, the advice gives the year's deadline to any shrimp that has yet to grow up. Once a
-  molt is paid for, it names the exits too.
-- The width that the page asks for, to shoo the crab, is the first that a shrimp can grow to: 6 mm
-  for the 5 mm Pinhole.
-- The game and each sea's best score are kept in the browser, and a reload goes on from the latest
-  order or take-back. There's one save, and every open tab follows it.
+hand: that the picture comes back after the browser resets its graphics, and that a frozen tab
+catches up with the save.
 
 ## The code
 
-In site/src, rules/ has the game and its claims, and art/ has the drawings. play.stet has the state,
-picture.stet paints a frame, and app.stet puts the views together and has the page's claims. A press
-finds a shrimp by `outline`, in art/creature.stet, so change that if you redraw one.
+`stet run --watch` serves the page as you edit it, and `stet release` writes the site to site/dist.
+The code is in site/src.
 
-A save is only a sea's number, whether it has the crab, its orders and, just after a take-back, who's
-asked. So a change to the dealing, a price or a time changes players' old games, and so can moving a
-door or a site in the scene. Tests then fail, on purpose.
+- **The rules** are in rules/. game.stet has a game's state, and game/ has its orders, refusals,
+  tides, forecast and proofs. diary.stet is the save.
+- **The page** starts in app.stet, which also has its keys and claims. play.stet keeps the game
+  being played, and best.stet the best scores.
+- **The buttons** are in orders.stet, and their words in wording.stet. topic.stet decides which one
+  prompt.stet tells of, in place of advice.stet's advice.
+- **The picture** is run by scene.stet, moved by cast.stet, and painted by picture.stet from art/.
+  press.stet decides what a press on it means, so change its `outline` if you redraw a shrimp.
+- **The other views** are named for what they show. The bar is timeline.stet, and the ending is
+  chronicle.stet.
 
-It uses Stet's look, icons, dialog, toasts, tooltips and shortcuts. The list of broods doesn't use
-extra/data_table, since it's a bar chart that grows as the years pass, with nothing to sort or filter.
-Take back doesn't use extra/undo, whose history is in one tab's memory, since it has to work on a
-reloaded game and an old save.
+Tests are named for the file or the subject that they test. They share helpers.tests for the page,
+rules/playing.tests for the rules, and the games in rules/scripts.tests. Keep each spec function,
+and the model in rules/model.tests, apart from the code that it checks, so that one slip can't
+change both.
+
+A save holds only a sea's number, whether it has the crab, its orders and, just after a take-back,
+who's asked. So a change to the dealing, a price or a time changes players' old games, and so can
+moving a door or a site in the scene. Tests such as those in rules/old_saves.tests then fail, on
+purpose.
+
+The page uses Stet's look, icons, dialog, toasts, tooltips and shortcuts. The list of broods doesn't
+use extra/data_table, since it's a growing bar chart with nothing to sort or filter. Take back
+doesn't use extra/undo, whose history is in one tab's memory, since it has to work on a reloaded
+game and an old save.

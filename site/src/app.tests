@@ -1,7 +1,20 @@
 import test_tabs { css, wait }
-import ./helpers { open_game, order, text_of }
+import ./helpers { figures, open_game, order, text_of, words_at_rest }
 
 with test_tabs
+
+test "README's example goes as it says" {
+  tab = open_game()
+  expect text_of(tab, "hgroup p, .prompt h2") == "Sea 1 | What should Pip do?"
+  order(tab, ["Worm bed", "Worm bed"])
+  expect text_of(tab, ".larder dd") == "6 food"
+  order(tab, ["Pinhole", "Keyhole"])
+  expect figures(tab).starts_with("Year 1 of 12 tide 10 of 24 | Pip | 2 food | 9 |")
+  expect words_at_rest(tab)
+    == "Once they're shut in, cleared doors bring the food. The narrow ones often have the best currents."
+  expect text_of(tab, ".forecast p") == "If both were shut in this year: 91 young over 11 years"
+  expect text_of(tab, ".shortfall") == "They need 54 more food to finish growing."
+}
 
 test "the keys do what the help says, but not while it's open" {
   tab = open_game()
