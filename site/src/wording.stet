@@ -39,6 +39,8 @@ pub fn label(order: Order) -> Text {
 
 // The few words under a button's label.
 pub fn tag(game: Game, who: Who, order: Order) -> Text {
+  claim never panics
+
   words: Text = match game.prospect(who, order) {
     :fine => usual_tag(game, who, order)
     :ruinous => "too late"
@@ -84,6 +86,8 @@ fn refused_tag(game: Game, refusal: Refusal) -> Text? {
 
 // What an order would do, or why it can't be given.
 pub fn explain(game: Game, who: Who, order: Order) -> Text {
+  claim never panics
+
   match game.prospect(who, order) {
     :fine => offer(game, who, order)
     :ruinous => {

@@ -69,6 +69,7 @@ fn Game.obstacle_to_shoo(self, shrimp: Shrimp) -> Refusal? {
 
 pub fn Game.prospect(self, who: Who, order: Order) -> Prospect {
   claim result != :refused(:busy)
+  claim never panics
 
   if @obstacle(who, order) is some(refusal) { return :refused(refusal) }
 
